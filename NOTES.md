@@ -1,0 +1,15 @@
+# Notes
+
+## Open questions
+- **Which way does input order settle a tie?** The spec doesn't say. Here the earlier item is dropped, for the highest ratio and for the lowest.
+- **What does a limit on a category limit?** Here it's how many of the category's items are dropped: at least so many, at most so many, or both.
+- **May a whole-number numerator be negative?** Here it may, as a penalty or a loss is.
+
+## Rules that must always hold
+1. No permitted choice gives a better ratio than the one that I'm given.
+2. Exactly as many items are dropped as I asked for, and every other item is kept.
+3. A protected item is never dropped, and no category's limit is broken.
+4. My request is refused only if its input is invalid or no choice is permitted.
+5. A tie is settled by the order of my items, and never by rounding.
+6. The ratio that I'm told is exactly that of the kept items.
+7. The table gives the true highest and lowest ratio for every number of drops that's permitted, and for no other.
