@@ -1,3 +1,50 @@
 // Chooses which items to drop so that the ratio of two totals is as high or as low as possible.
 
 pub module
+
+import ./src/ratio
+import ./src/request
+import ./src/search
+
+pub type Item = request.Item
+pub type Goal = request.Goal
+pub type Refusal = request.Refusal
+pub type Ratio = ratio.Ratio
+
+pub data Choice {
+  // Positions in the list of items, counted from 0, in ascending order.
+  kept: List<Size>,
+  dropped: List<Size>,
+  // The totals of the kept items, and the same fraction in lowest terms.
+  numerator: Int,
+  denominator: Int,
+  ratio: Ratio,
+}
+
+// Drops exactly `drops` of the items, so that the ratio of the others is the best for the goal.
+// Where equally good choices first differ, the result is the one that drops that item.
+pub fn choose(items: [Item], drops: Int, goal: Goal = :highest) -> Choice fails Refusal {
+  request.check_items(items)
+  if items.is_empty() { fail :nothing_to_keep }
+  if drops < 0 { fail :too_few_drops(0) }
+  if drops >= items.size { fail :too_many_drops(items.size - 1) }
+
+  is_dropped = search.best_drops(items, drops, goal)
+  totals = search.kept_totals(items, is_dropped)
+  Choice {
+    kept: positions_of(is_dropped, false),
+    dropped: positions_of(is_dropped, true),
+    numerator: totals.numerator,
+    denominator: totals.denominator,
+    ratio: totals.ratio(),
+  }
+}
+
+fn positions_of(marks: [Bool], wanted: Bool) -> List<Size> {
+  var positions = List<Size>()
+  for at, mark in marks {
+    if mark == wanted { positions.push(at) }
+  }
+
+  positions
+}

@@ -1,0 +1,57 @@
+fn item(numerator: Int, denominator: Int) -> Item { Item { numerator, denominator } }
+
+test "the lowest percentage isn't always the one to drop" {
+  // The second has the lowest percentage, but the third weighs far more.
+  choice = choose([item(80, 100), item(1, 20), item(20, 100)], 1)
+  expect choice.kept == [0, 1] and choice.dropped == [2]
+  expect choice.numerator == 81 and choice.denominator == 120 and "{choice.ratio}" == "27/40"
+}
+
+test "the best two to drop needn't include the best one" {
+  items = [item(100, 100), item(42, 91), item(14, 55), item(3, 38)]
+  expect choose(items, 1).dropped == [3]
+  expect choose(items, 2).dropped == [1, 2]
+}
+
+test "the goal can be the lowest ratio" {
+  expect choose([item(80, 100), item(1, 20), item(20, 100)], 1, goal: :lowest).dropped == [0]
+}
+
+test "numerators can be negative" {
+  items = [item(-5, 1), item(-6, 10), item(-1, 1)]
+  expect "{choose(items, 1).ratio}" == "-7/11"
+  expect "{choose(items, 1, goal: :lowest).ratio}" == "-3/1"
+}
+
+test "a tie drops the earlier items" {
+  items = [item(3, 6), item(50, 100), item(1, 2), item(2, 4)]
+  expect choose(items, 2, goal: each(Goal.all)).dropped == [0, 1]
+}
+
+test "a difference too small for a float isn't a tie" {
+  third = Int.max_value() / 3
+  items = [item(third - 1, third), item(third - 2, third - 1), item(third - 3, third - 2)]
+  expect choose(items, 2).kept == [0]
+  expect choose(items.reversed(), 2, goal: :lowest).kept == [0]
+}
+
+test "a number of drops that's out of range is refused" {
+  items = [item(1, 2), item(3, 4)]
+  expect choose(items, 0).kept == [0, 1]
+  expect choose(items, each(-1, Int.min_value())) fails :too_few_drops(0)
+  expect choose(items, each(2, 3, Int.max_value())) fails :too_many_drops(1)
+  expect choose([], 0) fails :nothing_to_keep
+}
+
+test "a denominator that isn't positive is refused" {
+  expect choose([item(1, 2), item(1, each(0, -1))], 1) fails :denominator_not_positive(1)
+}
+
+test "totals are accepted for as long as they fit in an Int" {
+  huge = Int.max_value()
+  expect choose([item(huge - 1, 1), item(-1, huge - 1)], 1).kept == [0]
+  expect choose([item(1 - huge, huge - 1), item(-1, 1)], 0).numerator == -huge
+  expect choose([item(huge, 1), item(-1, 1)], 1) fails :totals_too_large
+  expect choose([item(1, huge), item(1, 1)], 1) fails :totals_too_large
+  expect choose([item(Int.min_value(), 1)], 0) fails :totals_too_large
+}

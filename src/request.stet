@@ -1,0 +1,42 @@
+// What a caller asks for, and the reasons that it can be refused.
+
+// The numerator may be any whole number. The denominator has to be positive.
+pub data Item { numerator: Int, denominator: Int }
+
+// The highest ratio of some items is the lowest once their numerators are negated, so one search
+// serves both goals.
+pub table Goal | sign: Int {
+  highest      | 1
+  lowest       | -1
+}
+
+pub type Refusal =
+  | denominator_not_positive(Size)  // This holds the item's position.
+  | totals_too_large
+  | nothing_to_keep
+  | too_few_drops(Int)   // This holds the fewest that are permitted.
+  | too_many_drops(Int)  // This holds the most that are permitted.
+
+pub Refusal is Shown {
+  fn text(self) -> Text {
+    match self {
+      :denominator_not_positive(at) => "the denominator of the item at position {at} isn't positive"
+      :totals_too_large => "the numerators or the denominators add up to more than 2^63 - 1"
+      :nothing_to_keep => "no item would be kept, so there is no ratio"
+      :too_few_drops(fewest) => "at least {fewest} of the items must be dropped"
+      :too_many_drops(most) => "at most {most} of the items can be dropped"
+    }
+  }
+}
+
+// Refuses items unless every selection of them has totals that fit in an Int. Numerators are added
+// without their signs, since the item that would cancel a large one may be dropped.
+pub fn check_items(items: [Item]) fails Refusal {
+  if items.find_where(item => item.denominator <= 0) is some(at) {
+    fail :denominator_not_positive(at)
+  }
+
+  numerators = items.sum(item => i128(item.numerator).abs())
+  denominators = items.sum(item => i128(item.denominator))
+  if max(numerators, denominators) > Int.max_value() { fail :totals_too_large }
+}
