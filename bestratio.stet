@@ -2,11 +2,13 @@
 
 pub module
 
+import ./src/quotas { Quotas }
 import ./src/ratio
 import ./src/request
 import ./src/search
 
 pub type Item = request.Item
+pub type Limit = request.Limit
 pub type Goal = request.Goal
 pub type Refusal = request.Refusal
 pub type Ratio = ratio.Ratio
@@ -23,13 +25,14 @@ pub data Choice {
 
 // Drops exactly `drops` of the items, so that the ratio of the others is the best for the goal.
 // Where equally good choices first differ, the result is the one that drops that item.
-pub fn choose(items: [Item], drops: Int, goal: Goal = :highest) -> Choice fails Refusal {
+pub fn choose(items: [Item], drops: Int, limits: [Limit] = [], goal: Goal = :highest) -> Choice
+    fails Refusal {
   request.check_items(items)
-  if items.is_empty() { fail :nothing_to_keep }
-  if drops < 0 { fail :too_few_drops(0) }
-  if drops >= items.size { fail :too_many_drops(items.size - 1) }
+  quotas = Quotas.new(items, limits)
+  if drops < quotas.fewest { fail :too_few_drops(quotas.fewest) }
+  if drops > quotas.most { fail :too_many_drops(quotas.most) }
 
-  is_dropped = search.best_drops(items, drops, goal)
+  is_dropped = search.best_drops(items, quotas, drops, goal)
   totals = search.kept_totals(items, is_dropped)
   Choice {
     kept: positions_of(is_dropped, false),

@@ -55,3 +55,52 @@ test "totals are accepted for as long as they fit in an Int" {
   expect choose([item(1, huge), item(1, 1)], 1) fails :totals_too_large
   expect choose([item(Int.min_value(), 1)], 0) fails :totals_too_large
 }
+
+const term: List<Item> = [
+  Item { numerator: 1, denominator: 10, category: "quiz" },
+  Item { numerator: 2, denominator: 10, category: "quiz" },
+  Item { numerator: 7, denominator: 10, category: "lab" },
+  Item { numerator: 6, denominator: 10, category: "lab" },
+  Item { numerator: 5, denominator: 10 },
+]
+
+test "a category gives up no more than its limit" {
+  limits = [Limit { category: "quiz", at_most: 1 }]
+  expect choose(term, 2).dropped == [0, 1]
+  expect choose(term, 2, limits).dropped == [0, 4]
+  expect choose(term, 3, limits + [Limit { category: "", at_most: 0 }]).dropped == [0, 2, 3]
+  expect choose(term, 4, [Limit { category: "lab", at_most: 0 }]) fails :too_many_drops(3)
+}
+
+test "a category gives up as many as it must, even if that hurts" {
+  limits = [Limit { category: "lab", at_least: 1 }]
+  expect choose(term, 2, limits).dropped == [0, 3]
+  expect choose(term, 0, limits) fails :too_few_drops(1)
+}
+
+test "a limit that asks for nothing changes nothing" {
+  limit = each(
+    Limit { category: "exam", at_most: 0 },
+    Limit { category: "Quiz", at_most: 0 },
+    Limit { category: "quiz", at_least: Int.min_value(), at_most: Int.max_value() },
+  )
+
+  expect choose(term, 2, [limit]).dropped == [0, 1]
+}
+
+test "a limit that can't be met is refused" {
+  limit = each(
+    Limit { category: "quiz", at_least: 3 },
+    Limit { category: "quiz", at_least: 2, at_most: 1 },
+    Limit { category: "quiz", at_most: -1 },
+    Limit { category: "exam", at_least: 1 },
+  )
+
+  expect choose(term, 3, [limit]) fails :limit_cannot_be_met(limit.category)
+  expect choose(term[..2], 2, [Limit { category: "quiz", at_least: 2 }]) fails :nothing_to_keep
+}
+
+test "two limits on one category are refused" {
+  limits = [Limit { category: "lab", at_least: 1 }, Limit { category: "lab", at_most: 1 }]
+  expect choose(term, 1, limits) fails :repeated_limit("lab")
+}

@@ -1,7 +1,10 @@
 // What a caller asks for, and the reasons that it can be refused.
 
 // The numerator may be any whole number. The denominator has to be positive.
-pub data Item { numerator: Int, denominator: Int }
+pub data Item { numerator: Int, denominator: Int, category: Text = "" }
+
+// How many of the items in one category are to be dropped.
+pub data Limit { category: Text, at_least: Int = 0, at_most: Int? = none }
 
 // The highest ratio of some items is the lowest once their numerators are negated, so one search
 // serves both goals.
@@ -13,6 +16,8 @@ pub table Goal | sign: Int {
 pub type Refusal =
   | denominator_not_positive(Size)  // This holds the item's position.
   | totals_too_large
+  | repeated_limit(Text)  // This and the next hold the category.
+  | limit_cannot_be_met(Text)
   | nothing_to_keep
   | too_few_drops(Int)   // This holds the fewest that are permitted.
   | too_many_drops(Int)  // This holds the most that are permitted.
@@ -22,6 +27,8 @@ pub Refusal is Shown {
     match self {
       :denominator_not_positive(at) => "the denominator of the item at position {at} isn't positive"
       :totals_too_large => "the numerators or the denominators add up to more than 2^63 - 1"
+      :repeated_limit(category) => "the category \"{category}\" has more than one limit"
+      :limit_cannot_be_met(category) => "the limit on the category \"{category}\" can't be met"
       :nothing_to_keep => "no item would be kept, so there is no ratio"
       :too_few_drops(fewest) => "at least {fewest} of the items must be dropped"
       :too_many_drops(most) => "at most {most} of the items can be dropped"

@@ -3,15 +3,16 @@
 // Kept items beat a trial ratio exactly when their surpluses over it add up to more than zero, and
 // dropping the smallest surpluses makes that sum as large as it can be. So each round selects
 // against the ratio that the last round reached, until one fails to beat it.
+import ./quotas { Quotas }
 import ./ratio { Totals }
 import ./request { Goal, Item }
 
 // Returns whether each item is dropped.
-pub fn best_drops(items: [Item], count: Int, goal: Goal) -> List<Bool> {
-  var trial =
-    kept_totals(items, select(items, count, goal, Totals { numerator: 0, denominator: 1 }))
+pub fn best_drops(items: [Item], quotas: Quotas, count: Int, goal: Goal) -> List<Bool> {
+  start = Totals { numerator: 0, denominator: 1 }
+  var trial = kept_totals(items, select(items, quotas, count, goal, start))
   loop {
-    is_dropped = select(items, count, goal, trial)
+    is_dropped = select(items, quotas, count, goal, trial)
     reached = kept_totals(items, is_dropped)
 
     // The last round's choice has this ratio too, but only a selection against the best ratio sees
@@ -34,22 +35,12 @@ pub fn kept_totals(items: [Item], is_dropped: [Bool]) -> Totals {
 }
 
 // Drops the items that have the least surplus over the trial ratio.
-fn select(items: [Item], count: Int, goal: Goal, trial: Totals) -> List<Bool> {
-  surpluses = items.map(item => surplus(item.numerator, item.denominator, goal, trial))
-  var is_dropped = List.filled(items.size, false)
-  for at in cheapest_first(surpluses)[..count] { is_dropped[at] = true }
-  is_dropped
+fn select(items: [Item], quotas: Quotas, count: Int, goal: Goal, trial: Totals) -> List<Bool> {
+  quotas.cheapest(items.map(item => surplus(item.numerator, item.denominator, goal, trial)), count)
 }
 
 // How far a numerator is past what the trial ratio would give for its denominator, in the goal's
 // direction. It's multiplied by the trial's denominator, which makes it a whole number.
 fn surplus(numerator: Int, denominator: Int, goal: Goal, trial: Totals) -> i128 {
   goal.sign * (i128(numerator) * trial.denominator - i128(denominator) * trial.numerator)
-}
-
-// Returns the positions in order of cost. The sort is stable, so ties stay in input order.
-fn cheapest_first(costs: [i128]) -> List<Size> {
-  var order = List.filled_by(costs.size, at => Size(at))
-  order.sort_with((a, b) => costs[a] < costs[b])
-  order
 }

@@ -1,6 +1,7 @@
 // Compares the package with a model that tries every choice. The model is written from the spec,
 // and shares only the package's input types.
-import bestratio { Goal, Item }
+import bestratio { Goal, Item, Limit }
+import random
 
 data Outcome { kept: List<Size>, dropped: List<Size>, numerator: Int, denominator: Int }
 
@@ -23,11 +24,19 @@ fn outcome_of(items: [Item], dropped: [Size]) -> Outcome {
   }
 }
 
-fn is_permitted(items: [Item], dropped: [Size]) -> Bool { dropped.size < items.size }
+fn is_permitted(items: [Item], limits: [Limit], dropped: [Size]) -> Bool {
+  for limit in limits {
+    count = dropped.count(at => items[at].category == limit.category)
+    if count < limit.at_least { return false }
+    if limit.at_most is some(most) and count > most { return false }
+  }
 
-fn permitted_outcomes(items: [Item]) -> List<Outcome> {
+  dropped.size < items.size
+}
+
+fn permitted_outcomes(items: [Item], limits: [Limit]) -> List<Outcome> {
   subsets(0, items.size)
-    .filter(dropped => is_permitted(items, dropped))
+    .filter(dropped => is_permitted(items, limits, dropped))
     .map(dropped => outcome_of(items, dropped))
 }
 
@@ -57,16 +66,16 @@ fn has_ratio(outcome: Outcome, ratio: bestratio.Ratio) -> Bool {
 }
 
 // Tries both goals and every number of drops, including one too few and one too many.
-fn expect_agreement(items: [Item]) {
-  outcomes = permitted_outcomes(items)
+fn expect_agreement(items: [Item], limits: [Limit]) {
+  outcomes = permitted_outcomes(items, limits)
   for goal in Goal.all {
     for drops in -1..=items.size {
       best = first_best(outcomes, drops, goal) else {
-        expect bestratio.choose(items, drops, goal: goal) fails _
+        expect bestratio.choose(items, drops, limits, goal) fails _
         continue
       }
 
-      choice = bestratio.choose(items, drops, goal: goal)
+      choice = bestratio.choose(items, drops, limits, goal)
       expect choice.dropped == best.dropped and choice.kept == best.kept
       expect choice.numerator == best.numerator and choice.denominator == best.denominator
       expect has_ratio(best, choice.ratio)
@@ -86,10 +95,56 @@ data Large { numerator: Int, denominator: Int }
 
 type Few<T> = List<T> where it.size <= most_items
 
-test "small items get the model's answers" (drawn: Few<Small>) {
-  expect_agreement(drawn.map(it => Item { numerator: it.numerator, denominator: it.denominator }))
+type Category = quiz | lab | exam
+
+data Bounds { at_least: Int, at_most: Int? }
+  where -1 <= at_least <= 2 and -1 <= (at_most else 0) <= 4
+
+fn item_of(numerator: Int, denominator: Int, category: Category) -> Item {
+  Item { numerator, denominator, category: category.name }
 }
 
-test "items of any size get the model's answers" (drawn: Few<Large>) {
-  expect_agreement(drawn.map(it => Item { numerator: it.numerator, denominator: it.denominator }))
+fn limits_of(bounds: Map<Category, Bounds>) -> List<Limit> {
+  bounds.map((category, it) => {
+    Limit { category: category.name, at_least: it.at_least, at_most: it.at_most }
+  })
+}
+
+test "small items get the model's answers" (
+  drawn: Few<(Small, Category)>,
+  bounds: Map<Category, Bounds>,
+) {
+  items = drawn.map(((score, category)) => item_of(score.numerator, score.denominator, category))
+  expect_agreement(items, [])
+  expect_agreement(items, limits_of(bounds))
+}
+
+test "items of any size get the model's answers" (
+  drawn: Few<(Large, Category)>,
+  bounds: Map<Category, Bounds>,
+) {
+  items = drawn.map(((score, category)) => item_of(score.numerator, score.denominator, category))
+  expect_agreement(items, [])
+  expect_agreement(items, limits_of(bounds))
+}
+
+// Generated lists tend to be short, and generated limits often permit nothing. These cases are all
+// as long as the model allows, and their limits can always be met.
+test "full lists under tight limits get the model's answers" {
+  var rng = random.new(1)
+  for _ in 0..300 {
+    largest = [2, 5, 100, huge][rng.below(4)]
+    var items = List<Item>()
+    for _ in 0..most_items {
+      items.push(item_of(rng.below(largest), 1 + rng.below(largest), Category.all[rng.below(3)]))
+    }
+
+    var limits = List<Limit>()
+    for category in ["quiz", "lab"] {
+      at_least = rng.below(items.count(item => item.category == category) / 2 + 1)
+      limits.push(Limit { category, at_least, at_most: at_least + rng.below(3) })
+    }
+
+    expect_agreement(items, limits)
+  }
 }
