@@ -104,3 +104,21 @@ test "two limits on one category are refused" {
   limits = [Limit { category: "lab", at_least: 1 }, Limit { category: "lab", at_most: 1 }]
   expect choose(term, 1, limits) fails :repeated_limit("lab")
 }
+
+fn protecting(items: [Item], positions: [Int]) -> List<Item> {
+  List.filled_by(items.size, at => Item { ..items[at], is_protected: positions.has(at) })
+}
+
+test "a protected item is kept, and counts toward the ratio" {
+  choice = choose(protecting(term, [0]), 2)
+  expect choice.dropped == [1, 4] and "{choice.ratio}" == "7/15"
+}
+
+test "a request that would have to drop a protected item is refused" {
+  items = protecting(term, [0, 1])
+  expect choose(items, 3).kept == [0, 1]
+  expect choose(items, 4) fails :too_many_drops(3)
+  expect choose(items, 1, [Limit { category: "quiz", at_least: 1 }]) fails :limit_cannot_be_met(
+    "quiz"
+  )
+}

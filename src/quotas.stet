@@ -4,8 +4,8 @@ import ./request { Item, Limit, Refusal }
 // How many of one group's items can be dropped.
 data Quota { least: Size, most: Size }
 
-// Puts each item in one group. There's a group for each limit, in the limits' order, and then one
-// for the items that have no limit.
+// Puts each item in one group. There's a group for each limit, in the limits' order, then one for
+// the items that have no limit, and last one for the protected items, whose quota is zero.
 pub type Quotas {
   group_of: List<Size>,
   quotas: List<Quota>,
@@ -18,7 +18,7 @@ pub type Quotas {
 pub fn Quotas.new(items: [Item], limits: [Limit]) -> Quotas fails Refusal {
   group_of = assign_groups(items, limits)
   unlimited = limits.size
-  sizes = group_sizes(group_of, unlimited + 1)
+  sizes = group_sizes(group_of, unlimited + 2)
 
   var quotas = List<Quota>()
   for group, limit in limits {
@@ -26,6 +26,7 @@ pub fn Quotas.new(items: [Item], limits: [Limit]) -> Quotas fails Refusal {
   }
 
   quotas.push(Quota { least: 0, most: sizes[unlimited] })
+  quotas.push(Quota { least: 0, most: 0 })
 
   fewest = quotas.sum(quota => quota.least)
   if fewest >= items.size { fail :nothing_to_keep }
@@ -39,7 +40,12 @@ fn assign_groups(items: [Item], limits: [Limit]) -> List<Size> fails Refusal {
     groups[limit.category] = group
   }
 
-  items.map(item => groups.get(item.category) else limits.size)
+  (unlimited, protected) = (limits.size, limits.size + 1)
+  items.map(item => if item.is_protected {
+    protected
+  } else {
+    groups.get(item.category) else unlimited
+  })
 }
 
 fn group_sizes(group_of: [Size], groups: Size) -> List<Size> {

@@ -1,7 +1,7 @@
 // What a caller asks for, and the reasons that it can be refused.
 
 // The numerator may be any whole number. The denominator has to be positive.
-pub data Item { numerator: Int, denominator: Int, category: Text = "" }
+pub data Item { numerator: Int, denominator: Int, category: Text = "", is_protected: Bool = false }
 
 // How many of the items in one category are to be dropped.
 pub data Limit { category: Text, at_least: Int = 0, at_most: Int? = none }

@@ -31,7 +31,7 @@ fn is_permitted(items: [Item], limits: [Limit], dropped: [Size]) -> Bool {
     if limit.at_most is some(most) and count > most { return false }
   }
 
-  dropped.size < items.size
+  dropped.size < items.size and not dropped.any(at => items[at].is_protected)
 }
 
 fn permitted_outcomes(items: [Item], limits: [Limit]) -> List<Outcome> {
@@ -96,12 +96,13 @@ data Large { numerator: Int, denominator: Int }
 type Few<T> = List<T> where it.size <= most_items
 
 type Category = quiz | lab | exam
+data Kind { category: Category, is_protected: Bool }
 
 data Bounds { at_least: Int, at_most: Int? }
   where -1 <= at_least <= 2 and -1 <= (at_most else 0) <= 4
 
-fn item_of(numerator: Int, denominator: Int, category: Category) -> Item {
-  Item { numerator, denominator, category: category.name }
+fn item_of(numerator: Int, denominator: Int, kind: Kind) -> Item {
+  Item { numerator, denominator, category: kind.category.name, is_protected: kind.is_protected }
 }
 
 fn limits_of(bounds: Map<Category, Bounds>) -> List<Limit> {
@@ -111,19 +112,19 @@ fn limits_of(bounds: Map<Category, Bounds>) -> List<Limit> {
 }
 
 test "small items get the model's answers" (
-  drawn: Few<(Small, Category)>,
+  drawn: Few<(Small, Kind)>,
   bounds: Map<Category, Bounds>,
 ) {
-  items = drawn.map(((score, category)) => item_of(score.numerator, score.denominator, category))
+  items = drawn.map(((score, kind)) => item_of(score.numerator, score.denominator, kind))
   expect_agreement(items, [])
   expect_agreement(items, limits_of(bounds))
 }
 
 test "items of any size get the model's answers" (
-  drawn: Few<(Large, Category)>,
+  drawn: Few<(Large, Kind)>,
   bounds: Map<Category, Bounds>,
 ) {
-  items = drawn.map(((score, category)) => item_of(score.numerator, score.denominator, category))
+  items = drawn.map(((score, kind)) => item_of(score.numerator, score.denominator, kind))
   expect_agreement(items, [])
   expect_agreement(items, limits_of(bounds))
 }
@@ -136,12 +137,14 @@ test "full lists under tight limits get the model's answers" {
     largest = [2, 5, 100, huge][rng.below(4)]
     var items = List<Item>()
     for _ in 0..most_items {
-      items.push(item_of(rng.below(largest), 1 + rng.below(largest), Category.all[rng.below(3)]))
+      kind = Kind { category: Category.all[rng.below(3)], is_protected: rng.below(6) == 0 }
+      items.push(item_of(rng.below(largest), 1 + rng.below(largest), kind))
     }
 
     var limits = List<Limit>()
     for category in ["quiz", "lab"] {
-      at_least = rng.below(items.count(item => item.category == category) / 2 + 1)
+      droppable = items.count(item => item.category == category and not item.is_protected)
+      at_least = rng.below(droppable / 2 + 1)
       limits.push(Limit { category, at_least, at_most: at_least + rng.below(3) })
     }
 
