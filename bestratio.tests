@@ -122,3 +122,21 @@ test "a request that would have to drop a protected item is refused" {
     "quiz"
   )
 }
+
+fn shown(rows: [Range]) -> List<Text> { rows.map(row => "{row.drops}: {row.lowest} {row.highest}") }
+
+test "the table has both ends for each number of drops" {
+  rows = ranges([item(80, 100), item(1, 20), item(20, 100)])
+  expect shown(rows) == ["0: 101/220 101/220", "1: 7/40 27/40", "2: 1/20 4/5"]
+}
+
+test "the table leaves out the numbers of drops that aren't permitted" {
+  limits = [Limit { category: "lab", at_least: 1, at_most: 1 }]
+  expect shown(ranges(protecting(term, [0, 1]), limits)) == ["1: 7/20 3/8", "2: 3/10 1/3"]
+}
+
+test "the table is refused when no number of drops would be accepted" {
+  expect ranges([]) fails :nothing_to_keep
+  expect ranges([item(1, 0)]) fails :denominator_not_positive(0)
+  expect ranges(term, [Limit { category: "lab", at_least: 3 }]) fails :limit_cannot_be_met("lab")
+}

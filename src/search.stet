@@ -7,10 +7,18 @@ import ./quotas { Quotas }
 import ./ratio { Totals }
 import ./request { Goal, Item }
 
-// Returns whether each item is dropped.
-pub fn best_drops(items: [Item], quotas: Quotas, count: Int, goal: Goal) -> List<Bool> {
-  start = Totals { numerator: 0, denominator: 1 }
-  var trial = kept_totals(items, select(items, quotas, count, goal, start))
+pub const no_guess = Totals { numerator: 0, denominator: 1 }
+
+// Returns whether each item is dropped. A guess that's near the best ratio saves some rounds, but
+// any guess gives the same answer.
+pub fn best_drops(
+  items: [Item],
+  quotas: Quotas,
+  count: Int,
+  goal: Goal,
+  guess: Totals,
+) -> List<Bool> {
+  var trial = kept_totals(items, select(items, quotas, count, goal, guess))
   loop {
     is_dropped = select(items, quotas, count, goal, trial)
     reached = kept_totals(items, is_dropped)

@@ -65,9 +65,14 @@ fn has_ratio(outcome: Outcome, ratio: bestratio.Ratio) -> Bool {
     and ratio.numerator.gcd(ratio.denominator) == 1
 }
 
-// Tries both goals and every number of drops, including one too few and one too many.
 fn expect_agreement(items: [Item], limits: [Limit]) {
   outcomes = permitted_outcomes(items, limits)
+  expect_same_choices(items, limits, outcomes)
+  expect_same_table(items, limits, outcomes)
+}
+
+// Tries both goals and every number of drops, including one too few and one too many.
+fn expect_same_choices(items: [Item], limits: [Limit], outcomes: [Outcome]) {
   for goal in Goal.all {
     for drops in -1..=items.size {
       best = first_best(outcomes, drops, goal) else {
@@ -80,6 +85,21 @@ fn expect_agreement(items: [Item], limits: [Limit]) {
       expect choice.numerator == best.numerator and choice.denominator == best.denominator
       expect has_ratio(best, choice.ratio)
     }
+  }
+}
+
+fn expect_same_table(items: [Item], limits: [Limit], outcomes: [Outcome]) {
+  if outcomes.is_empty() {
+    expect bestratio.ranges(items, limits) fails _
+    return
+  }
+
+  rows = bestratio.ranges(items, limits)
+  counts = Set.of(outcomes.map(outcome => outcome.dropped.size)).keys().sorted()
+  expect rows.map(row => row.drops) == counts
+  for row in rows {
+    expect first_best(outcomes, row.drops, :lowest) is some(low) and has_ratio(low, row.lowest)
+    expect first_best(outcomes, row.drops, :highest) is some(high) and has_ratio(high, row.highest)
   }
 }
 
