@@ -13,3 +13,10 @@
 5. A tie is settled by the order of my items, and never by rounding.
 6. The ratio that I'm told is exactly that of the kept items.
 7. The table gives the true highest and lowest ratio for every number of drops that's permitted, and for no other.
+
+## Other rules
+- Categories match byte for byte, so "Quiz" isn't "quiz".
+- An item with no category is in the category "", which can have a limit like any other.
+- A limit may name a category that has no items, so one set of limits serves a whole term. It's refused only if it demands a drop, or has a negative `at_most`.
+- A negative `at_least` asks for nothing, as 0 does.
+- The requested number is dropped even where dropping fewer would give a better ratio.

@@ -1,2 +1,51 @@
 # bestratio
-Chooses which items to drop so that the ratio of two totals is as high or as low as possible.
+Chooses which items to drop so that the ratio of two totals is as high or as low as possible, with protected items and limits per category. Dropping a student's lowest percentage doesn't always give the best grade, since assignments carry different points. This finds what does, in exact fractions.
+
+Add it to a program with `stet add PATH/TO/THIS/FOLDER school/bestratio`.
+
+```stet
+import school/bestratio { Item, Limit }
+
+fn main() {
+  marks = [
+    Item { numerator: 1, denominator: 20, category: "quiz" },
+    Item { numerator: 20, denominator: 100, category: "essay" },
+    Item { numerator: 80, denominator: 100, is_protected: true },
+  ]
+
+  // The quiz has the lowest percentage, but dropping the essay helps more.
+  best = bestratio.choose(marks, 1)
+  Console.print("{best.dropped} {best.ratio}")  // [1] 27/40
+
+  limited = bestratio.choose(marks, 1, [Limit { category: "essay", at_most: 0 }])
+  Console.print("{limited.dropped} {limited.ratio}")  // [0] 1/2
+
+  for row in bestratio.ranges(marks) {
+    Console.print("{row.drops}: {row.lowest} to {row.highest}")  // The second is 1: 1/2 to 27/40
+  }
+}
+```
+
+demo/main.stet is a small gradebook to start from.
+
+## The calls
+| Call | What it returns |
+|-|-|
+| `choose(items, drops, limits = [], goal = :highest)` | A `Choice`. `kept` and `dropped` are positions in `items`, from 0, in ascending order. `numerator` and `denominator` are the kept totals, and `ratio` is that fraction in lowest terms. The other goal is `:lowest`. |
+| `ranges(items, limits = [])` | A `Range` for each number of drops that's permitted, from the fewest to the most, with its `drops` and the `lowest` and `highest` ratio. |
+
+- An `Item` has a `numerator`, which may be negative, and a positive `denominator`. It may have a `category`, and `is_protected`.
+- A `Limit` says that `at_least` and `at_most` so many items of a `category` are dropped. Either can be left out, and a category with no limit may lose any number.
+- A `Ratio` has a `numerator` and a `denominator`, and prints as `27/40`. Compare two by `==` or `is_below`.
+- If choices tie, earlier items are dropped: at the first item where two equally good choices differ, you get the one that drops it.
+
+Both calls fail with a `Refusal`, which prints as a sentence. If several apply, you get the first.
+
+| Refusal | When |
+|-|-|
+| `:denominator_not_positive(position)` | An item's denominator is 0 or less. |
+| `:totals_too_large` | The denominators, or the numerators without their signs, add up to more than 2^63 - 1. |
+| `:repeated_limit(category)` | Two limits name the same category. |
+| `:limit_cannot_be_met(category)` | No number of the category's unprotected items is within its limit. |
+| `:nothing_to_keep` | There are no items, or the limits would drop them all. |
+| `:too_few_drops(fewest)`, `:too_many_drops(most)` | `choose` was asked for a number that isn't permitted. At least one item is always kept. |
