@@ -1,0 +1,72 @@
+// Runs the package on inputs that are far too long for the model, with totals near their limit.
+import bestratio { Choice, Goal, Item, Limit }
+import random
+
+const categories = 1000
+
+type Wrong { what: Text }
+
+fn confirm(is_right: Bool, what: Str) {
+  if not is_right { fail Wrong { what } }
+}
+
+fn random_items(size: Size) -> List<Item> {
+  largest = Int.max_value() / size
+  var rng = random.new(1), items = List<Item>()
+  for _ in 0..size {
+    items.push(Item {
+      numerator: rng.below(largest) - largest / 4,
+      denominator: 1 + rng.below(largest),
+      category: "{rng.below(categories)}",
+      is_protected: rng.below(20) == 0,
+    })
+  }
+
+  items
+}
+
+// How much keeping the item pulls the choice's ratio toward the goal.
+fn pull(item: Item, choice: Choice, goal: Goal) -> i128 {
+  up = i128(item.numerator) * choice.denominator - i128(item.denominator) * choice.numerator
+  if goal == :highest { up } else { -up }
+}
+
+// If no permitted swap of a dropped item for a kept one helps, then no other choice does.
+fn confirm_best(items: [Item], drops: Int, limit: Int, goal: Goal) {
+  limits = List.filled_by(categories, n => Limit { category: "{n}", at_most: limit })
+  choice = bestratio.choose(items, drops, limits, goal)
+  confirm(choice.dropped.size == drops and choice.kept.size == items.size - drops, "the counts")
+  confirm(choice.numerator == choice.kept.sum(at => items[at].numerator), "the numerator")
+  confirm(choice.denominator == choice.kept.sum(at => items[at].denominator), "the denominator")
+  confirm(not choice.dropped.any(at => items[at].is_protected), "a protected item")
+
+  var counts = Map<Text, Int>(), strongest = Map<Text, i128>()
+  for at in choice.dropped {
+    counts.increment(items[at].category)
+    edit top = strongest.get_or_insert(items[at].category, i128.min_value())
+    top = max(top, pull(items[at], choice, goal))
+  }
+
+  confirm(counts.all((_, count) => count <= limit), "a limit")
+  overall = strongest.values().max() else i128.min_value()
+  for at in choice.kept {
+    item = items[at]
+    rival = if counts.get(item.category) == limit { strongest[item.category] } else { overall }
+    confirm(item.is_protected or pull(item, choice, goal) >= rival, "the ratio")
+  }
+}
+
+fn confirm_table(items: [Item]) {
+  rows = bestratio.ranges(items)
+  confirm(rows.size == items.count(item => not item.is_protected) + 1, "the number of rows")
+  for drops in 0..rows.size by 97 {
+    confirm(rows[drops].lowest == bestratio.choose(items, drops, goal: :lowest).ratio, "a lowest")
+    confirm(rows[drops].highest == bestratio.choose(items, drops).ratio, "a highest")
+  }
+}
+
+fn main() {
+  items = random_items(1_000_000)
+  for goal in Goal.all { confirm_best(items, 400_000, 410, goal) }
+  confirm_table(random_items(2000))
+}
