@@ -14,11 +14,15 @@ pub Ratio is Shown {
 }
 
 pub fn Totals.ratio(self) -> Ratio {
+  claim result.numerator * @denominator == @numerator * result.denominator
+
   divisor = @numerator.gcd(@denominator)
   Ratio { numerator: @numerator / divisor, denominator: @denominator / divisor }
 }
 
 // Whether this ratio is less than the other, however small the difference is.
 pub fn Ratio.is_below(self, other: Ratio) -> Bool {
+  claim result == (@numerator * other.denominator < other.numerator * @denominator)
+
   i128(@numerator) * other.denominator < i128(other.numerator) * @denominator
 }

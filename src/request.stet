@@ -1,4 +1,5 @@
 // What a caller asks for, and the reasons that it can be refused.
+import ./rules { are_valid }
 
 // The numerator may be any whole number. The denominator has to be positive.
 pub data Item { numerator: Int, denominator: Int, category: Text = "", is_protected: Bool = false }
@@ -39,6 +40,8 @@ pub Refusal is Shown {
 // Refuses items unless every selection of them has totals that fit in an Int. Numerators are added
 // without their signs, since the item that would cancel a large one may be dropped.
 pub fn check_items(items: [Item]) fails Refusal {
+  claim succeeds == are_valid(items)
+
   if items.find_where(item => item.denominator <= 0) is some(at) {
     fail :denominator_not_positive(at)
   }

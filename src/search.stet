@@ -6,6 +6,7 @@
 import ./quotas { Quotas }
 import ./ratio { Totals }
 import ./request { Goal, Item }
+import ./rules { kept_denominator, kept_numerator }
 
 pub const no_guess = Totals { numerator: 0, denominator: 1 }
 
@@ -31,6 +32,9 @@ pub fn best_drops(
 }
 
 pub fn kept_totals(items: [Item], is_dropped: [Bool]) -> Totals {
+  claim result.numerator == kept_numerator(items, is_dropped)
+  claim result.denominator == kept_denominator(items, is_dropped)
+
   var numerator = 0, denominator = 0
   for at, item in items {
     if not is_dropped[at] {

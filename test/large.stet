@@ -6,6 +6,10 @@ const categories = 1000
 
 type Wrong { what: Text }
 
+Wrong is Shown {
+  fn text(self) -> Text { "got {@what} wrong" }
+}
+
 fn confirm(is_right: Bool, what: Str) {
   if not is_right { fail Wrong { what } }
 }

@@ -1,0 +1,23 @@
+// The terms that the package's claims are written in. They follow the spec, and are never compiled.
+//
+// A choice is a list of marks, one for each item, which is true if that item is dropped.
+import ./request { Item }
+
+pub spec fn is_marked(marks: [Bool], at: Int) -> Bool { 0 <= at < marks.size and marks[at] }
+
+pub spec fn count_marked(marks: [Bool]) -> Int { marks.count(mark => mark) }
+
+pub spec fn kept_numerator(items: [Item], marks: [Bool]) -> Int {
+  range_list(0, items.size).sum(at => if is_marked(marks, at) { 0 } else { items[at].numerator })
+}
+
+pub spec fn kept_denominator(items: [Item], marks: [Bool]) -> Int {
+  range_list(0, items.size).sum(at => if is_marked(marks, at) { 0 } else { items[at].denominator })
+}
+
+// The denominators are positive, and neither total is too large for an Int.
+pub spec fn are_valid(items: [Item]) -> Bool {
+  (every item in items { item.denominator > 0 })
+    and items.sum(item => max(item.numerator, -item.numerator)) <= Int.max_value()
+    and items.sum(item => item.denominator) <= Int.max_value()
+}
