@@ -1,5 +1,8 @@
 // Which choices of drops are permitted, and the cheapest of them.
+part proofs/counting
+
 import ./request { Item, Limit, Refusal }
+import ./rules { count_marked, is_marked }
 
 // How many of one group's items can be dropped.
 data Quota { least: Size, most: Size }
@@ -13,9 +16,16 @@ pub type Quotas {
   pub readonly fewest: Size,
   pub readonly most: Size,
 }
+  claim every group in @group_of { group < @quotas.size }
+  claim every group, quota in @quotas { quota.least <= quota.most <= group_size(@group_of, group) }
+  claim @fewest == @quotas.sum(quota => quota.least)
+  claim @most == min(@quotas.sum(quota => quota.most), @group_of.size - 1)
+  claim @fewest <= @most
 
 // Refuses the limits if they permit no choice at all.
 pub fn Quotas.new(items: [Item], limits: [Limit]) -> Quotas fails Refusal {
+  claim if succeeds { result.size() == items.size }
+
   group_of = assign_groups(items, limits)
   unlimited = limits.size
   sizes = group_sizes(group_of, unlimited + 2)
@@ -34,6 +44,10 @@ pub fn Quotas.new(items: [Item], limits: [Limit]) -> Quotas fails Refusal {
 }
 
 fn assign_groups(items: [Item], limits: [Limit]) -> List<Size> fails Refusal {
+  claim if succeeds {
+    result.size == items.size and every group in result { group < limits.size + 2 }
+  }
+
   var groups = Map<Text, Size>()
   for group, limit in limits {
     if groups.has(limit.category) { fail :repeated_limit(limit.category) }
@@ -49,6 +63,9 @@ fn assign_groups(items: [Item], limits: [Limit]) -> List<Size> fails Refusal {
 }
 
 fn group_sizes(group_of: [Size], groups: Size) -> List<Size> {
+  claim result.size == groups
+  claim every group, size in result { size == group_size(group_of, group) }
+
   var sizes = List.filled(groups, Size(0))
   for group in group_of { sizes[group] += 1 }
   sizes
@@ -65,26 +82,136 @@ fn quota_for(limit: Limit, size: Size) -> Quota? {
 // to the least. Each group first gives up the cheapest items that it must. The drops that are to
 // spare go to the cheapest of the others whose groups have room.
 pub fn Quotas.cheapest(self, costs: [i128], count: Int) -> List<Bool> {
+  proved require costs.size == @size() and @fewest <= count <= @most
+  claim @allows(count, result)
+  claim @no_swap_helps(costs, result)
+
   var is_dropped = List.filled(costs.size, false)
   var taken = List.filled(@quotas.size, 0)
   var spare = count - @fewest
-  for at in cheapest_first(costs) {
+  order = cheapest_first(costs)
+  for step, at in order {
+    invariant is_dropped.size == costs.size and taken.size == @quotas.size
+    invariant every later in step..order.size { not is_dropped[order[later]] }
+    invariant every group, quota in @quotas {
+      taken[group] == marked_in(@group_of, is_dropped, group) and taken[group] <= quota.most
+    }
+
+    invariant spare >= 0
+    invariant spare
+        + range_list(0, @quotas.size).sum(group => max(taken[group], @quotas[group].least))
+      == count
+
+    // An item is passed over only once its group can never take another.
+    invariant every earlier in 0..step {
+      group = @group_of[order[earlier]]
+      is_dropped[order[earlier]]
+        or taken[group] == @quotas[group].most
+        or (spare == 0 and taken[group] >= @quotas[group].least)
+    }
+
+    invariant every later in 0..step {
+      every earlier in 0..later {
+        if is_dropped[order[later]] and not is_dropped[order[earlier]] {
+          (from, to) = (@group_of[order[later]], @group_of[order[earlier]])
+          from != to
+            and (taken[to] == @quotas[to].most
+              or (spare == 0 and taken[from] <= @quotas[from].least))
+        }
+      }
+    }
+
     group = @group_of[at]
     if taken[group] >= @quotas[group].least {
       if spare == 0 or taken[group] == @quotas[group].most { continue }
       spare -= 1
     }
 
+    prove every other in 0..@quotas.size {
+      marked_in(@group_of, is_dropped.with_item_at(at, true), other)
+        == taken[other] + Int(other == group)
+    } by {
+      one_mark_changes(@group_of, is_dropped, at, true, other)
+    }
+
     is_dropped[at] = true
     taken[group] += 1
   }
 
+  prove every at in 0..costs.size {
+    any step in 0..order.size { order[step] == at }
+  }
+
+  prove every group, quota in @quotas {
+    taken[group] == quota.most or (spare == 0 and taken[group] >= quota.least)
+  } by {
+    marks_fit_group(@group_of, is_dropped, group)
+  }
+
+  prove spare == 0
+  proof groups_add_up(@group_of, @quotas.size, is_dropped)
   is_dropped
 }
 
 // Returns the positions in order of cost. The sort is stable, so ties stay in input order.
 fn cheapest_first(costs: [i128]) -> List<Size> {
+  claim result.size == costs.size and every at in result { at < costs.size }
+  claim every at in 0..costs.size {
+    any step in 0..result.size { result[step] == at }
+  }
+
+  claim every later in 0..result.size {
+    every earlier in 0..later { goes_first(costs, result[earlier], result[later]) }
+  }
+
   var order = List.filled_by(costs.size, at => Size(at))
   order.sort_with((a, b) => costs[a] < costs[b])
   order
+}
+
+pub spec fn Quotas.size(self) -> Int { @group_of.size }
+
+// Whether a choice has this many drops, and meets every group's quota.
+pub spec fn Quotas.allows(self, count: Int, marks: [Bool]) -> Bool {
+  marks.size == @size() and count_marked(marks) == count and every group, quota in @quotas {
+    quota.least <= marked_in(@group_of, marks, group) <= quota.most
+  }
+}
+
+// Whether the quotas let a choice keep one item that it drops, and drop another in its place.
+spec fn Quotas.can_swap(self, marks: [Bool], dropped: Int, kept: Int) -> Bool {
+  require 0 <= dropped < @size(), 0 <= kept < @size()
+
+  (from, to) = (@group_of[dropped], @group_of[kept])
+  from == to
+    or (marked_in(@group_of, marks, from) > @quotas[from].least
+      and marked_in(@group_of, marks, to) < @quotas[to].most)
+}
+
+spec fn Quotas.no_swap_helps(self, costs: [i128], marks: [Bool]) -> Bool {
+  require costs.size == @size()
+
+  every dropped in 0..@size() {
+    every kept in 0..@size() {
+      if is_marked(marks, dropped)
+          and not is_marked(marks, kept)
+          and @can_swap(marks, dropped, kept) {
+        goes_first(costs, dropped, kept)
+      }
+    }
+  }
+}
+
+spec fn goes_first(costs: [i128], a: Int, b: Int) -> Bool {
+  require 0 <= a < costs.size, 0 <= b < costs.size
+
+  costs[a] < costs[b] or (costs[a] == costs[b] and a < b)
+}
+
+spec fn group_size(group_of: [Size], group: Int) -> Int {
+  range_list(0, group_of.size).count(at => group_of[at] == group)
+}
+
+spec fn marked_in(group_of: [Size], marks: [Bool], group: Int) -> Int {
+  range_list(0, group_of.size).count(at => is_marked(marks, at) and group_of[at] == group)
 }

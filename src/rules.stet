@@ -5,7 +5,7 @@ import ./request { Item }
 
 pub spec fn is_marked(marks: [Bool], at: Int) -> Bool { 0 <= at < marks.size and marks[at] }
 
-pub spec fn count_marked(marks: [Bool]) -> Int { marks.count(mark => mark) }
+pub spec fn count_marked(marks: [Bool]) -> Int { range_list(0, marks.size).count(at => marks[at]) }
 
 pub spec fn kept_numerator(items: [Item], marks: [Bool]) -> Int {
   range_list(0, items.size).sum(at => if is_marked(marks, at) { 0 } else { items[at].numerator })

@@ -19,6 +19,9 @@ pub fn best_drops(
   goal: Goal,
   guess: Totals,
 ) -> List<Bool> {
+  proved require items.size == quotas.size() and quotas.fewest <= count <= quotas.most
+  claim quotas.allows(count, result)
+
   var trial = kept_totals(items, select(items, quotas, count, goal, guess))
   loop {
     is_dropped = select(items, quotas, count, goal, trial)
@@ -48,6 +51,9 @@ pub fn kept_totals(items: [Item], is_dropped: [Bool]) -> Totals {
 
 // Drops the items that have the least surplus over the trial ratio.
 fn select(items: [Item], quotas: Quotas, count: Int, goal: Goal, trial: Totals) -> List<Bool> {
+  proved require items.size == quotas.size() and quotas.fewest <= count <= quotas.most
+  claim quotas.allows(count, result)
+
   quotas.cheapest(items.map(item => surplus(item.numerator, item.denominator, goal, trial)), count)
 }
 
