@@ -1,8 +1,8 @@
 // Which choices of drops are permitted, and the cheapest of them.
-part proofs/counting
+part proofs/counting, proofs/exchange
 
 import ./request { Item, Limit, Refusal }
-import ./rules { count_marked, is_marked }
+import ./rules { count_marked, drops_earlier, is_marked }
 
 // How many of one group's items can be dropped.
 data Quota { least: Size, most: Size }
@@ -84,7 +84,9 @@ fn quota_for(limit: Limit, size: Size) -> Quota? {
 pub fn Quotas.cheapest(self, costs: [i128], count: Int) -> List<Bool> {
   proved require costs.size == @size() and @fewest <= count <= @most
   claim @allows(count, result)
-  claim @no_swap_helps(costs, result)
+  claim every other: List<Bool> {
+    if @allows(count, other) { is_as_cheap(costs, result, other) }
+  }
 
   var is_dropped = List.filled(costs.size, false)
   var taken = List.filled(@quotas.size, 0)
@@ -150,6 +152,17 @@ pub fn Quotas.cheapest(self, costs: [i128], count: Int) -> List<Bool> {
 
   prove spare == 0
   proof groups_add_up(@group_of, @quotas.size, is_dropped)
+  prove @allows(count, is_dropped)
+  prove @no_swap_helps(costs, is_dropped)
+  prove every other: List<Bool> {
+    if @allows(count, other) { is_as_cheap(costs, is_dropped, other) }
+  } by {
+    @is_no_dearer(costs, count, is_dropped, other)
+    if total_cost(costs, is_dropped) == total_cost(costs, other) {
+      @wins_ties(costs, count, is_dropped, other)
+    }
+  }
+
   is_dropped
 }
 
@@ -176,6 +189,16 @@ pub spec fn Quotas.allows(self, count: Int, marks: [Bool]) -> Bool {
   marks.size == @size() and count_marked(marks) == count and every group, quota in @quotas {
     quota.least <= marked_in(@group_of, marks, group) <= quota.most
   }
+}
+
+pub spec fn total_cost(costs: [i128], marks: [Bool]) -> Int {
+  range_list(0, costs.size).sum(at => if is_marked(marks, at) { costs[at] } else { 0 })
+}
+
+// Whether `a` costs less than `b`, or costs the same and wins the tie.
+pub spec fn is_as_cheap(costs: [i128], a: [Bool], b: [Bool]) -> Bool {
+  total_cost(costs, a) < total_cost(costs, b)
+    or (total_cost(costs, a) == total_cost(costs, b) and drops_earlier(a, b))
 }
 
 // Whether the quotas let a choice keep one item that it drops, and drop another in its place.

@@ -21,3 +21,12 @@ pub spec fn are_valid(items: [Item]) -> Bool {
     and items.sum(item => max(item.numerator, -item.numerator)) <= Int.max_value()
     and items.sum(item => item.denominator) <= Int.max_value()
 }
+
+// The rule for ties: if the choices differ, then `a` drops the first item on which they do.
+pub spec fn drops_earlier(a: [Bool], b: [Bool]) -> Bool {
+  every at in 0..b.size {
+    if b[at] and not is_marked(a, at) {
+      any earlier in 0..at { is_marked(a, earlier) and not b[earlier] }
+    }
+  }
+}
