@@ -1,7 +1,7 @@
 // The terms that the package's claims are written in. They follow the spec, and are never compiled.
 //
 // A choice is a list of marks, one for each item, which is true if that item is dropped.
-import ./request { Item }
+import ./request { Goal, Item }
 
 pub spec fn is_marked(marks: [Bool], at: Int) -> Bool { 0 <= at < marks.size and marks[at] }
 
@@ -20,6 +20,18 @@ pub spec fn are_valid(items: [Item]) -> Bool {
   (every item in items { item.denominator > 0 })
     and items.sum(item => max(item.numerator, -item.numerator)) <= Int.max_value()
     and items.sum(item => item.denominator) <= Int.max_value()
+}
+
+// Whether `a` gives a better ratio than `b`, or gives the same one and wins the tie. The ratios are
+// compared by multiplying each numerator by the other denominator.
+pub spec fn is_preferred(items: [Item], goal: Goal, a: [Bool], b: [Bool]) -> Bool {
+  left = kept_numerator(items, a) * kept_denominator(items, b)
+  right = kept_numerator(items, b) * kept_denominator(items, a)
+  if left == right { return drops_earlier(a, b) }
+  match goal {
+    :highest => left > right
+    :lowest => left < right
+  }
 }
 
 // The rule for ties: if the choices differ, then `a` drops the first item on which they do.

@@ -3,10 +3,12 @@
 // Kept items beat a trial ratio exactly when their surpluses over it add up to more than zero, and
 // dropping the smallest surpluses makes that sum as large as it can be. So each round selects
 // against the ratio that the last round reached, until one fails to beat it.
-import ./quotas { Quotas }
+part proofs/search
+
+import ./quotas { Quotas, total_cost }
 import ./ratio { Totals }
 import ./request { Goal, Item }
-import ./rules { kept_denominator, kept_numerator }
+import ./rules { drops_earlier, is_marked, is_preferred, kept_denominator, kept_numerator }
 
 pub const no_guess = Totals { numerator: 0, denominator: 1 }
 
@@ -21,16 +23,34 @@ pub fn best_drops(
 ) -> List<Bool> {
   proved require items.size == quotas.size() and quotas.fewest <= count <= quotas.most
   claim quotas.allows(count, result)
+  claim every other: List<Bool> {
+    if quotas.allows(count, other) { is_preferred(items, goal, result, other) }
+  }
 
-  var trial = kept_totals(items, select(items, quotas, count, goal, guess))
+  first = select(items, quotas, count, goal, guess)
+  var trial = kept_totals(items, first)
+  spec var previous = first
   loop {
+    invariant quotas.allows(count, previous) and kept_surplus(items, previous, goal, trial) == 0
+
     is_dropped = select(items, quotas, count, goal, trial)
     reached = kept_totals(items, is_dropped)
 
     // The last round's choice has this ratio too, but only a selection against the best ratio sees
     // all of the ties, so this is the one to return.
-    if surplus(reached.numerator, reached.denominator, goal, trial) <= 0 { return is_dropped }
+    if surplus(reached.numerator, reached.denominator, goal, trial) <= 0 {
+      prove keeps_as_much(items, goal, trial, is_dropped, previous)
+      prove every other: List<Bool> {
+        if quotas.allows(count, other) { is_preferred(items, goal, is_dropped, other) }
+      } by {
+        no_surplus_settles_it(items, goal, trial, is_dropped, other)
+      }
+
+      return is_dropped
+    }
+
     trial = reached
+    spec previous = is_dropped
   }
 }
 
@@ -53,12 +73,26 @@ pub fn kept_totals(items: [Item], is_dropped: [Bool]) -> Totals {
 fn select(items: [Item], quotas: Quotas, count: Int, goal: Goal, trial: Totals) -> List<Bool> {
   proved require items.size == quotas.size() and quotas.fewest <= count <= quotas.most
   claim quotas.allows(count, result)
+  claim every other: List<Bool> {
+    if quotas.allows(count, other) { keeps_as_much(items, goal, trial, result, other) }
+  }
 
-  quotas.cheapest(items.map(item => surplus(item.numerator, item.denominator, goal, trial)), count)
+  costs = items.map(item => surplus(item.numerator, item.denominator, goal, trial))
+  is_dropped = quotas.cheapest(costs, count)
+  prove every other: List<Bool> {
+    if quotas.allows(count, other) { keeps_as_much(items, goal, trial, is_dropped, other) }
+  } by {
+    surplus_is_shared(items, costs, is_dropped, goal, trial)
+    surplus_is_shared(items, costs, other, goal, trial)
+  }
+
+  is_dropped
 }
 
 // How far a numerator is past what the trial ratio would give for its denominator, in the goal's
 // direction. It's multiplied by the trial's denominator, which makes it a whole number.
 fn surplus(numerator: Int, denominator: Int, goal: Goal, trial: Totals) -> i128 {
+  claim result == exact_surplus(numerator, denominator, goal, trial)
+
   goal.sign * (i128(numerator) * trial.denominator - i128(denominator) * trial.numerator)
 }

@@ -1,0 +1,66 @@
+// Lemmas that connect surpluses to ratios.
+part of search
+
+// The surplus of all the items that a choice keeps.
+spec fn kept_surplus(items: [Item], marks: [Bool], goal: Goal, trial: Totals) -> Int {
+  exact_surplus(kept_numerator(items, marks), kept_denominator(items, marks), goal, trial)
+}
+
+spec fn exact_surplus(numerator: Int, denominator: Int, goal: Goal, trial: Totals) -> Int {
+  above = numerator * trial.denominator - denominator * trial.numerator
+  if goal == :highest { above } else { -above }
+}
+
+// Whether `a` keeps more surplus than `b`, or keeps the same and wins the tie.
+spec fn keeps_as_much(items: [Item], goal: Goal, trial: Totals, a: [Bool], b: [Bool]) -> Bool {
+  lead = kept_surplus(items, a, goal, trial) - kept_surplus(items, b, goal, trial)
+  lead > 0 or (lead == 0 and drops_earlier(a, b))
+}
+
+// Whatever surplus isn't dropped is kept.
+proof fn surplus_is_shared(items: [Item], costs: [i128], marks: [Bool], goal: Goal, trial: Totals) {
+  require costs.size == items.size
+  require every at, item in items {
+    costs[at] == exact_surplus(item.numerator, item.denominator, goal, trial)
+  }
+
+  decreases items.size
+  claim kept_surplus(items, marks, goal, trial) + total_cost(costs, marks) == costs.sum()
+
+  if items.size == 0 { return }
+  last = items.size - 1
+  surplus_is_shared(items[..last], costs[..last], marks, goal, trial)
+  weight = Int(not is_marked(marks, last))
+  prove kept_numerator(items, marks)
+    == kept_numerator(items[..last], marks) + weight * items[last].numerator
+  prove kept_denominator(items, marks)
+    == kept_denominator(items[..last], marks) + weight * items[last].denominator
+  prove total_cost(costs, marks) == total_cost(costs[..last], marks) + (1 - weight) * costs[last]
+}
+
+// If `best` has just the trial's ratio, then comparing surpluses with it is comparing ratios.
+proof fn no_surplus_settles_it(
+  items: [Item],
+  goal: Goal,
+  trial: Totals,
+  best: [Bool],
+  other: [Bool],
+) {
+  require kept_denominator(items, best) > 0, kept_surplus(items, best, goal, trial) == 0
+  require keeps_as_much(items, goal, trial, best, other)
+  claim is_preferred(items, goal, best, other)
+
+  (numerator, denominator) = (kept_numerator(items, best), kept_denominator(items, best))
+  (above, below) = (kept_numerator(items, other), kept_denominator(items, other))
+  equal_fractions_compare_alike(
+    numerator, denominator, trial.numerator, trial.denominator, above, below,
+  )
+}
+
+// If a/b equals c/d, then x/y is on the same side of both.
+proof fn equal_fractions_compare_alike(a: Int, b: Int, c: Int, d: Int, x: Int, y: Int) {
+  require b > 0, d > 0, a * d == b * c
+  claim (x * b < a * y) == (x * d < y * c) and (x * b > a * y) == (x * d > y * c)
+
+  prove (x * b - a * y) * d == (x * d - y * c) * b
+}
