@@ -1,8 +1,11 @@
 // Which choices of drops are permitted, and the cheapest of them.
-part proofs/counting, proofs/exchange
+part proofs/counting, proofs/exchange, proofs/groups
 
 import ./request { Item, Limit, Refusal }
-import ./rules { count_marked, drops_earlier, is_marked }
+import ./rules {
+  count_marked, dropped_from, drops_earlier, has_repeats, is_marked, is_permitted, is_within,
+  keeps_protected, meets_limits,
+}
 
 // How many of one group's items can be dropped.
 data Quota { least: Size, most: Size }
@@ -24,7 +27,21 @@ pub type Quotas {
 
 // Refuses the limits if they permit no choice at all.
 pub fn Quotas.new(items: [Item], limits: [Limit]) -> Quotas fails Refusal {
-  claim if succeeds { result.size() == items.size }
+  claim if succeeds {
+    result.size() == items.size and result.most < items.size and not has_repeats(limits)
+  }
+
+  claim if succeeds {
+    every marks: List<Bool> {
+      count = count_marked(marks)
+      is_permitted(items, limits, marks)
+        == (result.allows(count, marks) and result.fewest <= count <= result.most)
+    }
+  }
+
+  claim if fails {
+    has_repeats(limits) or every marks: List<Bool> { not is_permitted(items, limits, marks) }
+  }
 
   group_of = assign_groups(items, limits)
   unlimited = limits.size
@@ -32,11 +49,43 @@ pub fn Quotas.new(items: [Item], limits: [Limit]) -> Quotas fails Refusal {
 
   var quotas = List<Quota>()
   for group, limit in limits {
+    invariant quotas.size == group
+    invariant every earlier, quota in quotas {
+      quota.least <= quota.most and is_quota_for(quota, limits[earlier], sizes[earlier])
+    }
+
+    prove every marks: List<Bool> {
+      if is_permitted(items, limits, marks) {
+        is_within(limit, marked_in(group_of, marks, group))
+          and 0 <= marked_in(group_of, marks, group) <= sizes[group]
+      }
+    } by {
+      group_is_category(items, limits, group_of, marks, group)
+    }
+
     quotas.push(quota_for(limit, sizes[group]) else fail :limit_cannot_be_met(limit.category))
   }
 
   quotas.push(Quota { least: 0, most: sizes[unlimited] })
   quotas.push(Quota { least: 0, most: 0 })
+
+  prove are_quotas_for(quotas, limits, group_of)
+  prove every marks: List<Bool> {
+    if marks.size == items.size {
+      meets_quotas(quotas, group_of, marks)
+        == (keeps_protected(items, marks) and meets_limits(items, limits, marks))
+    }
+  } by {
+    quotas_match_limits(items, limits, group_of, quotas, marks)
+  }
+
+  prove every marks: List<Bool> {
+    if is_permitted(items, limits, marks) {
+      quotas.sum(quota => quota.least) <= count_marked(marks) <= quotas.sum(quota => quota.most)
+    }
+  } by {
+    quotas_bound_the_count(quotas, group_of, marks)
+  }
 
   fewest = quotas.sum(quota => quota.least)
   if fewest >= items.size { fail :nothing_to_keep }
@@ -44,12 +93,16 @@ pub fn Quotas.new(items: [Item], limits: [Limit]) -> Quotas fails Refusal {
 }
 
 fn assign_groups(items: [Item], limits: [Limit]) -> List<Size> fails Refusal {
-  claim if succeeds {
-    result.size == items.size and every group in result { group < limits.size + 2 }
-  }
+  claim fails == has_repeats(limits)
+  claim if succeeds { is_grouping(items, limits, result) }
 
   var groups = Map<Text, Size>()
   for group, limit in limits {
+    invariant every earlier in 0..group { groups.get(limits[earlier].category) == earlier }
+    invariant every category, earlier in groups {
+      earlier < group and limits[earlier].category == category
+    }
+
     if groups.has(limit.category) { fail :repeated_limit(limit.category) }
     groups[limit.category] = group
   }
@@ -186,8 +239,12 @@ pub spec fn Quotas.size(self) -> Int { @group_of.size }
 
 // Whether a choice has this many drops, and meets every group's quota.
 pub spec fn Quotas.allows(self, count: Int, marks: [Bool]) -> Bool {
-  marks.size == @size() and count_marked(marks) == count and every group, quota in @quotas {
-    quota.least <= marked_in(@group_of, marks, group) <= quota.most
+  marks.size == @size() and count_marked(marks) == count and meets_quotas(@quotas, @group_of, marks)
+}
+
+spec fn meets_quotas(quotas: [Quota], group_of: [Size], marks: [Bool]) -> Bool {
+  every group, quota in quotas {
+    quota.least <= marked_in(group_of, marks, group) <= quota.most
   }
 }
 

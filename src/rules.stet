@@ -1,7 +1,7 @@
 // The terms that the package's claims are written in. They follow the spec, and are never compiled.
 //
 // A choice is a list of marks, one for each item, which is true if that item is dropped.
-import ./request { Goal, Item }
+import ./request { Goal, Item, Limit }
 
 pub spec fn is_marked(marks: [Bool], at: Int) -> Bool { 0 <= at < marks.size and marks[at] }
 
@@ -20,6 +20,36 @@ pub spec fn are_valid(items: [Item]) -> Bool {
   (every item in items { item.denominator > 0 })
     and items.sum(item => max(item.numerator, -item.numerator)) <= Int.max_value()
     and items.sum(item => item.denominator) <= Int.max_value()
+}
+
+pub spec fn has_repeats(limits: [Limit]) -> Bool {
+  any later in 0..limits.size {
+    any earlier in 0..later { limits[earlier].category == limits[later].category }
+  }
+}
+
+// A choice has to keep something, or it would have no ratio.
+pub spec fn is_permitted(items: [Item], limits: [Limit], marks: [Bool]) -> Bool {
+  marks.size == items.size
+    and count_marked(marks) < items.size
+    and keeps_protected(items, marks)
+    and meets_limits(items, limits, marks)
+}
+
+pub spec fn keeps_protected(items: [Item], marks: [Bool]) -> Bool {
+  every at, item in items { not (item.is_protected and is_marked(marks, at)) }
+}
+
+pub spec fn meets_limits(items: [Item], limits: [Limit], marks: [Bool]) -> Bool {
+  every limit in limits { is_within(limit, dropped_from(items, marks, limit.category)) }
+}
+
+pub spec fn is_within(limit: Limit, count: Int) -> Bool {
+  count >= limit.at_least and if limit.at_most is some(most) { count <= most } else { true }
+}
+
+pub spec fn dropped_from(items: [Item], marks: [Bool], category: Str) -> Int {
+  range_list(0, items.size).count(at => is_marked(marks, at) and items[at].category == category)
 }
 
 // Whether `a` gives a better ratio than `b`, or gives the same one and wins the tie. The ratios are

@@ -1,0 +1,80 @@
+// Why meeting the groups' quotas is the same as keeping the protected items and meeting the limits.
+part of quotas
+
+// Whether each item is in the group that its category and its protection call for.
+spec fn is_grouping(items: [Item], limits: [Limit], group_of: [Size]) -> Bool {
+  group_of.size == items.size
+    and (every group in group_of { group < limits.size + 2 })
+    and (every at, item in items { (group_of[at] == limits.size + 1) == item.is_protected })
+    and every at, item in items {
+      every group, limit in limits {
+        (group_of[at] == group) == (not item.is_protected and item.category == limit.category)
+      }
+    }
+}
+
+// Whether a quota allows the same numbers of drops from a group of this size as a limit does.
+spec fn is_quota_for(quota: Quota, limit: Limit, size: Int) -> Bool {
+  quota.least == max(limit.at_least, 0)
+    and quota.most == if limit.at_most is some(most) { min(most, size) } else { size }
+}
+
+spec fn are_quotas_for(quotas: [Quota], limits: [Limit], group_of: [Size]) -> Bool {
+  (unlimited, protected) = (limits.size, limits.size + 1)
+  quotas.size == limits.size + 2
+    and (every group, limit in limits {
+      is_quota_for(quotas[group], limit, group_size(group_of, group))
+    })
+    and quotas[unlimited].least == 0
+    and quotas[unlimited].most == group_size(group_of, unlimited)
+    and quotas[protected].least == 0
+    and quotas[protected].most == 0
+}
+
+proof fn group_is_category(
+  items: [Item],
+  limits: [Limit],
+  group_of: [Size],
+  marks: [Bool],
+  group: Int,
+) {
+  require is_grouping(items, limits, group_of), marks.size == items.size, 0 <= group < limits.size
+  claim if keeps_protected(items, marks) {
+    marked_in(group_of, marks, group) == dropped_from(items, marks, limits[group].category)
+  }
+
+  claim 0 <= marked_in(group_of, marks, group) <= group_size(group_of, group)
+}
+
+proof fn quotas_match_limits(
+  items: [Item],
+  limits: [Limit],
+  group_of: [Size],
+  quotas: [Quota],
+  marks: [Bool],
+) {
+  require is_grouping(items, limits, group_of), are_quotas_for(quotas, limits, group_of)
+  require marks.size == items.size
+  claim meets_quotas(quotas, group_of, marks)
+    == (keeps_protected(items, marks) and meets_limits(items, limits, marks))
+
+  prove keeps_protected(items, marks) == (marked_in(group_of, marks, limits.size + 1) == 0)
+
+  marks_fit_group(group_of, marks, limits.size)
+  if keeps_protected(items, marks) {
+    prove every group, limit in limits {
+      (quotas[group].least <= marked_in(group_of, marks, group) <= quotas[group].most)
+        == is_within(limit, dropped_from(items, marks, limit.category))
+    } by {
+      group_is_category(items, limits, group_of, marks, group)
+    }
+  }
+}
+
+proof fn quotas_bound_the_count(quotas: [Quota], group_of: [Size], marks: [Bool]) {
+  require marks.size == group_of.size, every group in group_of { group < quotas.size }
+  require meets_quotas(quotas, group_of, marks)
+  claim quotas.sum(quota => quota.least) <= count_marked(marks) <= quotas.sum(quota => quota.most)
+
+  groups_add_up(group_of, quotas.size, marks)
+}
