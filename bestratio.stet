@@ -5,6 +5,7 @@ pub module
 import ./src/quotas { Quotas }
 import ./src/ratio
 import ./src/request
+import ./src/rules { are_ascending, count_marked, is_permitted, is_preferred }
 import ./src/search
 
 pub type Item = request.Item
@@ -30,6 +31,44 @@ pub data Range { drops: Size, lowest: Ratio, highest: Ratio }
 // Where equally good choices first differ, the result is the one that drops that item.
 pub fn choose(items: [Item], drops: Int, limits: [Limit] = [], goal: Goal = :highest) -> Choice
     fails Refusal {
+  // A request is refused only if its input is invalid, or no permitted choice has that many drops.
+  claim if succeeds { rules.is_valid_input(items, limits) }
+  claim if fails and rules.is_valid_input(items, limits) {
+    every other: List<Bool> {
+      if is_permitted(items, limits, other) { count_marked(other) != drops }
+    }
+  }
+
+  // The choice is permitted. No other that's permitted has a better ratio, or wins a tie with it.
+  claim if succeeds {
+    marks = rules.marks_at(result.dropped, items.size)
+    is_permitted(items, limits, marks) and every other: List<Bool> {
+      if is_permitted(items, limits, other) and count_marked(other) == drops {
+        is_preferred(items, goal, marks, other)
+      }
+    }
+  }
+
+  // Exactly the requested number is dropped, and each item is in just one of the two lists.
+  claim if succeeds {
+    result.dropped.size == drops
+      and are_ascending(result.dropped, items.size)
+      and are_ascending(result.kept, items.size)
+      and every at in 0..items.size { result.kept.has(at) != result.dropped.has(at) }
+  }
+
+  // Nobody loses a protected item, or is left with nothing.
+  claim if succeeds {
+    result.kept.size > 0 and not result.dropped.any(at => items[at].is_protected)
+  }
+
+  // The totals and the ratio are exactly those of the kept items.
+  claim if succeeds {
+    result.numerator == result.kept.sum(at => items[at].numerator)
+      and result.denominator == result.kept.sum(at => items[at].denominator)
+      and result.ratio.numerator * result.denominator == result.numerator * result.ratio.denominator
+  }
+
   request.check_items(items)
   quotas = Quotas.new(items, limits)
   if drops < quotas.fewest { fail :too_few_drops(quotas.fewest) }
@@ -37,9 +76,11 @@ pub fn choose(items: [Item], drops: Int, limits: [Limit] = [], goal: Goal = :hig
 
   is_dropped = search.best_drops(items, quotas, drops, goal, search.no_guess)
   totals = search.kept_totals(items, is_dropped)
+  (kept, dropped) = (positions_of(is_dropped, false), positions_of(is_dropped, true))
+  prove rules.marks_at(dropped, items.size) == is_dropped
   Choice {
-    kept: positions_of(is_dropped, false),
-    dropped: positions_of(is_dropped, true),
+    kept,
+    dropped,
     numerator: totals.numerator,
     denominator: totals.denominator,
     ratio: totals.ratio(),
@@ -64,6 +105,11 @@ pub fn ranges(items: [Item], limits: [Limit] = []) -> List<Range> fails Refusal 
 }
 
 fn positions_of(marks: [Bool], wanted: Bool) -> List<Size> {
+  claim result == range_list(0, marks.size).filter(at => marks[at] == wanted)
+  claim are_ascending(result, marks.size)
+  claim every at, mark in marks { result.has(at) == (mark == wanted) }
+  claim result.size == if wanted { count_marked(marks) } else { marks.size - count_marked(marks) }
+
   var positions = List<Size>()
   for at, mark in marks {
     if mark == wanted { positions.push(at) }

@@ -7,6 +7,17 @@ pub spec fn is_marked(marks: [Bool], at: Int) -> Bool { 0 <= at < marks.size and
 
 pub spec fn count_marked(marks: [Bool]) -> Int { range_list(0, marks.size).count(at => marks[at]) }
 
+// The choice that drops the items at these positions.
+pub spec fn marks_at(positions: [Size], size: Int) -> [Bool] {
+  range_list(0, size).map(at => any position in positions { position == at })
+}
+
+// Whether these are positions in a list of this size, in order and with none repeated.
+pub spec fn are_ascending(positions: [Size], size: Int) -> Bool {
+  (every at in positions { at < size })
+    and every i in 1..positions.size { positions[i - 1] < positions[i] }
+}
+
 pub spec fn kept_numerator(items: [Item], marks: [Bool]) -> Int {
   range_list(0, items.size).sum(at => if is_marked(marks, at) { 0 } else { items[at].numerator })
 }
@@ -26,6 +37,10 @@ pub spec fn has_repeats(limits: [Limit]) -> Bool {
   any later in 0..limits.size {
     any earlier in 0..later { limits[earlier].category == limits[later].category }
   }
+}
+
+pub spec fn is_valid_input(items: [Item], limits: [Limit]) -> Bool {
+  are_valid(items) and not has_repeats(limits)
 }
 
 // A choice has to keep something, or it would have no ratio.
