@@ -5,7 +5,7 @@ pub module
 import ./src/quotas { Quotas }
 import ./src/ratio
 import ./src/request
-import ./src/rules { are_ascending, count_marked, is_permitted, is_preferred }
+import ./src/rules { are_ascending, count_marked, is_extreme, is_permitted, is_preferred }
 import ./src/search
 
 pub type Item = request.Item
@@ -90,15 +90,51 @@ pub fn choose(items: [Item], drops: Int, limits: [Limit] = [], goal: Goal = :hig
 // Returns a row for each number of drops that's permitted, from the fewest to the most. Each row
 // takes about as long as a call of `choose`.
 pub fn ranges(items: [Item], limits: [Limit] = []) -> List<Range> fails Refusal {
+  // The table is refused only if its input is invalid, or no choice at all is permitted.
+  claim if succeeds { rules.is_valid_input(items, limits) }
+  claim if fails and rules.is_valid_input(items, limits) {
+    every other: List<Bool> { not is_permitted(items, limits, other) }
+  }
+
+  // The rows count up by one, and every permitted choice has a row for its number of drops.
+  claim if succeeds {
+    result.size > 0
+      and (every at, row in result { row.drops == result[0].drops + at })
+      and every other: List<Bool> {
+        if is_permitted(items, limits, other) {
+          0 <= count_marked(other) - result[0].drops < result.size
+        }
+      }
+  }
+
+  // Each ratio is reached by a permitted choice, and none goes past it.
+  claim if succeeds {
+    every row in result {
+      is_extreme(items, limits, row.drops, :lowest, row.lowest)
+        and is_extreme(items, limits, row.drops, :highest, row.highest)
+    }
+  }
+
   request.check_items(items)
   quotas = Quotas.new(items, limits)
 
   // One more drop seldom moves a ratio far, so each search starts from the row before.
   var rows = List<Range>(), low = search.no_guess, high = search.no_guess
   for drops in quotas.fewest..quotas.most + 1 {
-    low = search.kept_totals(items, search.best_drops(items, quotas, drops, :lowest, low))
-    high = search.kept_totals(items, search.best_drops(items, quotas, drops, :highest, high))
-    rows.push(Range { drops, lowest: low.ratio(), highest: high.ratio() })
+    invariant rows.size == drops - quotas.fewest
+    invariant every at, row in rows { row.drops == quotas.fewest + at }
+    invariant every row in rows {
+      is_extreme(items, limits, row.drops, :lowest, row.lowest)
+        and is_extreme(items, limits, row.drops, :highest, row.highest)
+    }
+
+    for_lowest = search.best_drops(items, quotas, drops, :lowest, low)
+    for_highest = search.best_drops(items, quotas, drops, :highest, high)
+    (low, high) = (search.kept_totals(items, for_lowest), search.kept_totals(items, for_highest))
+    row = Range { drops, lowest: low.ratio(), highest: high.ratio() }
+    proof search.best_choice_has_extreme_ratio(items, limits, :lowest, for_lowest, row.lowest)
+    proof search.best_choice_has_extreme_ratio(items, limits, :highest, for_highest, row.highest)
+    rows.push(row)
   }
 
   rows

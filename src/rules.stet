@@ -1,6 +1,7 @@
 // The terms that the package's claims are written in. They follow the spec, and are never compiled.
 //
 // A choice is a list of marks, one for each item, which is true if that item is dropped.
+import ./ratio { Ratio }
 import ./request { Goal, Item, Limit }
 
 pub spec fn is_marked(marks: [Bool], at: Int) -> Bool { 0 <= at < marks.size and marks[at] }
@@ -86,4 +87,33 @@ pub spec fn drops_earlier(a: [Bool], b: [Bool]) -> Bool {
       any earlier in 0..at { is_marked(a, earlier) and not b[earlier] }
     }
   }
+}
+
+// Whether some permitted choice with this many drops has the ratio, and none has a better one.
+pub spec fn is_extreme(
+  items: [Item],
+  limits: [Limit],
+  drops: Int,
+  goal: Goal,
+  ratio: Ratio,
+) -> Bool {
+  (any marks: List<Bool> {
+    is_permitted(items, limits, marks)
+      and count_marked(marks) == drops
+      and excess(items, marks, ratio) == 0
+  })
+    and every marks: List<Bool> {
+      if is_permitted(items, limits, marks) and count_marked(marks) == drops {
+        match goal {
+          :highest => excess(items, marks, ratio) <= 0
+          :lowest => excess(items, marks, ratio) >= 0
+        }
+      }
+    }
+}
+
+// This is positive if the choice's ratio is above the given one, and zero if they're equal.
+pub spec fn excess(items: [Item], marks: [Bool], ratio: Ratio) -> Int {
+  kept_numerator(items, marks) * ratio.denominator
+    - ratio.numerator * kept_denominator(items, marks)
 }

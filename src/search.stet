@@ -6,9 +6,12 @@
 part proofs/search
 
 import ./quotas { Quotas, total_cost }
-import ./ratio { Totals }
-import ./request { Goal, Item }
-import ./rules { drops_earlier, is_marked, is_preferred, kept_denominator, kept_numerator }
+import ./ratio { Ratio, Totals }
+import ./request { Goal, Item, Limit }
+import ./rules {
+  count_marked, drops_earlier, excess, is_extreme, is_marked, is_permitted, is_preferred,
+  kept_denominator, kept_numerator,
+}
 
 pub const no_guess = Totals { numerator: 0, denominator: 1 }
 

@@ -57,6 +57,42 @@ proof fn no_surplus_settles_it(
   )
 }
 
+// The ratio of the choice that's preferred to all others is the one that the table should show.
+pub proof fn best_choice_has_extreme_ratio(
+  items: [Item],
+  limits: [Limit],
+  goal: Goal,
+  best: List<Bool>,
+  ratio: Ratio,
+) {
+  require is_permitted(items, limits, best),
+    kept_denominator(items, best) > 0,
+    excess(items, best, ratio) == 0
+  require every other: List<Bool> {
+    if is_permitted(items, limits, other) and count_marked(other) == count_marked(best) {
+      is_preferred(items, goal, best, other)
+    }
+  }
+
+  claim is_extreme(items, limits, count_marked(best), goal, ratio)
+
+  (numerator, denominator) = (kept_numerator(items, best), kept_denominator(items, best))
+  prove every other: List<Bool> {
+    if is_preferred(items, goal, best, other) {
+      if goal == :highest {
+        excess(items, other, ratio) <= 0
+      } else {
+        excess(items, other, ratio) >= 0
+      }
+    }
+  } by {
+    (above, below) = (kept_numerator(items, other), kept_denominator(items, other))
+    equal_fractions_compare_alike(
+      numerator, denominator, ratio.numerator, ratio.denominator, above, below,
+    )
+  }
+}
+
 // If a/b equals c/d, then x/y is on the same side of both.
 proof fn equal_fractions_compare_alike(a: Int, b: Int, c: Int, d: Int, x: Int, y: Int) {
   require b > 0, d > 0, a * d == b * c
