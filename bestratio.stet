@@ -2,6 +2,8 @@
 
 pub module
 
+must only panic explicitly
+
 import ./src/quotas { Quotas }
 import ./src/ratio
 import ./src/request
@@ -31,6 +33,8 @@ pub data Range { drops: Size, lowest: Ratio, highest: Ratio }
 // Where equally good choices first differ, the result is the one that drops that item.
 pub fn choose(items: [Item], drops: Int, limits: [Limit] = [], goal: Goal = :highest) -> Choice
     fails Refusal {
+  claim terminates
+
   // A request is refused only if its input is invalid, or no permitted choice has that many drops.
   claim if succeeds { rules.is_valid_input(items, limits) }
   claim if fails and rules.is_valid_input(items, limits) {
@@ -90,6 +94,8 @@ pub fn choose(items: [Item], drops: Int, limits: [Limit] = [], goal: Goal = :hig
 // Returns a row for each number of drops that's permitted, from the fewest to the most. Each row
 // takes about as long as a call of `choose`.
 pub fn ranges(items: [Item], limits: [Limit] = []) -> List<Range> fails Refusal {
+  claim terminates
+
   // The table is refused only if its input is invalid, or no choice at all is permitted.
   claim if succeeds { rules.is_valid_input(items, limits) }
   claim if fails and rules.is_valid_input(items, limits) {

@@ -87,6 +87,8 @@ pub fn Quotas.new(items: [Item], limits: [Limit]) -> Quotas fails Refusal {
     quotas_bound_the_count(quotas, group_of, marks)
   }
 
+  proof quotas_fit_the_items(quotas, group_of)
+
   fewest = quotas.sum(quota => quota.least)
   if fewest >= items.size { fail :nothing_to_keep }
   Quotas { group_of, quotas, fewest, most: min(quotas.sum(quota => quota.most), items.size - 1) }
@@ -116,6 +118,7 @@ fn assign_groups(items: [Item], limits: [Limit]) -> List<Size> fails Refusal {
 }
 
 fn group_sizes(group_of: [Size], groups: Size) -> List<Size> {
+  proved require every group in group_of { group < groups }
   claim result.size == groups
   claim every group, size in result { size == group_size(group_of, group) }
 

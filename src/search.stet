@@ -9,7 +9,7 @@ import ./quotas { Quotas, total_cost }
 import ./ratio { Ratio, Totals }
 import ./request { Goal, Item, Limit }
 import ./rules {
-  count_marked, drops_earlier, excess, is_extreme, is_marked, is_permitted, is_preferred,
+  are_valid, count_marked, drops_earlier, excess, is_extreme, is_marked, is_permitted, is_preferred,
   kept_denominator, kept_numerator,
 }
 
@@ -25,6 +25,7 @@ pub fn best_drops(
   guess: Totals,
 ) -> List<Bool> {
   proved require items.size == quotas.size() and quotas.fewest <= count <= quotas.most
+  proved require are_valid(items) and quotas.most < items.size
   claim quotas.allows(count, result)
   claim every other: List<Bool> {
     if quotas.allows(count, other) { is_preferred(items, goal, result, other) }
@@ -35,6 +36,7 @@ pub fn best_drops(
   spec var previous = first
   loop {
     invariant quotas.allows(count, previous) and kept_surplus(items, previous, goal, trial) == 0
+    decreases room_to_improve(goal, trial)
 
     is_dropped = select(items, quotas, count, goal, trial)
     reached = kept_totals(items, is_dropped)
@@ -52,17 +54,28 @@ pub fn best_drops(
       return is_dropped
     }
 
+    proof improving_leaves_less_room(goal, trial, reached)
     trial = reached
     spec previous = is_dropped
   }
 }
 
 pub fn kept_totals(items: [Item], is_dropped: [Bool]) -> Totals {
+  proved require are_valid(items) and is_dropped.size == items.size
+  proved require count_marked(is_dropped) < items.size
   claim result.numerator == kept_numerator(items, is_dropped)
   claim result.denominator == kept_denominator(items, is_dropped)
 
   var numerator = 0, denominator = 0
   for at, item in items {
+    invariant numerator == kept_numerator(items[..at], is_dropped)
+    invariant denominator == kept_denominator(items[..at], is_dropped)
+    invariant max(numerator, -numerator)
+      <= items[..at].sum(each => max(each.numerator, -each.numerator))
+    invariant at - count_marked(is_dropped[..at])
+      <= denominator
+      <= items[..at].sum(each => each.denominator)
+
     if not is_dropped[at] {
       numerator += item.numerator
       denominator += item.denominator

@@ -16,6 +16,14 @@ proof fn first_groups_add_up(group_of: [Size], groups: Int, marks: [Bool]) {
   if groups > 0 { first_groups_add_up(group_of, groups - 1, marks) }
 }
 
+// Each item is in at most one group.
+proof fn sizes_add_up(group_of: [Size], groups: Int) {
+  claim range_list(0, groups).sum(group => group_size(group_of, group))
+    == range_list(0, group_of.size).count(at => group_of[at] < groups)
+
+  if groups > 0 { sizes_add_up(group_of, groups - 1) }
+}
+
 // Changing one mark changes only the count of that item's group.
 proof fn one_mark_changes(group_of: [Size], marks: [Bool], at: Int, mark: Bool, group: Int) {
   require marks.size == group_of.size, 0 <= at < marks.size

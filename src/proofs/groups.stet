@@ -78,3 +78,15 @@ proof fn quotas_bound_the_count(quotas: [Quota], group_of: [Size], marks: [Bool]
 
   groups_add_up(group_of, quotas.size, marks)
 }
+
+proof fn quotas_fit_the_items(quotas: [Quota], group_of: [Size]) {
+  require every group, quota in quotas { quota.least <= quota.most <= group_size(group_of, group) }
+  claim quotas.sum(quota => quota.least) <= quotas.sum(quota => quota.most) <= group_of.size
+  claim every n in 0..=quotas.size { 0 <= quotas[..n].sum(quota => quota.least) <= group_of.size }
+  claim every n in 0..=quotas.size { 0 <= quotas[..n].sum(quota => quota.most) <= group_of.size }
+
+  sizes_add_up(group_of, quotas.size)
+  groups = range_list(0, quotas.size)
+  sum_le(groups, group => quotas[group].most, group => group_size(group_of, group))
+  prove quotas.sum(quota => quota.most) == groups.sum(group => quotas[group].most)
+}

@@ -100,3 +100,44 @@ proof fn equal_fractions_compare_alike(a: Int, b: Int, c: Int, d: Int, x: Int, y
 
   prove (x * b - a * y) * d == (x * d - y * c) * b
 }
+
+// Two ratios of Ints that differ at all differ by at least 1/scale. So each round uses up at least
+// one of the steps of that size between its trial and the largest Int, and the search has to end.
+spec fn room_to_improve(goal: Goal, trial: Totals) -> Int {
+  claim result >= 0
+
+  scale = Int.max_value() * Int.max_value()
+  distance(goal, trial) * scale / trial.denominator
+}
+
+// How far a ratio is from the best that there could be, multiplied by its denominator.
+spec fn distance(goal: Goal, totals: Totals) -> Int {
+  claim result >= 0
+
+  Int.max_value() * totals.denominator
+    - if goal == :highest { totals.numerator } else { -totals.numerator }
+}
+
+proof fn improving_leaves_less_room(goal: Goal, trial: Totals, reached: Totals) {
+  require exact_surplus(reached.numerator, reached.denominator, goal, trial) > 0
+  claim room_to_improve(goal, reached) < room_to_improve(goal, trial)
+
+  scaled_fractions_differ(
+    distance(goal, reached),
+    reached.denominator,
+    distance(goal, trial),
+    trial.denominator,
+    Int.max_value() * Int.max_value(),
+  )
+}
+
+proof fn scaled_fractions_differ(a: Int, b: Int, c: Int, d: Int, scale: Int) {
+  require a >= 0, b > 0, c >= 0, d > 0, a * d < c * b, b * d <= scale
+  claim a * scale / b < c * scale / d
+
+  low = a * scale / b
+  prove (a * d + 1) * scale <= c * b * scale
+  prove low * b * d <= a * scale * d
+  prove (low + 1) * d * b <= c * scale * b
+  prove (low + 1) * d <= c * scale
+}
