@@ -69,7 +69,6 @@ pub fn Quotas.new(items: [Item], limits: [Limit]) -> Quotas fails Refusal {
   quotas.push(Quota { least: 0, most: sizes[unlimited] })
   quotas.push(Quota { least: 0, most: 0 })
 
-  prove are_quotas_for(quotas, limits, group_of)
   prove every marks: List<Bool> {
     if marks.size == items.size {
       meets_quotas(quotas, group_of, marks)
@@ -100,7 +99,6 @@ fn assign_groups(items: [Item], limits: [Limit]) -> List<Size> fails Refusal {
 
   var groups = Map<Text, Size>()
   for group, limit in limits {
-    invariant every earlier in 0..group { groups.get(limits[earlier].category) == earlier }
     invariant every category, earlier in groups {
       earlier < group and limits[earlier].category == category
     }
@@ -149,7 +147,6 @@ pub fn Quotas.cheapest(self, costs: [i128], count: Int) -> List<Bool> {
   var spare = count - @fewest
   order = cheapest_first(costs)
   for step, at in order {
-    invariant is_dropped.size == costs.size and taken.size == @quotas.size
     invariant every later in step..order.size { not is_dropped[order[later]] }
     invariant every group, quota in @quotas {
       taken[group] == marked_in(@group_of, is_dropped, group) and taken[group] <= quota.most
@@ -168,6 +165,7 @@ pub fn Quotas.cheapest(self, costs: [i128], count: Int) -> List<Bool> {
         or (spare == 0 and taken[group] >= @quotas[group].least)
     }
 
+    // An item is dropped in place of a cheaper one only if the quotas forbid swapping the two.
     invariant every later in 0..step {
       every earlier in 0..later {
         if is_dropped[order[later]] and not is_dropped[order[earlier]] {

@@ -44,6 +44,7 @@ pub fn best_drops(
     // The last round's choice has this ratio too, but only a selection against the best ratio sees
     // all of the ties, so this is the one to return.
     if surplus(reached.numerator, reached.denominator, goal, trial) <= 0 {
+      // The last round's choice kept no surplus, and this one keeps no less, so it keeps just none.
       prove keeps_as_much(items, goal, trial, is_dropped, previous)
       prove every other: List<Bool> {
         if quotas.allows(count, other) { is_preferred(items, goal, is_dropped, other) }

@@ -36,7 +36,6 @@ proof fn Quotas.wins_ties(self, costs: [i128], count: Int, best: [Bool], other: 
     @swap_is_allowed(count, other, extra, missing)
     swap_changes_cost(costs, other, extra, missing)
     @is_no_dearer(costs, count, best, swapped(other, extra, missing))
-    prove missing < extra
   }
 }
 
@@ -84,7 +83,6 @@ proof fn takes_fewer(group_of: [Size], a: [Bool], b: [Bool], extra: Int) {
   claim marked_in(group_of, a, group_of[extra]) < marked_in(group_of, b, group_of[extra])
 
   one_mark_changes(group_of, b, extra, false, group_of[extra])
-  prove only_in(group_of, a, b.with_item_at(extra, false), group_of[extra]) is none
 }
 
 // If two choices have as many drops, and `a` takes fewer from one group, it takes more from

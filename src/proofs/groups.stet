@@ -58,9 +58,6 @@ proof fn quotas_match_limits(
   claim meets_quotas(quotas, group_of, marks)
     == (keeps_protected(items, marks) and meets_limits(items, limits, marks))
 
-  prove keeps_protected(items, marks) == (marked_in(group_of, marks, limits.size + 1) == 0)
-
-  marks_fit_group(group_of, marks, limits.size)
   if keeps_protected(items, marks) {
     prove every group, limit in limits {
       (quotas[group].least <= marked_in(group_of, marks, group) <= quotas[group].most)
@@ -88,5 +85,4 @@ proof fn quotas_fit_the_items(quotas: [Quota], group_of: [Size]) {
   sizes_add_up(group_of, quotas.size)
   groups = range_list(0, quotas.size)
   sum_le(groups, group => quotas[group].most, group => group_size(group_of, group))
-  prove quotas.sum(quota => quota.most) == groups.sum(group => quotas[group].most)
 }

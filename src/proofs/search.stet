@@ -98,6 +98,7 @@ proof fn equal_fractions_compare_alike(a: Int, b: Int, c: Int, d: Int, x: Int, y
   require b > 0, d > 0, a * d == b * c
   claim (x * b < a * y) == (x * d < y * c) and (x * b > a * y) == (x * d > y * c)
 
+  // The two differences are equal once each is multiplied by a positive number.
   prove (x * b - a * y) * d == (x * d - y * c) * b
 }
 
@@ -136,8 +137,5 @@ proof fn scaled_fractions_differ(a: Int, b: Int, c: Int, d: Int, scale: Int) {
   claim a * scale / b < c * scale / d
 
   low = a * scale / b
-  prove (a * d + 1) * scale <= c * b * scale
   prove low * b * d <= a * scale * d
-  prove (low + 1) * d * b <= c * scale * b
-  prove (low + 1) * d <= c * scale
 }
