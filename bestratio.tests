@@ -140,3 +140,23 @@ test "the table is refused when no number of drops would be accepted" {
   expect ranges([item(1, 0)]) fails :denominator_not_positive(0)
   expect ranges(term, [Limit { category: "lab", at_least: 3 }]) fails :limit_cannot_be_met("lab")
 }
+
+fn refusal_of(items: [Item], drops: Int, limits: [Limit]) -> Text {
+  _ = choose(items, drops, limits) catch refusal { return "{refusal}" }
+  "accepted"
+}
+
+test "a request with several faults is told of them in order" {
+  exam = Limit { category: "exam", at_least: 1 }
+  lab = Limit { category: "lab", at_least: 2 }
+  huge = item(Int.max_value(), 1)
+  expect refusal_of([huge, huge, item(1, 0)], 9, [exam, exam])
+    == "the denominator of the item at position 2 isn't positive"
+  expect refusal_of([huge, huge], 9, [exam, exam])
+    == "the numerators or the denominators add up to more than 2^63 - 1"
+  expect refusal_of([], 9, [exam, exam]) == `the category "exam" has more than one limit`
+  expect refusal_of([], 9, [exam]) == `the limit on the category "exam" can't be met`
+  expect refusal_of([], 9, []) == "no item would be kept, so there is no ratio"
+  expect refusal_of(term, 9, [lab]) == "at most 4 of the items can be dropped"
+  expect refusal_of(term, 1, [lab]) == "at least 2 of the items must be dropped"
+}
