@@ -49,3 +49,19 @@ Both calls fail with a `Refusal`, which prints as a sentence. If several apply, 
 | `:limit_cannot_be_met(category)` | No number of the category's unprotected items is within its limit. |
 | `:nothing_to_keep` | There are no items, or the limits would drop them all. |
 | `:too_few_drops(fewest)`, `:too_many_drops(most)` | `choose` was asked for a number that isn't permitted. At least one item is always kept. |
+
+## Speed
+The search tries a ratio, selects the best drops against it, and repeats with the ratio that it reached until nothing improves. Each round is one sort, and a few rounds are usual. `choose` took about a second for a million items. `ranges` searches twice for every row, so its time grows with the square of the number of items: 0.2 s for 1,000, and 3.5 s for 4,000. For a few rows of a long list, call `choose` with each goal.
+
+## What's proved
+A choice is *permitted* if it keeps every protected item, meets every limit and keeps at least one item. For every input:
+- `choose` returns a permitted choice with exactly the requested number of drops, and each item is in just one of `kept` and `dropped`.
+- No permitted choice with that many drops has a better ratio, and ties go by input order, as above.
+- The totals and the ratio are exactly those of the kept items.
+- `ranges` has one row for each permitted number of drops, in order, and no others. Some permitted choice reaches each of a row's ratios, and none goes past them.
+- A call is refused exactly when a denominator isn't positive, the totals are too large, a category has two limits, or no permitted choice fits the request.
+- Every call ends, no arithmetic overflows and no index is out of range. Running out of memory isn't covered.
+
+The claims are in bestratio.stet, in terms that src/rules.stet defines. They rely on the standard library's own claims, some of which it assumes, as it does for its sort.
+
+These are only tested: which `Refusal` you get and what it holds, that a ratio is in lowest terms, and all printed text. The tests also compare both calls with a model that tries every choice of up to eight items, and check the answers for a million.
