@@ -39,13 +39,13 @@ demo/main.stet is a small gradebook to start from.
 - A `Ratio` has a `numerator` and a `denominator`, and prints as `27/40`. Compare two by `==` or `is_below`.
 - If choices tie, earlier items are dropped: at the first item where two equally good choices differ, you get the one that drops it.
 
-Both calls fail with a `Refusal`, which prints as a sentence. If several apply, you get the first.
+Both calls fail with a `Refusal`, which prints as a sentence. If several apply, you get the first in this table, and it names the first item or limit that's at fault.
 
 | Refusal | When |
 |-|-|
 | `:denominator_not_positive(position)` | An item's denominator is 0 or less. |
 | `:totals_too_large` | The denominators, or the numerators without their signs, add up to more than 2^63 - 1. |
-| `:repeated_limit(category)` | Two limits name the same category. |
+| `:repeated_limit(category)` | A limit names the same category as an earlier one. |
 | `:limit_cannot_be_met(category)` | No number of the category's unprotected items is within its limit. |
 | `:nothing_to_keep` | There are no items, or the limits would drop them all. |
 | `:too_few_drops(fewest)`, `:too_many_drops(most)` | `choose` was asked for a number that isn't permitted. At least one item is always kept. |

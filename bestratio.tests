@@ -160,3 +160,21 @@ test "a request with several faults is told of them in order" {
   expect refusal_of(term, 9, [lab]) == "at most 4 of the items can be dropped"
   expect refusal_of(term, 1, [lab]) == "at least 2 of the items must be dropped"
 }
+
+test "a refusal names the first item or limit that's at fault" {
+  expect choose([item(1, 2), item(1, 0), item(1, -1)], 1) fails :denominator_not_positive(1)
+
+  repeats = ["exam", "quiz", "lab", "lab", "quiz"].map(category => Limit { category })
+  expect choose(term, 1, repeats) fails :repeated_limit("lab")
+
+  demands = ["quiz", "exam", "essay"].map(category => Limit { category, at_least: 1 })
+  expect choose(term, 3, demands) fails :limit_cannot_be_met("exam")
+}
+
+test "the number of drops that a refusal holds is accepted" {
+  limits = [Limit { category: "quiz", at_least: 2 }, Limit { category: "lab", at_least: 1 }]
+  expect choose(term, each(0, 2), limits) fails :too_few_drops(3)
+  expect choose(term, 3, limits).dropped == [0, 1, 3]
+  expect choose(term, 5, limits) fails :too_many_drops(4)
+  expect choose(term, 4, limits).kept == [2]
+}

@@ -1,6 +1,6 @@
 // Compares the package with a model that tries every choice. The model is written from the spec,
-// and shares only the package's input types.
-import bestratio { Goal, Item, Limit }
+// and from README.md's list of refusals, and shares only the package's types.
+import bestratio { Goal, Item, Limit, Refusal }
 import random
 
 data Outcome { kept: List<Size>, dropped: List<Size>, numerator: Int, denominator: Int }
@@ -24,20 +24,56 @@ fn outcome_of(items: [Item], dropped: [Size]) -> Outcome {
   }
 }
 
-fn is_permitted(items: [Item], limits: [Limit], dropped: [Size]) -> Bool {
+// Whether a choice meets the limits and keeps the protected items, even if it keeps nothing else.
+fn respects(items: [Item], limits: [Limit], dropped: [Size]) -> Bool {
   for limit in limits {
     count = dropped.count(at => items[at].category == limit.category)
     if count < limit.at_least { return false }
     if limit.at_most is some(most) and count > most { return false }
   }
 
-  dropped.size < items.size and not dropped.any(at => items[at].is_protected)
+  not dropped.any(at => items[at].is_protected)
 }
 
 fn permitted_outcomes(items: [Item], limits: [Limit]) -> List<Outcome> {
   subsets(0, items.size)
-    .filter(dropped => is_permitted(items, limits, dropped))
+    .filter(dropped => dropped.size < items.size and respects(items, limits, dropped))
     .map(dropped => outcome_of(items, dropped))
+}
+
+// The first reason that no number of drops is accepted, if there is one.
+fn first_fault(items: [Item], limits: [Limit]) -> Refusal? {
+  var numerators = i128(0), denominators = i128(0)
+  for at, item in items {
+    if item.denominator < 1 { return :denominator_not_positive(at) }
+    numerators += if item.numerator < 0 { -i128(item.numerator) } else { i128(item.numerator) }
+    denominators += item.denominator
+  }
+
+  if numerators > Int.max_value() or denominators > Int.max_value() { return :totals_too_large }
+
+  for at, limit in limits {
+    if limits[..at].any(earlier => earlier.category == limit.category) {
+      return :repeated_limit(limit.category)
+    }
+  }
+
+  choices = subsets(0, items.size)
+  for limit in limits {
+    if not choices.any(dropped => respects(items, [limit], dropped)) {
+      return :limit_cannot_be_met(limit.category)
+    }
+  }
+
+  if permitted_outcomes(items, limits).is_empty() { :nothing_to_keep } else { none }
+}
+
+// Why this number of drops is refused, when some others are permitted.
+fn wrong_count(outcomes: [Outcome], drops: Int) -> Refusal {
+  counts = outcomes.map(outcome => outcome.dropped.size).sorted()
+  (fewest, most) = (counts[0], counts[counts.size - 1])
+  if drops < fewest { return :too_few_drops(fewest) }
+  if drops > most { :too_many_drops(most) } else { panic("the permitted numbers have a gap") }
 }
 
 fn is_above(a: Outcome, b: Outcome) -> Bool {
@@ -66,6 +102,17 @@ fn has_ratio(outcome: Outcome, ratio: bestratio.Ratio) -> Bool {
 }
 
 fn expect_agreement(items: [Item], limits: [Limit]) {
+  if first_fault(items, limits) is some(refusal) {
+    expect bestratio.ranges(items, limits) fails refusal
+    for goal in Goal.all {
+      for drops in -1..=items.size {
+        expect bestratio.choose(items, drops, limits, goal) fails refusal
+      }
+    }
+
+    return
+  }
+
   outcomes = permitted_outcomes(items, limits)
   expect_same_choices(items, limits, outcomes)
   expect_same_table(items, limits, outcomes)
@@ -76,7 +123,8 @@ fn expect_same_choices(items: [Item], limits: [Limit], outcomes: [Outcome]) {
   for goal in Goal.all {
     for drops in -1..=items.size {
       best = first_best(outcomes, drops, goal) else {
-        expect bestratio.choose(items, drops, limits, goal) fails _
+        refusal = wrong_count(outcomes, drops)
+        expect bestratio.choose(items, drops, limits, goal) fails refusal
         continue
       }
 
@@ -89,11 +137,6 @@ fn expect_same_choices(items: [Item], limits: [Limit], outcomes: [Outcome]) {
 }
 
 fn expect_same_table(items: [Item], limits: [Limit], outcomes: [Outcome]) {
-  if outcomes.is_empty() {
-    expect bestratio.ranges(items, limits) fails _
-    return
-  }
-
   rows = bestratio.ranges(items, limits)
   counts = Set.of(outcomes.map(outcome => outcome.dropped.size)).keys().sorted()
   expect rows.map(row => row.drops) == counts
@@ -170,4 +213,30 @@ test "full lists under tight limits get the model's answers" {
 
     expect_agreement(items, limits)
   }
+}
+
+// Each kind of fault is put in at random, so a request often has several, or one more than once.
+test "faulty requests get the model's refusals" {
+  var rng = random.new(2)
+  for _ in 0..1000 {
+    var items = List<Item>()
+    for _ in 0..rng.below(6) {
+      kind = Kind { category: Category.all[rng.below(3)], is_protected: rng.below(6) == 0 }
+      items.push(item_of(seldom_extreme(edit rng), seldom_extreme(edit rng), kind))
+    }
+
+    var limits = List<Limit>()
+    for _ in 0..rng.below(5) {
+      category = ["quiz", "lab", "exam", "essay", ""][rng.below(5)]
+      at_most = if rng.below(2) == 0 { some(rng.below(5) - 1) } else { none }
+      limits.push(Limit { category, at_least: rng.below(4) - 1, at_most })
+    }
+
+    expect_agreement(items, limits)
+  }
+}
+
+fn seldom_extreme(edit rng: random.Rng) -> Int {
+  extremes = [0, -1, Int.min_value(), Int.max_value() / 2, Int.max_value() - 1, Int.max_value()]
+  if rng.below(6) == 0 { extremes[rng.below(extremes.size)] } else { 1 + rng.below(3) }
 }
