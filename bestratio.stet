@@ -43,6 +43,13 @@ pub fn choose(items: [Item], drops: Int, limits: [Limit] = [], goal: Goal = :hig
     }
   }
 
+  // A refusal names the first fault in the items or the limits, unless it's for the number of
+  // drops.
+  claim if fails refusal {
+    refusal is :too_few_drops(_) | :too_many_drops(_)
+      or rules.is_first_fault(items, limits, refusal)
+  }
+
   // The choice is permitted. No other that's permitted has a better ratio, or wins a tie with it.
   claim if succeeds {
     marks = rules.marks_at(result.dropped, items.size)
@@ -101,6 +108,9 @@ pub fn ranges(items: [Item], limits: [Limit] = []) -> List<Range> fails Refusal 
   claim if fails and rules.is_valid_input(items, limits) {
     every other: List<Bool> { not is_permitted(items, limits, other) }
   }
+
+  // A refusal names the first fault in the items or the limits.
+  claim if fails refusal { rules.is_first_fault(items, limits, refusal) }
 
   // The rows count up by one, and every permitted choice has a row for its number of drops.
   claim if succeeds {

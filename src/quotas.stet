@@ -3,8 +3,9 @@ part proofs/counting, proofs/exchange, proofs/groups
 
 import ./request { Item, Limit, Refusal }
 import ./rules {
-  count_marked, dropped_from, drops_earlier, has_repeats, is_marked, is_permitted, is_within,
-  keeps_protected, meets_limits,
+  are_valid, can_be_met, count_marked, dropped_from, drops_earlier, has_repeats, is_first_fault,
+  is_first_repeat, is_marked, is_permitted, is_within, keeps_protected, meets_limits,
+  unprotected_in,
 }
 
 // How many of one group's items can be dropped.
@@ -43,6 +44,8 @@ pub fn Quotas.new(items: [Item], limits: [Limit]) -> Quotas fails Refusal {
     has_repeats(limits) or every marks: List<Bool> { not is_permitted(items, limits, marks) }
   }
 
+  claim if fails refusal and are_valid(items) { is_first_fault(items, limits, refusal) }
+
   group_of = assign_groups(items, limits)
   unlimited = limits.size
   sizes = group_sizes(group_of, unlimited + 2)
@@ -54,6 +57,9 @@ pub fn Quotas.new(items: [Item], limits: [Limit]) -> Quotas fails Refusal {
       quota.least <= quota.most and is_quota_for(quota, limits[earlier], sizes[earlier])
     }
 
+    invariant every earlier in 0..group { can_be_met(items, limits[earlier]) }
+
+    proof group_has_the_unprotected(items, limits, group_of, group)
     prove every marks: List<Bool> {
       if is_permitted(items, limits, marks) {
         is_within(limit, marked_in(group_of, marks, group))
@@ -95,6 +101,10 @@ pub fn Quotas.new(items: [Item], limits: [Limit]) -> Quotas fails Refusal {
 
 fn assign_groups(items: [Item], limits: [Limit]) -> List<Size> fails Refusal {
   claim fails == has_repeats(limits)
+  claim if fails refusal {
+    refusal is :repeated_limit(category) and is_first_repeat(limits, category)
+  }
+
   claim if succeeds { is_grouping(items, limits, result) }
 
   var groups = Map<Text, Size>()

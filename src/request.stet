@@ -1,5 +1,5 @@
 // What a caller asks for, and the reasons that it can be refused.
-import ./rules { are_valid }
+import ./rules { are_valid, is_first_fault }
 
 // The numerator may be any whole number. The denominator has to be positive.
 pub data Item { numerator: Int, denominator: Int, category: Text = "", is_protected: Bool = false }
@@ -41,6 +41,9 @@ pub Refusal is Shown {
 // without their signs, since the item that would cancel a large one may be dropped.
 pub fn check_items(items: [Item]) fails Refusal {
   claim succeeds == are_valid(items)
+  claim if fails refusal {
+    every limits: List<Limit> { is_first_fault(items, limits, refusal) }
+  }
 
   if items.find_where(item => item.denominator <= 0) is some(at) {
     fail :denominator_not_positive(at)

@@ -2,7 +2,7 @@
 //
 // A choice is a list of marks, one for each item, which is true if that item is dropped.
 import ./ratio { Ratio }
-import ./request { Goal, Item, Limit }
+import ./request { Goal, Item, Limit, Refusal }
 
 pub spec fn is_marked(marks: [Bool], at: Int) -> Bool { 0 <= at < marks.size and marks[at] }
 
@@ -66,6 +66,52 @@ pub spec fn is_within(limit: Limit, count: Int) -> Bool {
 
 pub spec fn dropped_from(items: [Item], marks: [Bool], category: Str) -> Int {
   range_list(0, items.size).count(at => is_marked(marks, at) and items[at].category == category)
+}
+
+// Whether the refusal is for the first thing that's wrong with the items and limits, whatever the
+// number of drops. Each case rules out the ones above it, so only one refusal can be right.
+pub spec fn is_first_fault(items: [Item], limits: [Limit], refusal: Refusal) -> Bool {
+  match refusal {
+    :denominator_not_positive(at) => at < items.size
+      and items[at].denominator <= 0
+      and every earlier in 0..at { items[earlier].denominator > 0 }
+    :totals_too_large => (every item in items { item.denominator > 0 }) and not are_valid(items)
+    :repeated_limit(category) => are_valid(items) and is_first_repeat(limits, category)
+    :limit_cannot_be_met(category) =>
+      is_valid_input(items, limits) and is_first_unmet(items, limits, category)
+    :nothing_to_keep => is_valid_input(items, limits)
+      and (every limit in limits { can_be_met(items, limit) })
+      and every marks: List<Bool> { not is_permitted(items, limits, marks) }
+    :too_few_drops(_) | :too_many_drops(_) => false
+  }
+}
+
+// Whether this is the category of the first limit that repeats an earlier one's.
+pub spec fn is_first_repeat(limits: [Limit], category: Str) -> Bool {
+  any at, limit in limits {
+    limit.category == category
+      and (any earlier in 0..at { limits[earlier].category == category })
+      and not has_repeats(limits[..at])
+  }
+}
+
+// Whether this is the category of the first limit that can't be met.
+pub spec fn is_first_unmet(items: [Item], limits: [Limit], category: Str) -> Bool {
+  any at, limit in limits {
+    limit.category == category
+      and not can_be_met(items, limit)
+      and every earlier in 0..at { can_be_met(items, limits[earlier]) }
+  }
+}
+
+// Whether some number of the category's unprotected items is within its limit.
+pub spec fn can_be_met(items: [Item], limit: Limit) -> Bool {
+  any count in 0..=unprotected_in(items, limit.category) { is_within(limit, count) }
+}
+
+pub spec fn unprotected_in(items: [Item], category: Str) -> Int {
+  range_list(0, items.size)
+    .count(at => not items[at].is_protected and items[at].category == category)
 }
 
 // Whether `a` gives a better ratio than `b`, or gives the same one and wins the tie. The ratios are

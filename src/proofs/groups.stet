@@ -46,6 +46,14 @@ proof fn group_is_category(
   claim 0 <= marked_in(group_of, marks, group) <= group_size(group_of, group)
 }
 
+proof fn group_has_the_unprotected(items: [Item], limits: [Limit], group_of: [Size], group: Int) {
+  require is_grouping(items, limits, group_of), 0 <= group < limits.size
+  claim group_size(group_of, group) == unprotected_in(items, limits[group].category)
+  claim can_be_met(items, limits[group])
+    == (max(limits[group].at_least, 0) <= group_size(group_of, group)
+      and is_within(limits[group], max(limits[group].at_least, 0)))
+}
+
 proof fn quotas_match_limits(
   items: [Item],
   limits: [Limit],
