@@ -50,6 +50,25 @@ pub fn choose(items: [Item], drops: Int, limits: [Limit] = [], goal: Goal = :hig
       or rules.is_first_fault(items, limits, refusal)
   }
 
+  // Those refusals hold the nearest number that would be accepted.
+  claim if fails :too_few_drops(fewest) {
+    rules.is_valid_input(items, limits)
+      and drops < fewest
+      and rules.can_drop(items, limits, fewest)
+      and every other: List<Bool> {
+        if is_permitted(items, limits, other) { count_marked(other) >= fewest }
+      }
+  }
+
+  claim if fails :too_many_drops(most) {
+    rules.is_valid_input(items, limits)
+      and drops > most
+      and rules.can_drop(items, limits, most)
+      and every other: List<Bool> {
+        if is_permitted(items, limits, other) { count_marked(other) <= most }
+      }
+  }
+
   // The choice is permitted. No other that's permitted has a better ratio, or wins a tie with it.
   claim if succeeds {
     marks = rules.marks_at(result.dropped, items.size)
@@ -82,6 +101,8 @@ pub fn choose(items: [Item], drops: Int, limits: [Limit] = [], goal: Goal = :hig
 
   request.check_items(items)
   quotas = Quotas.new(items, limits)
+  proof quotas.has_a_choice(quotas.fewest)
+  proof quotas.has_a_choice(quotas.most)
   if drops < quotas.fewest { fail :too_few_drops(quotas.fewest) }
   if drops > quotas.most { fail :too_many_drops(quotas.most) }
 

@@ -1,5 +1,5 @@
 // Which choices of drops are permitted, and the cheapest of them.
-part proofs/counting, proofs/exchange, proofs/groups
+part proofs/counting, proofs/exchange, proofs/filling, proofs/groups
 
 import ./request { Item, Limit, Refusal }
 import ./rules {

@@ -52,6 +52,13 @@ pub spec fn is_permitted(items: [Item], limits: [Limit], marks: [Bool]) -> Bool 
     and meets_limits(items, limits, marks)
 }
 
+// Whether some permitted choice has this many drops.
+pub spec fn can_drop(items: [Item], limits: [Limit], drops: Int) -> Bool {
+  any marks: List<Bool> {
+    is_permitted(items, limits, marks) and count_marked(marks) == drops
+  }
+}
+
 pub spec fn keeps_protected(items: [Item], marks: [Bool]) -> Bool {
   every at, item in items { not (item.is_protected and is_marked(marks, at)) }
 }
