@@ -58,11 +58,12 @@ A choice is *permitted* if it keeps every protected item, meets every limit and 
 - `choose` returns a permitted choice with exactly the requested number of drops, and each item is in just one of `kept` and `dropped`.
 - No permitted choice with that many drops has a better ratio, and ties go by input order, as above.
 - The totals and the ratio are exactly those of the kept items.
+- Every `Ratio` is in lowest terms, so two are `==` exactly when they have the same value. Otherwise the smaller one `is_below` the other.
 - `ranges` has one row for each permitted number of drops, in order, and no others. Some permitted choice reaches each of a row's ratios, and none goes past them.
 - A call is refused exactly when a denominator isn't positive, the totals are too large, a category has two limits, or no permitted choice fits the request.
 - A refusal is the first in the table above that applies, and names the first item or limit that's at fault. The number in `:too_few_drops` or `:too_many_drops` is the nearest that's permitted.
 - Every call ends, no arithmetic overflows and no index is out of range. Running out of memory isn't covered.
 
-The claims are in bestratio.stet, in terms that src/rules.stet defines. They rely on the standard library's own claims, some of which it assumes, as it does for its sort.
+The claims are in bestratio.stet, in terms that src/rules.stet defines, and those on a `Ratio` are in src/ratio.stet. They rely on the standard library's own claims, some of which it assumes, as it does for its sort.
 
-These are only tested: that a ratio is in lowest terms, and all printed text. The tests also compare both calls with a model that tries every choice of up to eight items, and check the answers for a million.
+Printed text is only tested. The tests also compare both calls with a model that tries every choice of up to eight items, and check the answers for a million.
