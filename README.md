@@ -62,7 +62,7 @@ A choice is *permitted* if it keeps every protected item, meets every limit and 
 - `ranges` has one row for each permitted number of drops, in order, and no others. Some permitted choice reaches each of a row's ratios, and none goes past them.
 - A call is refused exactly when a denominator isn't positive, the totals are too large, a category has two limits, or no permitted choice fits the request.
 - A refusal is the first in the table above that applies, and names the first item or limit that's at fault. The number in `:too_few_drops` or `:too_many_drops` is the nearest that's permitted.
-- Every call ends, no arithmetic overflows and no index is out of range. Running out of memory isn't covered.
+- Every call ends and none panics, so no arithmetic overflows and no index is out of range. Running out of memory isn't covered.
 
 The claims are in bestratio.stet, in terms that src/rules.stet defines, and those on a `Ratio` are in src/ratio.stet. They rely on the standard library's own claims, some of which it assumes, as it does for its sort.
 

@@ -2,7 +2,8 @@
 
 pub module
 
-must only panic explicitly
+must not panic
+must terminate
 
 import ./src/quotas { Quotas }
 import ./src/ratio

@@ -154,7 +154,7 @@ pub fn Quotas.cheapest(self, costs: [i128], count: Int) -> List<Bool> {
 
   var is_dropped = List.filled(costs.size, false)
   var taken = List.filled(@quotas.size, 0)
-  var spare = count - @fewest
+  var spare: Size = count - @fewest
   order = cheapest_first(costs)
   for step, at in order {
     invariant every later in step..order.size { not is_dropped[order[later]] }
@@ -162,7 +162,6 @@ pub fn Quotas.cheapest(self, costs: [i128], count: Int) -> List<Bool> {
       taken[group] == marked_in(@group_of, is_dropped, group) and taken[group] <= quota.most
     }
 
-    invariant spare >= 0
     invariant spare
         + range_list(0, @quotas.size).sum(group => max(taken[group], @quotas[group].least))
       == count

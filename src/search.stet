@@ -34,16 +34,26 @@ pub fn best_drops(
   first = select(items, quotas, count, goal, guess)
   var trial = kept_totals(items, first)
   spec var previous = first
+
+  // A choice that beats the trial keeps a denominator of at most this, and it falls in every round.
+  // Testing it changes no answer. It lets a caller's compiler see that the loop ends, since that
+  // doesn't read our proofs.
+  var ceiling = Int.max_value()
   loop {
     invariant quotas.allows(count, previous) and kept_surplus(items, previous, goal, trial) == 0
-    decreases room_to_improve(goal, trial)
+    invariant ceiling == Int.max_value() or every other: List<Bool> {
+      if quotas.allows(count, other) { is_under_if_better(items, other, goal, trial, ceiling) }
+    }
+
+    decreases ceiling
 
     is_dropped = select(items, quotas, count, goal, trial)
     reached = kept_totals(items, is_dropped)
 
     // The last round's choice has this ratio too, but only a selection against the best ratio sees
     // all of the ties, so this is the one to return.
-    if surplus(reached.numerator, reached.denominator, goal, trial) <= 0 {
+    if reached.denominator > ceiling
+        or surplus(reached.numerator, reached.denominator, goal, trial) <= 0 {
       // The last round's choice kept no surplus, and this one keeps no less, so it keeps just none.
       prove keeps_as_much(items, goal, trial, is_dropped, previous)
       prove every other: List<Bool> {
@@ -55,7 +65,13 @@ pub fn best_drops(
       return is_dropped
     }
 
-    proof improving_leaves_less_room(goal, trial, reached)
+    ceiling = reached.denominator - 1
+    prove every other: List<Bool> {
+      if quotas.allows(count, other) { is_under_if_better(items, other, goal, reached, ceiling) }
+    } by {
+      better_keeps_less(items, other, goal, trial, reached)
+    }
+
     trial = reached
     spec previous = is_dropped
   }

@@ -102,40 +102,33 @@ proof fn equal_fractions_compare_alike(a: Int, b: Int, c: Int, d: Int, x: Int, y
   prove (x * b - a * y) * d == (x * d - y * c) * b
 }
 
-// Two ratios of Ints that differ at all differ by at least 1/scale. So each round uses up at least
-// one of the steps of that size between its trial and the largest Int, and the search has to end.
-spec fn room_to_improve(goal: Goal, trial: Totals) -> Int {
-  claim result >= 0
-
-  scale = Int.max_value() * Int.max_value()
-  distance(goal, trial) * scale / trial.denominator
+// Whether a choice either doesn't beat the trial, or keeps a denominator that's within the ceiling.
+spec fn is_under_if_better(
+  items: [Item],
+  marks: [Bool],
+  goal: Goal,
+  trial: Totals,
+  ceiling: Int,
+) -> Bool {
+  kept_surplus(items, marks, goal, trial) <= 0 or kept_denominator(items, marks) <= ceiling
 }
 
-// How far a ratio is from the best that there could be, multiplied by its denominator.
-spec fn distance(goal: Goal, totals: Totals) -> Int {
-  claim result >= 0
-
-  Int.max_value() * totals.denominator
-    - if goal == :highest { totals.numerator } else { -totals.numerator }
-}
-
-proof fn improving_leaves_less_room(goal: Goal, trial: Totals, reached: Totals) {
+// A better ratio has more surplus over the trial for each unit of its denominator. So if it has no
+// more surplus in all than `reached` does, its denominator is smaller.
+proof fn better_keeps_less(
+  items: [Item],
+  marks: [Bool],
+  goal: Goal,
+  trial: Totals,
+  reached: Totals,
+) {
   require exact_surplus(reached.numerator, reached.denominator, goal, trial) > 0
-  claim room_to_improve(goal, reached) < room_to_improve(goal, trial)
+  require kept_surplus(items, marks, goal, trial)
+    <= exact_surplus(reached.numerator, reached.denominator, goal, trial)
+  claim is_under_if_better(items, marks, goal, reached, reached.denominator - 1)
 
-  scaled_fractions_differ(
-    distance(goal, reached),
-    reached.denominator,
-    distance(goal, trial),
-    trial.denominator,
-    Int.max_value() * Int.max_value(),
-  )
-}
-
-proof fn scaled_fractions_differ(a: Int, b: Int, c: Int, d: Int, scale: Int) {
-  require a >= 0, b > 0, c >= 0, d > 0, a * d < c * b, b * d <= scale
-  claim a * scale / b < c * scale / d
-
-  low = a * scale / b
-  prove low * b * d <= a * scale * d
+  gain = exact_surplus(reached.numerator, reached.denominator, goal, trial)
+  prove kept_surplus(items, marks, goal, trial) * reached.denominator
+    == gain * kept_denominator(items, marks)
+      + kept_surplus(items, marks, goal, reached) * trial.denominator
 }
