@@ -24,6 +24,16 @@ proof fn sizes_add_up(group_of: [Size], groups: Int) {
   if groups > 0 { sizes_add_up(group_of, groups - 1) }
 }
 
+// If no group has more by `f` than by `g`, and one has less, then there's less in all.
+proof fn adds_up_to_less(groups: Int, lesser: Int, f: fn(Int) -> Int, g: fn(Int) -> Int) {
+  require 0 <= lesser < groups
+  claim if f(lesser) < g(lesser) and every group in 0..groups { f(group) <= g(group) } {
+    range_list(0, groups).sum(f) < range_list(0, groups).sum(g)
+  }
+
+  if lesser < groups - 1 { adds_up_to_less(groups - 1, lesser, f, g) }
+}
+
 // Changing one mark changes only the count of that item's group.
 proof fn one_mark_changes(group_of: [Size], marks: [Bool], at: Int, mark: Bool, group: Int) {
   require marks.size == group_of.size, 0 <= at < marks.size

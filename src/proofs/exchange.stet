@@ -93,6 +93,14 @@ spec fn fuller_group(group_of: [Size], groups: Int, a: [Bool], b: [Bool], emptie
     == range_list(0, groups).sum(group => marked_in(group_of, b, group))
   claim 0 <= result < groups and marked_in(group_of, a, result) > marked_in(group_of, b, result)
 
+  // Otherwise `a` would take fewer in all.
+  proof adds_up_to_less(
+    groups,
+    emptier,
+    i => marked_in(group_of, a, i),
+    i => marked_in(group_of, b, i),
+  )
+
   range_list(0, groups)
       .find_where(group => marked_in(group_of, a, group) > marked_in(group_of, b, group))
     else 0

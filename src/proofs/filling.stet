@@ -10,7 +10,17 @@ pub proof fn Quotas.has_a_choice(self, count: Int) {
   ceilings = @quotas.map(quota => quota.most)
   forced = topped_up(@group_of, floors, nothing, @fewest)
   groups_add_up(@group_of, @quotas.size, forced)
-  prove every group, floor in floors { marked_in(@group_of, forced, group) == floor }
+
+  // No group is past its floor, and the drops add up to the floors, so none is short of it.
+  prove every group, floor in floors { marked_in(@group_of, forced, group) == floor } by {
+    adds_up_to_less(
+      floors.size,
+      group,
+      i => marked_in(@group_of, forced, i),
+      i => floors.get(i) else 0,
+    )
+  }
+
   marks = topped_up(@group_of, ceilings, forced, count)
   prove @allows(count, marks)
 }
