@@ -35,6 +35,11 @@ test "a difference too small for a float isn't a tie" {
   expect choose(items.reversed(), 2, goal: :lowest).kept == [0]
 }
 
+test "the search goes on when a better choice's denominator is only 1 less" {
+  // It reaches 15/4 and then 12/3. Only one more round sees that 4/1 ties, and drops earlier items.
+  expect choose([item(12, 3), item(4, 1), item(15, 4), item(19, 7)], 3).kept == [1]
+}
+
 test "a number of drops that's out of range is refused" {
   items = [item(1, 2), item(3, 4)]
   expect choose(items, 0).kept == [0, 1]
@@ -86,6 +91,13 @@ test "a limit that asks for nothing changes nothing" {
   )
 
   expect choose(term, 2, [limit]).dropped == [0, 1]
+}
+
+test "a bound that's left out of a limit doesn't bind" {
+  items = List.filled(1000, item(1, 2))
+  expect choose(items, 999, [Limit { category: "", at_least: 1 }]).kept == [999]
+  expect choose(items, 0, [Limit { category: "", at_most: 1 }]).kept.size == 1000
+  expect Limit { category: "" } == Limit { category: "", at_least: 0, at_most: none }
 }
 
 test "a limit that can't be met is refused" {

@@ -4,6 +4,8 @@ test "a ratio is shown in lowest terms" {
   expect "{ratio_of(45, 50)}" == "9/10"
   expect "{ratio_of(-6, 4)}" == "-3/2"
   expect "{ratio_of(0, 7)}" == "0/1"
+  expect "{ratio_of(-Int.max_value(), Int.max_value() - 1)}"
+    == "-9223372036854775807/9223372036854775806"
 }
 
 test "ratios of the same value are equal" (numerator: i32, denominator: u16, factor: u16) {
