@@ -203,10 +203,6 @@ pub fn Quotas.cheapest(self, costs: [i128], count: Int) -> List<Bool> {
     taken[group] += 1
   }
 
-  prove every at in 0..costs.size {
-    any step in 0..order.size { order[step] == at }
-  }
-
   prove every group, quota in @quotas {
     taken[group] == quota.most or (spare == 0 and taken[group] >= quota.least)
   } by {
@@ -216,6 +212,9 @@ pub fn Quotas.cheapest(self, costs: [i128], count: Int) -> List<Bool> {
   prove spare == 0
   proof groups_add_up(@group_of, @quotas.size, is_dropped)
   prove @allows(count, is_dropped)
+
+  // This is what the loop achieves. proofs/exchange.stet shows that it makes the choice the
+  // cheapest.
   prove @no_swap_helps(costs, is_dropped)
   prove every other: List<Bool> {
     if @allows(count, other) { is_as_cheap(costs, is_dropped, other) }

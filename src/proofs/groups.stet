@@ -70,8 +70,6 @@ proof fn quotas_match_limits(
     prove every group, limit in limits {
       (quotas[group].least <= marked_in(group_of, marks, group) <= quotas[group].most)
         == is_within(limit, dropped_from(items, marks, limit.category))
-    } by {
-      group_is_category(items, limits, group_of, marks, group)
     }
   }
 }

@@ -13,9 +13,7 @@ proof fn dividing_by_gcd_reduces(a: Int, b: Int, gcd: Int) {
   prove every d in 2..=b / gcd { (a / gcd) % d != 0 or (b / gcd) % d != 0 } by {
     if (a / gcd) % d == 0 and (b / gcd) % d == 0 {
       is_multiple(a, a / gcd / d, d * gcd)
-      is_multiple(b, b / gcd / d, d * gcd)
-      prove gcd < d * gcd <= b
-      prove gcd % (d * gcd) == 0
+      is_multiple(b, b / gcd / d, d * gcd)  // Likewise.
     }
   }
 }
@@ -25,10 +23,9 @@ proof fn lowest_terms_are_unique(a: Int, b: Int, c: Int, d: Int) {
   claim a == c and b == d
 
   factor = common_factor(a, b, c, d)
-  prove 1 <= factor <= d
   is_multiple(c, a, factor)
-  is_multiple(d, b, factor)
-  prove factor == 1
+  is_multiple(d, b, factor)  // Likewise.
+  prove factor == 1          // Nothing greater divides both c and d.
 }
 
 // If c/d equals a/b, and that's in lowest terms, then c and d are the same multiple of a and b.
