@@ -13,6 +13,9 @@
 5. A tie is settled by the order of my items, and never by rounding.
 6. The ratio that I'm told is exactly that of the kept items.
 7. The table gives the true highest and lowest ratio for every number of drops that's permitted, and for no other.
+8. A refusal tells me the first thing that's wrong, and any number of drops that it offers is the nearest that's permitted.
+9. Two ratios are `==` exactly when they have the same value.
+10. Every call ends, and none panics.
 
 ## Other rules
 - Categories match byte for byte, so "Quiz" isn't "quiz".

@@ -64,6 +64,16 @@ A choice is *permitted* if it keeps every protected item, meets every limit and 
 - A refusal is the first in the table above that applies, and names the first item or limit that's at fault. The number in `:too_few_drops` or `:too_many_drops` is the nearest that's permitted.
 - Every call ends and none panics, so no arithmetic overflows and no index is out of range. Running out of memory isn't covered.
 
-The claims are in bestratio.stet, in terms that src/rules.stet defines, and those on a `Ratio` are in src/ratio.stet. They rely on the standard library's own claims, some of which it assumes, as it does for its sort.
+The claims are in bestratio.stet, in terms that src/rules.stet defines, and those on a `Ratio` are in src/ratio.stet.
 
-Printed text is only tested. The tests also compare both calls with a model that tries every choice of up to eight items, and check the answers for a million.
+### Where the proofs stop
+- They rely on the standard library's own claims, some of which it assumes, as it does for its sort.
+- They say that a call ends, and not how soon. The times above were measured by hand.
+- Some indexes and sums are still checked at run time, though it's proved that no check fails. A program of yours that says `must not panic` is refused for those in src/quotas.stet. It can say `must only panic explicitly` instead, with `claim never panics` on the function that calls this package, and that is proved.
+
+### What's only tested
+- All printed text, of a `Ratio` and of a `Refusal`.
+- The values that you get for a field or an argument that you leave out.
+- That `stet add` warns of no guard or loop, that a caller can't build a `Ratio`, and that the example above prints what it says.
+
+The tests also compare both calls, and their refusals, with a model that tries every choice of up to eight items, and check the answers for a million.
