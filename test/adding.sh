@@ -30,6 +30,10 @@ diff - printed > report <<END || give_up "the README's example prints something 
 2: 4/5 to 4/5
 END
 
+# The package says `must not panic`, so a program that says so too has to be able to use it.
+printf 'must not panic\n\n%s\n' "$(cat src/main.stet)" > src/main.stet
+stet prove --thorough > report 2>&1 || give_up "the README's example is refused if it must not panic"
+
 # `==` would go wrong on a ratio that a caller could write out in other terms.
 cat > src/main.stet <<END
 import school/bestratio { Ratio }
