@@ -69,11 +69,11 @@ The claims are in bestratio.stet, in terms that src/rules.stet defines, and thos
 ### Where the proofs stop
 - They rely on the standard library's own claims, some of which it assumes, as it does for its sort.
 - They say that a call ends, and not how soon. The times above were measured by hand.
-- Some indexes and sums are still checked at run time, though it's proved that no check fails. A program of yours that says `must not panic` is refused for those in src/quotas.stet. It can say `must only panic explicitly` instead, with `claim never panics` on the function that calls this package, and that is proved.
+- Some indexes and sums are still checked at run time, though it's proved that no check fails. If a program of yours says `must not panic`, it proves that again for itself.
 
 ### What's only tested
 - All printed text, of a `Ratio` and of a `Refusal`.
 - The values that you get for a field or an argument that you leave out.
-- That `stet add` warns of no guard or loop, that a caller can't build a `Ratio`, and that the example above prints what it says.
+- That `stet add` warns of no guard or loop, that a program which says `must not panic` and `must terminate` can call every function, that a caller can't build a `Ratio`, and that the example above prints what it says.
 
 The tests also compare both calls, and their refusals, with a model that tries every choice of up to eight items, and check the answers for a million.

@@ -100,17 +100,18 @@ pub fn choose(items: [Item], drops: Int, limits: [Limit] = [], goal: Goal = :hig
       and result.ratio.numerator * result.denominator == result.numerator * result.ratio.denominator
   }
 
-  request.check_items(items)
+  checked = request.check_items(items)
   quotas = Quotas.new(items, limits)
   proof quotas.has_a_choice(quotas.fewest)
   proof quotas.has_a_choice(quotas.most)
   if drops < quotas.fewest { fail :too_few_drops(quotas.fewest) }
   if drops > quotas.most { fail :too_many_drops(quotas.most) }
 
-  is_dropped = search.best_drops(items, quotas, drops, goal, search.no_guess)
-  totals = search.kept_totals(items, is_dropped)
+  is_dropped = search.best_drops(checked, quotas, drops, goal, search.no_guess)
+  totals = search.kept_totals(checked, is_dropped)
   (kept, dropped) = (positions_of(is_dropped, false), positions_of(is_dropped, true))
   prove rules.marks_at(dropped, items.size) == is_dropped
+  proof search.kept_positions_add_up(items, is_dropped, kept)
   Choice {
     kept,
     dropped,
@@ -153,7 +154,7 @@ pub fn ranges(items: [Item], limits: [Limit] = []) -> List<Range> fails Refusal 
     }
   }
 
-  request.check_items(items)
+  checked = request.check_items(items)
   quotas = Quotas.new(items, limits)
 
   // One more drop seldom moves a ratio far, so each search starts from the row before.
@@ -166,9 +167,10 @@ pub fn ranges(items: [Item], limits: [Limit] = []) -> List<Range> fails Refusal 
         and is_extreme(items, limits, row.drops, :highest, row.highest)
     }
 
-    for_lowest = search.best_drops(items, quotas, drops, :lowest, low)
-    for_highest = search.best_drops(items, quotas, drops, :highest, high)
-    (low, high) = (search.kept_totals(items, for_lowest), search.kept_totals(items, for_highest))
+    for_lowest = search.best_drops(checked, quotas, drops, :lowest, low)
+    for_highest = search.best_drops(checked, quotas, drops, :highest, high)
+    low = search.kept_totals(checked, for_lowest)
+    high = search.kept_totals(checked, for_highest)
     row = Range { drops, lowest: low.ratio(), highest: high.ratio() }
     proof search.best_choice_has_extreme_ratio(items, limits, :lowest, for_lowest, row.lowest)
     proof search.best_choice_has_extreme_ratio(items, limits, :highest, for_highest, row.highest)

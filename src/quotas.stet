@@ -125,8 +125,9 @@ fn assign_groups(items: [Item], limits: [Limit]) -> List<Size> fails Refusal {
   })
 }
 
+// allow(slow-guard): It goes through the same list anyway.
 fn group_sizes(group_of: [Size], groups: Size) -> List<Size> {
-  proved require every group in group_of { group < groups }
+  require group_of.all(group => group < groups)
   claim result.size == groups
   claim every group, size in result { size == group_size(group_of, group) }
 
@@ -146,7 +147,7 @@ fn quota_for(limit: Limit, size: Size) -> Quota? {
 // to the least. Each group first gives up the cheapest items that it must. The drops that are to
 // spare go to the cheapest of the others whose groups have room.
 pub fn Quotas.cheapest(self, costs: [i128], count: Int) -> List<Bool> {
-  proved require costs.size == @size() and @fewest <= count <= @most
+  require costs.size == @group_of.size and @fewest <= count <= @most
   claim @allows(count, result)
   claim every other: List<Bool> {
     if @allows(count, other) { is_as_cheap(costs, result, other) }

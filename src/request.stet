@@ -37,10 +37,15 @@ pub Refusal is Shown {
   }
 }
 
+// Items that `check_items` has accepted.
+pub type CheckedItems { pub readonly items: [Item] }
+  claim are_valid(@items)
+
 // Refuses items unless every selection of them has totals that fit in an Int. Numerators are added
 // without their signs, since the item that would cancel a large one may be dropped.
-pub fn check_items(items: [Item]) fails Refusal {
+pub fn check_items(items: [Item]) -> CheckedItems fails Refusal {
   claim succeeds == are_valid(items)
+  claim if succeeds { result.items == items }
   claim if fails refusal {
     every limits: List<Limit> { is_first_fault(items, limits, refusal) }
   }
@@ -52,4 +57,5 @@ pub fn check_items(items: [Item]) fails Refusal {
   numerators = items.sum(item => i128(item.numerator).abs())
   denominators = items.sum(item => i128(item.denominator))
   if max(numerators, denominators) > Int.max_value() { fail :totals_too_large }
+  CheckedItems { items }
 }

@@ -7,7 +7,7 @@ part proofs/search
 
 import ./quotas { Quotas, total_cost }
 import ./ratio { Ratio, Totals }
-import ./request { Goal, Item, Limit }
+import ./request { CheckedItems, Goal, Item, Limit }
 import ./rules {
   are_valid, count_marked, drops_earlier, excess, is_extreme, is_marked, is_permitted, is_preferred,
   kept_denominator, kept_numerator,
@@ -18,21 +18,22 @@ pub const no_guess = Totals { numerator: 0, denominator: 1 }
 // Returns whether each item is dropped. A guess that's near the best ratio saves some rounds, but
 // any guess gives the same answer.
 pub fn best_drops(
-  items: [Item],
+  checked: CheckedItems,
   quotas: Quotas,
   count: Int,
   goal: Goal,
   guess: Totals,
 ) -> List<Bool> {
-  proved require items.size == quotas.size() and quotas.fewest <= count <= quotas.most
-  proved require are_valid(items) and quotas.most < items.size
+  proved require checked.items.size == quotas.size() and quotas.fewest <= count <= quotas.most
+  proved require quotas.most < checked.items.size
   claim quotas.allows(count, result)
   claim every other: List<Bool> {
-    if quotas.allows(count, other) { is_preferred(items, goal, result, other) }
+    if quotas.allows(count, other) { is_preferred(checked.items, goal, result, other) }
   }
 
+  items = checked.items
   first = select(items, quotas, count, goal, guess)
-  var trial = kept_totals(items, first)
+  var trial = kept_totals(checked, first)
   spec var previous = first
 
   // A choice that beats the trial keeps a denominator of at most this, and it falls in every round.
@@ -48,7 +49,7 @@ pub fn best_drops(
     decreases ceiling
 
     is_dropped = select(items, quotas, count, goal, trial)
-    reached = kept_totals(items, is_dropped)
+    reached = kept_totals(checked, is_dropped)
 
     // The last round's choice has this ratio too, but only a selection against the best ratio sees
     // all of the ties, so this is the one to return.
@@ -77,12 +78,14 @@ pub fn best_drops(
   }
 }
 
-pub fn kept_totals(items: [Item], is_dropped: [Bool]) -> Totals {
-  proved require are_valid(items) and is_dropped.size == items.size
-  proved require count_marked(is_dropped) < items.size
-  claim result.numerator == kept_numerator(items, is_dropped)
-  claim result.denominator == kept_denominator(items, is_dropped)
+// With a `proved require` here, a caller that says `must not panic` couldn't prove the sums.
+// allow(slow-guard): It goes through the same list anyway.
+pub fn kept_totals(checked: CheckedItems, is_dropped: [Bool]) -> Totals {
+  require is_dropped.size == checked.items.size and is_dropped.has(false)
+  claim result.numerator == kept_numerator(checked.items, is_dropped)
+  claim result.denominator == kept_denominator(checked.items, is_dropped)
 
+  items = checked.items
   var numerator = 0, denominator = 0
   for at, item in items {
     invariant numerator == kept_numerator(items[..at], is_dropped)
@@ -106,6 +109,7 @@ pub fn kept_totals(items: [Item], is_dropped: [Bool]) -> Totals {
 fn select(items: [Item], quotas: Quotas, count: Int, goal: Goal, trial: Totals) -> List<Bool> {
   proved require items.size == quotas.size() and quotas.fewest <= count <= quotas.most
   claim quotas.allows(count, result)
+  claim if count < items.size { result.has(false) }
   claim every other: List<Bool> {
     if quotas.allows(count, other) { keeps_as_much(items, goal, trial, result, other) }
   }

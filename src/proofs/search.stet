@@ -38,6 +38,26 @@ proof fn surplus_is_shared(items: [Item], costs: [i128], marks: [Bool], goal: Go
   prove total_cost(costs, marks) == total_cost(costs[..last], marks) + (1 - weight) * costs[last]
 }
 
+// Adding up the items at the kept positions gives the choice's totals.
+pub proof fn kept_positions_add_up(items: [Item], marks: [Bool], kept: [Size]) {
+  require marks.size == items.size
+  require kept == range_list(0, marks.size).filter(at => marks[at] == false)
+  claim kept.sum(at => items[at].numerator) == kept_numerator(items, marks)
+  claim kept.sum(at => items[at].denominator) == kept_denominator(items, marks)
+
+  first_kept_add_up(items, marks, items.size)
+}
+
+proof fn first_kept_add_up(items: [Item], marks: [Bool], size: Int) {
+  require marks.size == items.size, 0 <= size <= items.size
+  claim range_list(0, size).filter(at => marks[at] == false).sum(at => items[at].numerator)
+    == range_list(0, size).sum(at => if is_marked(marks, at) { 0 } else { items[at].numerator })
+  claim range_list(0, size).filter(at => marks[at] == false).sum(at => items[at].denominator)
+    == range_list(0, size).sum(at => if is_marked(marks, at) { 0 } else { items[at].denominator })
+
+  if size > 0 { first_kept_add_up(items, marks, size - 1) }
+}
+
 // If `best` has just the trial's ratio, then comparing surpluses with it is comparing ratios.
 proof fn no_surplus_settles_it(
   items: [Item],
