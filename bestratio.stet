@@ -162,6 +162,8 @@ pub fn ranges(items: [Item], limits: [Limit] = []) -> List<Range> fails Refusal 
   for drops in quotas.fewest..quotas.most + 1 {
     invariant rows.size == drops - quotas.fewest
     invariant every at, row in rows { row.drops == quotas.fewest + at }
+
+    // The rows so far hold the true ends.
     invariant every row in rows {
       is_extreme(items, limits, row.drops, :lowest, row.lowest)
         and is_extreme(items, limits, row.drops, :highest, row.highest)

@@ -53,6 +53,8 @@ pub fn Quotas.new(items: [Item], limits: [Limit]) -> Quotas fails Refusal {
   var quotas = List<Quota>()
   for group, limit in limits {
     invariant quotas.size == group
+
+    // Each quota so far says just what its limit does.
     invariant every earlier, quota in quotas {
       quota.least <= quota.most and is_quota_for(quota, limits[earlier], sizes[earlier])
     }
@@ -60,6 +62,8 @@ pub fn Quotas.new(items: [Item], limits: [Limit]) -> Quotas fails Refusal {
     invariant every earlier in 0..group { can_be_met(items, limits[earlier]) }
 
     proof group_has_the_unprotected(items, limits, group_of, group)
+
+    // A permitted choice would show that this limit can be met, so refusing it loses none.
     prove every marks: List<Bool> {
       if is_permitted(items, limits, marks) {
         is_within(limit, marked_in(group_of, marks, group))
