@@ -30,9 +30,12 @@ diff - printed > report <<END || give_up "the README's example prints something 
 2: 4/5 to 4/5
 END
 
+# The package says `must not panic`, so a program that says so too has to be able to use it.
+printf 'must not panic\n\n%s\n' "$(cat src/main.stet)" > src/main.stet
+stet prove --thorough > report 2>&1 || give_up "the README's example is refused if it must not panic"
+
 # A caller's compiler proves the package's guards again, and may not manage all that ours does.
 # So the strictest program has to be able to use every function, with any arguments.
-cp src/main.stet example
 cat > src/main.stet <<END
 must not panic
 must terminate
@@ -56,11 +59,6 @@ for name in $(sed -En 's/^pub fn ([A-Za-z]+\.)?([a-z_0-9]+).*/\2/p' report); do
   grep -q "\.$name(" src/main.stet || give_up "the strict program has to call $name too"
 done
 stet prove --thorough > report 2>&1 || give_up "a program that must not panic is refused"
-cp example src/main.stet
-
-# The package says `must not panic`, so a program that says so too has to be able to use it.
-printf 'must not panic\n\n%s\n' "$(cat src/main.stet)" > src/main.stet
-stet prove --thorough > report 2>&1 || give_up "the README's example is refused if it must not panic"
 
 # `==` would go wrong on a ratio that a caller could write out in other terms.
 cat > src/main.stet <<END
