@@ -4,6 +4,8 @@
 - **Which way does input order settle a tie?** The spec doesn't say. Here the earlier item is dropped, for the highest ratio and for the lowest.
 - **What does a limit on a category limit?** Here it's how many of the category's items are dropped: at least so many, at most so many, or both.
 - **May a whole-number numerator be negative?** Here it may, as a penalty or a loss is.
+- **Should a limit on a category that has no items be refused?** Here it isn't, unless it can't be met. So a limit that's misspelled, as "Exam" for "exam", protects nothing and gives no warning.
+- **How large may the numbers be?** Here the numerators without their signs have to add up to at most 2^63 - 1, and so do the denominators, even if the best choice's own totals would fit.
 
 ## Rules that must always hold
 1. No permitted choice gives a better ratio than the one that I'm given.
@@ -15,7 +17,7 @@
 7. The table gives the true highest and lowest ratio for every number of drops that's permitted, and for no other.
 8. A refusal tells me the first thing that's wrong, and any number of drops that it offers is the nearest that's permitted.
 9. Two ratios are `==` exactly when they have the same value.
-10. Every call ends, and none panics.
+10. Every call ends, and none panics. My program can use the package even if it says `must not panic`.
 
 ## Other rules
 - Categories match byte for byte, so "Quiz" isn't "quiz".

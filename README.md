@@ -51,7 +51,9 @@ Both calls fail with a `Refusal`, which prints as a sentence. If several apply, 
 | `:too_few_drops(fewest)`, `:too_many_drops(most)` | `choose` was asked for a number that isn't permitted. At least one item is always kept. |
 
 ## Speed
-The search tries a ratio, selects the best drops against it, and repeats with the ratio that it reached until nothing improves. Each round is one sort, and a few rounds are usual. `choose` took about a second for a million items. `ranges` searches twice for every row, so its time grows with the square of the number of items: 0.2 s for 1,000, and 3.5 s for 4,000. For a few rows of a long list, call `choose` with each goal.
+The search tries a ratio, selects the best drops against it, and repeats with the ratio that it reached until nothing improves. Each round is one sort, and a few rounds are usual. `choose` took about a second for a million items, and up to 7 s where the denominators ran from 1 to trillions.
+
+`ranges` searches twice for every row, so its time grows with the number of rows times the number of items. With no limits, it took 0.2 s for 1,000 items, 3.5 s for 4,000 and 80 s for 20,000. For a few rows of a long list, call `choose` with each goal. Protected items cost time too: 1,000 rows of a million items, nearly all protected, took over two minutes. Adding those up into one protected item gives the same table.
 
 ## What's proved
 A choice is *permitted* if it keeps every protected item, meets every limit and keeps at least one item. For every input:
