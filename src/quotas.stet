@@ -9,7 +9,7 @@ import ./rules {
 }
 
 // How many of one group's items can be dropped.
-data Quota { least: Size, most: Size }
+pub data Quota { least: Size, most: Size }
 
 // Puts each item in one group. There's a group for each limit, in the limits' order, then one for
 // the items that have no limit, and last one for the protected items, whose quota is zero.
@@ -111,6 +111,27 @@ fn assign_groups(items: [Item], limits: [Limit]) -> List<Size> fails Refusal {
 
   claim if succeeds { is_grouping(items, limits, result) }
 
+  groups = index_limits(limits)
+  (unlimited, protected) = (limits.size, limits.size + 1)
+  items.map(item => if item.is_protected {
+    protected
+  } else {
+    groups.get(item.category) else unlimited
+  })
+}
+
+// Returns the position of each category's limit, and refuses a category that has two.
+pub fn index_limits(limits: [Limit]) -> Map<Text, Size> fails Refusal {
+  claim fails == has_repeats(limits)
+  claim if fails refusal {
+    refusal is :repeated_limit(category) and is_first_repeat(limits, category)
+  }
+
+  claim if succeeds {
+    (every category, at in result { at < limits.size and limits[at].category == category })
+      and every at, limit in limits { result.get(limit.category) == some(at) }
+  }
+
   var groups = Map<Text, Size>()
   for group, limit in limits {
     invariant every category, earlier in groups {
@@ -121,12 +142,7 @@ fn assign_groups(items: [Item], limits: [Limit]) -> List<Size> fails Refusal {
     groups[limit.category] = group
   }
 
-  (unlimited, protected) = (limits.size, limits.size + 1)
-  items.map(item => if item.is_protected {
-    protected
-  } else {
-    groups.get(item.category) else unlimited
-  })
+  groups
 }
 
 // allow(slow-guard): It goes through the same list anyway.
@@ -141,7 +157,7 @@ fn group_sizes(group_of: [Size], groups: Size) -> List<Size> {
 }
 
 // Returns none if no number of drops from a group of this size meets the limit.
-fn quota_for(limit: Limit, size: Size) -> Quota? {
+pub fn quota_for(limit: Limit, size: Size) -> Quota? {
   least = max(limit.at_least, 0)
   most = min(limit.at_most else size, size)
   if least <= most { Quota { least, most } } else { none }

@@ -7,6 +7,9 @@ pub data Item { numerator: Int, denominator: Int, category: Text = "", is_protec
 // How many of the items in one category are to be dropped.
 pub data Limit { category: Text, at_least: Int = 0, at_most: Int? = none }
 
+// How much one category counts toward a weighted grade. The weight has to be positive.
+pub data Weight { category: Text, weight: Int }
+
 // The highest ratio of some items is the lowest once their numerators are negated, so one search
 // serves both goals.
 pub table Goal | sign: Int {
@@ -17,6 +20,9 @@ pub table Goal | sign: Int {
 pub type Refusal =
   | denominator_not_positive(Size)  // This holds the item's position.
   | totals_too_large
+  | weight_not_positive(Text)  // This and the next hold the category.
+  | repeated_weight(Text)
+  | no_weight(Size)       // This holds the item's position.
   | repeated_limit(Text)  // This and the next hold the category.
   | limit_cannot_be_met(Text)
   | nothing_to_keep
@@ -28,6 +34,9 @@ pub Refusal is Shown {
     match self {
       :denominator_not_positive(at) => "the denominator of the item at position {at} isn't positive"
       :totals_too_large => "the numerators or the denominators add up to more than 2^63 - 1"
+      :weight_not_positive(category) => "the weight of the category \"{category}\" is not positive"
+      :repeated_weight(category) => "the category \"{category}\" has more than one weight"
+      :no_weight(at) => "the category of the item at position {at} has no weight"
       :repeated_limit(category) => "the category \"{category}\" has more than one limit"
       :limit_cannot_be_met(category) => "the limit on the category \"{category}\" can't be met"
       :nothing_to_keep => "no item would be kept, so there is no ratio"
