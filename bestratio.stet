@@ -1,21 +1,27 @@
-// Chooses which items to drop so that the ratio of two totals is as high or as low as possible.
+// Chooses which items to drop so that the ratio of two totals is as high or as low as possible,
+// or so that a grade that weighs its categories is.
 
 pub module
 
 must not panic
 must terminate
 
+import ./src/course { Category, Course }
+import ./src/grade
 import ./src/quotas { Quotas }
 import ./src/ratio
 import ./src/request
 import ./src/rules { are_ascending, count_marked, is_extreme, is_permitted, is_preferred }
 import ./src/search
+import ./src/sharing
 
 pub type Item = request.Item
 pub type Limit = request.Limit
+pub type Weight = request.Weight
 pub type Goal = request.Goal
 pub type Refusal = request.Refusal
 pub type Ratio = ratio.Ratio
+pub type Grade = grade.Grade
 
 pub data Choice {
   // Positions in the list of items, counted from 0, in ascending order.
@@ -29,6 +35,24 @@ pub data Choice {
 
 // The two ends of what can be reached with one number of drops.
 pub data Range { drops: Size, lowest: Ratio, highest: Ratio }
+
+pub data WeightedChoice {
+  // Positions in the list of items, counted from 0, in ascending order.
+  kept: List<Size>,
+  dropped: List<Size>,
+  grade: Grade,
+  // There's one for each category that has items, in the order of the weights.
+  categories: List<CategoryScore>,
+}
+
+// The totals of a category's kept items, and the same fraction in lowest terms.
+pub data CategoryScore {
+  category: Text,
+  weight: Int,
+  numerator: Int,
+  denominator: Int,
+  ratio: Ratio,
+}
 
 // Drops exactly `drops` of the items, so that the ratio of the others is the best for the goal.
 // Where equally good choices first differ, the result is the one that drops that item.
@@ -180,6 +204,41 @@ pub fn ranges(items: [Item], limits: [Limit] = []) -> List<Range> fails Refusal 
   }
 
   rows
+}
+
+// Drops exactly `drops` of the items, from any categories, so that the weighted grade of the others
+// is the best for the goal. Every category that has items keeps one. Ties go as in `choose`.
+pub fn choose_weighted(
+  items: [Item],
+  weights: [Weight],
+  drops: Int,
+  limits: [Limit] = [],
+  goal: Goal = :highest,
+) -> WeightedChoice fails Refusal {
+  course = Course.new(items, weights, limits)
+  if drops < course.fewest { fail :too_few_drops(course.fewest) }
+  if drops > course.most { fail :too_many_drops(course.most) }
+
+  spare = drops - course.fewest
+  plan = sharing.best_plans(course, spare, goal)[spare]
+  WeightedChoice {
+    kept: positions_of(plan.is_dropped, false),
+    dropped: positions_of(plan.is_dropped, true),
+    grade: course.grade(plan.sum),
+    categories: course.categories.map(category => score_of(category, plan.is_dropped)),
+  }
+}
+
+fn score_of(category: Category, is_dropped: [Bool]) -> CategoryScore {
+  checked = request.check_items(category.items) catch _ { never }
+  totals = search.kept_totals(checked, category.positions.map(at => is_dropped[at]))
+  CategoryScore {
+    category: category.name,
+    weight: category.weight,
+    numerator: totals.numerator,
+    denominator: totals.denominator,
+    ratio: totals.ratio(),
+  }
 }
 
 fn positions_of(marks: [Bool], wanted: Bool) -> List<Size> {

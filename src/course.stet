@@ -1,4 +1,5 @@
 // Checks a weighted request, and splits it into one unweighted request for each category.
+import ./grade { Fraction, Grade }
 import ./quotas { Quotas }
 import ./request { Item, Limit, Refusal, Weight }
 
@@ -36,6 +37,11 @@ pub fn Course.new(items: [Item], weights: [Weight], limits: [Limit]) -> Course f
     fewest: categories.sum(category => category.quotas.fewest),
     most: categories.sum(category => category.quotas.most),
   }
+}
+
+// Turns a sum of the categories' weights times their ratios into the grade.
+pub fn Course.grade(self, sum: Fraction) -> Grade {
+  sum.divided_by(@categories.sum(category => i128(category.weight))).grade()
 }
 
 fn check_weights(items: [Item], weights: [Weight]) fails Refusal {
