@@ -54,6 +54,8 @@ pub data CategoryScore {
   ratio: Ratio,
 }
 
+pub data WeightedRange { drops: Size, lowest: Grade, highest: Grade }
+
 // Drops exactly `drops` of the items, so that the ratio of the others is the best for the goal.
 // Where equally good choices first differ, the result is the one that drops that item.
 pub fn choose(items: [Item], drops: Int, limits: [Limit] = [], goal: Goal = :highest) -> Choice
@@ -227,6 +229,27 @@ pub fn choose_weighted(
     grade: course.grade(plan.sum),
     categories: course.categories.map(category => score_of(category, plan.is_dropped)),
   }
+}
+
+// Returns a row for each number of drops that `choose_weighted` permits, from the fewest to the
+// most.
+pub fn ranges_weighted(
+  items: [Item],
+  weights: [Weight],
+  limits: [Limit] = [],
+) -> List<WeightedRange> fails Refusal {
+  course = Course.new(items, weights, limits)
+  spare = course.most - course.fewest
+  lows = sharing.best_plans(course, spare, :lowest)
+  highs = sharing.best_plans(course, spare, :highest)
+
+  var rows = List<WeightedRange>()
+  for extra in 0..spare + 1 {
+    (lowest, highest) = (course.grade(lows[extra].sum), course.grade(highs[extra].sum))
+    rows.push(WeightedRange { drops: course.fewest + extra, lowest, highest })
+  }
+
+  rows
 }
 
 fn score_of(category: Category, is_dropped: [Bool]) -> CategoryScore {

@@ -1,5 +1,7 @@
 // The weighted calls, on cases that were worked out beforehand.
-import bestratio { Goal, Item, Limit, Weight, WeightedChoice, choose_weighted }
+import bestratio {
+  Goal, Item, Limit, Weight, WeightedChoice, WeightedRange, choose_weighted, ranges_weighted,
+}
 
 fn item(category: Str, numerator: Int, denominator: Int) -> Item {
   Item { numerator, denominator, category }
@@ -128,4 +130,30 @@ test "sixty drops are shared among ten categories" {
   expect listing(choice)[7..]
     == ["c7 8: 152 of 359, 152/359", "c8 9: 10 of 10, 1/1", "c9 10: 9 of 10, 9/10"]
   expect "{choice.grade}" == "6269288582547899197/10751495340724898760"
+}
+
+fn shown(rows: [WeightedRange]) -> List<Text> {
+  rows.map(row => "{row.drops}: {row.lowest} to {row.highest}")
+}
+
+test "the weighted table has both ends for each permitted number of drops" {
+  expect shown(ranges_weighted(course, syllabus))
+    == ["0: 69/100 to 69/100", "1: 57/100 to 81/100", "2: 12/25 to 9/10"]
+  expect shown(ranges_weighted(course, syllabus, [Limit { category: "homework", at_least: 1 }]))
+    == ["1: 3/5 to 39/50", "2: 12/25 to 9/10"]
+}
+
+test "the weighted table is refused when no number of drops would be accepted" {
+  expect ranges_weighted([], syllabus) fails :nothing_to_keep
+  expect ranges_weighted(course, even) fails :no_weight(0)
+  expect ranges_weighted(course, syllabus, [
+    Limit { category: "exam", at_least: 2 },
+  ]) fails :limit_cannot_be_met("exam")
+}
+
+test "the table for 300 items goes on until each category has one left" {
+  rows = ranges_weighted(long_course(), long_syllabus())
+  expect rows.map(row => row.drops) == List.filled_by(291, drops => Size(drops))
+  expect "{rows[60].highest}" == "6269288582547899197/10751495340724898760"
+  expect rows[0].lowest == rows[0].highest and "{rows[290].lowest}" == "0/1"
 }
