@@ -7,7 +7,7 @@ data Outcome { kept: List<Size>, dropped: List<Size>, numerator: Int, denominato
 
 // Every subset of the positions from `from` up to `size`. Those that have an earlier position come
 // before those that lack it, which is the order that settles ties.
-fn subsets(from: Size, size: Size) -> List<List<Size>> {
+pub fn subsets(from: Size, size: Size) -> List<List<Size>> {
   if from >= size { return [[]] }
   rest = subsets(from + 1, size)
   first: List<Size> = [from]
@@ -25,7 +25,7 @@ fn outcome_of(items: [Item], dropped: [Size]) -> Outcome {
 }
 
 // Whether a choice meets the limits and keeps the protected items, even if it keeps nothing else.
-fn respects(items: [Item], limits: [Limit], dropped: [Size]) -> Bool {
+pub fn respects(items: [Item], limits: [Limit], dropped: [Size]) -> Bool {
   for limit in limits {
     count = dropped.count(at => items[at].category == limit.category)
     if count < limit.at_least { return false }
@@ -42,7 +42,7 @@ fn permitted_outcomes(items: [Item], limits: [Limit]) -> List<Outcome> {
 }
 
 // The first reason that no number of drops is accepted, if there is one.
-fn first_fault(items: [Item], limits: [Limit]) -> Refusal? {
+pub fn first_fault(items: [Item], limits: [Limit]) -> Refusal? {
   var numerators = i128(0), denominators = i128(0)
   for at, item in items {
     if item.denominator < 1 { return :denominator_not_positive(at) }
@@ -147,28 +147,29 @@ fn expect_same_table(items: [Item], limits: [Limit], outcomes: [Outcome]) {
 }
 
 // The model's time doubles with each item, and the sum of eight of these has to fit in an Int.
-const most_items = 8
-const huge = Int.max_value() / most_items
+pub const most_items = 8
+pub const huge = Int.max_value() / most_items
 
 // With so few values, ties are common.
-data Small { numerator: Int, denominator: Int } where -2 <= numerator <= 4 and 1 <= denominator <= 4
+pub data Small { numerator: Int, denominator: Int }
+  where -2 <= numerator <= 4 and 1 <= denominator <= 4
 
-data Large { numerator: Int, denominator: Int }
+pub data Large { numerator: Int, denominator: Int }
   where -huge <= numerator <= huge and 1 <= denominator <= huge
 
-type Few<T> = List<T> where it.size <= most_items
+pub type Few<T> = List<T> where it.size <= most_items
 
-type Category = quiz | lab | exam
-data Kind { category: Category, is_protected: Bool }
+pub type Category = quiz | lab | exam
+pub data Kind { category: Category, is_protected: Bool }
 
-data Bounds { at_least: Int, at_most: Int? }
+pub data Bounds { at_least: Int, at_most: Int? }
   where -1 <= at_least <= 2 and -1 <= (at_most else 0) <= 4
 
-fn item_of(numerator: Int, denominator: Int, kind: Kind) -> Item {
+pub fn item_of(numerator: Int, denominator: Int, kind: Kind) -> Item {
   Item { numerator, denominator, category: kind.category.name, is_protected: kind.is_protected }
 }
 
-fn limits_of(bounds: Map<Category, Bounds>) -> List<Limit> {
+pub fn limits_of(bounds: Map<Category, Bounds>) -> List<Limit> {
   bounds.map((category, it) => {
     Limit { category: category.name, at_least: it.at_least, at_most: it.at_most }
   })
@@ -236,7 +237,7 @@ test "faulty requests get the model's refusals" {
   }
 }
 
-fn seldom_extreme(edit rng: random.Rng) -> Int {
+pub fn seldom_extreme(edit rng: random.Rng) -> Int {
   extremes = [0, -1, Int.min_value(), Int.max_value() / 2, Int.max_value() - 1, Int.max_value()]
   if rng.below(6) == 0 { extremes[rng.below(extremes.size)] } else { 1 + rng.below(3) }
 }
