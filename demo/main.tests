@@ -11,5 +11,15 @@ test "the essay is dropped, and not a second quiz" {
     "Dropping 1: 70.6% to 80.0%",
     "Dropping 2: 70.0% to 82.2%",
     "Dropping 3: 76.8% to 80.0%",
+    "",
+    "In a weighted course",
+    "Dropped: Quiz 1, Essay",
+    "  quiz, with weight 40: 12 of 20, or 60.0%",
+    "  project, with weight 20: 46 of 50, or 92.0%",
+    "  final, with weight 40: 164 of 200, or 82.0%",
+    "Grade: 94/125, or 75.2%",
+    "Dropping 0: 64.9% to 64.9%",
+    "Dropping 1: 56.3% to 70.3%",
+    "Dropping 2: 53.8% to 75.2%",
   ]
 }
