@@ -18,7 +18,7 @@ proof fn dividing_by_gcd_reduces(a: Int, b: Int, gcd: Int) {
   }
 }
 
-proof fn lowest_terms_are_unique(a: Int, b: Int, c: Int, d: Int) {
+pub proof fn lowest_terms_are_unique(a: Int, b: Int, c: Int, d: Int) {
   require b > 0, d > 0, a * d == c * b, is_in_lowest_terms(a, b), is_in_lowest_terms(c, d)
   claim a == c and b == d
 
@@ -55,7 +55,7 @@ spec fn common_factor(a: Int, b: Int, c: Int, d: Int) -> Int {
   common_factor(b, rest, d, c - whole * d)
 }
 
-proof fn is_multiple(n: Int, times: Int, divisor: Int) {
+pub proof fn is_multiple(n: Int, times: Int, divisor: Int) {
   require divisor > 0, n == times * divisor
   claim n % divisor == 0
 }
