@@ -253,8 +253,7 @@ pub fn ranges_weighted(
 }
 
 fn score_of(category: Category, is_dropped: [Bool]) -> CategoryScore {
-  checked = request.check_items(category.items) catch _ { never }
-  totals = search.kept_totals(checked, category.positions.map(at => is_dropped[at]))
+  totals = search.kept_totals(category.checked(), category.positions.map(at => is_dropped[at]))
   CategoryScore {
     category: category.name,
     weight: category.weight,

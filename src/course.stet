@@ -1,17 +1,31 @@
 // Checks a weighted request, and splits it into one unweighted request for each category.
-import ./grade { Fraction, Grade }
+part proofs/categories
+
+import ./grade { Fraction, Grade, value_of }
 import ./quotas { Quotas }
-import ./request { Item, Limit, Refusal, Weight }
+import ./quotient { Quotient }
+import ./request { CheckedItems, Item, Limit, Refusal, Weight }
+import ./rules {
+  are_valid, count_marked, dropped_from, has_repeats, is_first_repeat, is_marked, is_within,
+  kept_denominator, kept_numerator, unprotected_in,
+}
+import ./weighted_rules {
+  are_sound, can_be_met, counted, denominator_in, grade_of, has_weight, is_first_fault,
+  is_first_unmet, is_first_weight_fault, is_permitted, is_valid_input, is_weighted, numerator_in,
+  size_of, weighted_sum,
+}
 
 // The items of one category, and their positions among all of the items. Quotas always keep at
 // least one item, so no choice that these allow empties the category.
-pub data Category {
-  name: Text,
-  weight: Int,
-  positions: List<Size>,
-  items: List<Item>,
-  quotas: Quotas,
+pub type Category {
+  pub readonly name: Text,
+  pub readonly weight: Int,
+  pub readonly positions: List<Size>,
+  pub readonly items: List<Item>,
+  pub readonly quotas: Quotas,
 }
+  claim @weight > 0 and are_valid(@items)
+  claim @positions.size == @items.size == @quotas.size() and @quotas.most < @items.size
 
 pub type Course {
   pub readonly items: [Item],
@@ -21,32 +35,111 @@ pub type Course {
   pub readonly fewest: Size,
   pub readonly most: Size,
 }
+  claim @categories.size > 0
+  claim every category in @categories {
+    are_members(@items, category.name, category.positions, category.items)
+  }
+  // Each item is in just one of the categories.
+  claim every item in @items {
+    any category in @categories { category.name == item.category }
+  }
+  claim every index, category in @categories {
+    every earlier in 0..index { @categories[earlier].name != category.name }
+  }
+  claim @fewest == @categories.sum(category => category.quotas.fewest)
+  claim @most == @categories.sum(category => category.quotas.most)
+  claim @fewest <= @most <= @items.size
 
 // Refuses the request if its input is invalid, or it permits no choice at all.
 pub fn Course.new(items: [Item], weights: [Weight], limits: [Limit]) -> Course fails Refusal {
+  claim if fails refusal { is_first_fault(items, weights, limits, refusal) }
+  claim if fails and is_valid_input(items, weights, limits) {
+    every marks: List<Bool> { not is_permitted(items, limits, marks) }
+  }
+
+  claim if succeeds {
+    is_valid_input(items, weights, limits) and result.items == items
+  }
+
+  claim if succeeds {
+    every marks: List<Bool> { is_permitted(items, limits, marks) == result.allows(marks) }
+  }
+
+  claim if succeeds {
+    every marks: List<Bool> { grade_of(items, weights, marks) == result.grade_for(marks) }
+  }
+
+  claim if succeeds {
+    result.categories.size == counted(items, weights).size
+      and every index, each in counted(items, weights) {
+        result.categories[index].name == each.category
+          and result.categories[index].weight == each.weight
+      }
+  }
+
   _ = request.check_items(items)
   check_weights(items, weights)
   check_limits(items, limits)
   if items.is_empty() { fail :nothing_to_keep }
 
-  counted = weights.filter(weight => items.any(item => item.category == weight.category))
-  categories = counted.map(weight => category_of(items, limits, weight))
-  Course {
+  present = weights.filter(each => items.any(item => item.category == each.category))
+  prove present == counted(items, weights)
+  proof counted_are_weighted(items, weights)
+
+  var categories = List<Category>()
+  for index, weight in present {
+    invariant categories.size == index
+    invariant every earlier, category in categories {
+      is_category(items, limits, present[earlier], category)
+    }
+
+    categories.push(category_of(items, limits, weight))
+  }
+
+  prove are_categories(items, limits, present, categories)
+  proof drops_fit_the_items(items, limits, present, categories)
+  course = Course {
     items,
     categories,
     fewest: categories.sum(category => category.quotas.fewest),
     most: categories.sum(category => category.quotas.most),
   }
+
+  prove every marks: List<Bool> { is_permitted(items, limits, marks) == course.allows(marks) } by {
+    course.allows_the_permitted(items, limits, present, marks)
+  }
+
+  prove course.total_weight() == present.sum(each => each.weight)
+  prove every marks: List<Bool> { grade_of(items, weights, marks) == course.grade_for(marks) } by {
+    course.has_the_weighted_sum(items, limits, present, marks, present.size)
+  }
+
+  course
 }
 
 // Turns a sum of the categories' weights times their ratios into the grade.
 pub fn Course.grade(self, sum: Fraction) -> Grade {
+  claim value_of(result).compare(sum.value().divided_by(@total_weight())) == 0
+
   sum.divided_by(@categories.sum(category => i128(category.weight))).grade()
 }
 
+// The course's items were checked, and the totals of some of them are no larger.
+pub fn Category.checked(self) -> CheckedItems {
+  claim result.items == @items
+
+  request.check_items(@items) catch _ { never }
+}
+
 fn check_weights(items: [Item], weights: [Weight]) fails Refusal {
+  claim succeeds == is_weighted(items, weights)
+  claim if fails refusal { is_first_weight_fault(items, weights, refusal) }
+
   var weighted = Set<Text>()
-  for each in weights {
+  for at, each in weights {
+    invariant are_sound(weights[..at])
+    invariant every name: Text { weighted.has(name) == has_weight(weights[..at], name) }
+
     if each.weight <= 0 { fail :weight_not_positive(each.category) }
     if weighted.has(each.category) { fail :repeated_weight(each.category) }
     weighted.add(each.category)
@@ -58,8 +151,34 @@ fn check_weights(items: [Item], weights: [Weight]) fails Refusal {
 // The categories' own quotas would find the same faults, but in the order of the weights, and not
 // in a limit whose category has no items.
 fn check_limits(items: [Item], limits: [Limit]) fails Refusal {
+  claim if succeeds {
+    not has_repeats(limits) and every limit in limits { can_be_met(items, limit) }
+  }
+
+  claim if fails refusal {
+    (refusal is :repeated_limit(repeated)
+        and has_repeats(limits)
+        and is_first_repeat(limits, repeated))
+      or (refusal is :limit_cannot_be_met(unmet)
+        and not has_repeats(limits)
+        and is_first_unmet(items, limits, unmet))
+  }
+
+  claim if fails and not has_repeats(limits) {
+    every marks: List<Bool> { not is_permitted(items, limits, marks) }
+  }
+
   _ = quotas.index_limits(limits)
-  for limit in limits {
+  for at, limit in limits {
+    invariant every earlier in 0..at { can_be_met(items, limits[earlier]) }
+
+    proof fewest_drops_decide(items, limit)
+    prove every marks: List<Bool> {
+      if is_permitted(items, limits, marks) { can_be_met(items, limit) }
+    } by {
+      permitted_choice_meets_limit(items, limits, marks, at)
+    }
+
     if quotas.quota_for(limit, droppable(items, limit.category)) is none {
       fail :limit_cannot_be_met(limit.category)
     }
@@ -68,25 +187,117 @@ fn check_limits(items: [Item], limits: [Limit]) fails Refusal {
 
 // How many items a category can lose, and still keep its protected ones and at least one in all.
 fn droppable(items: [Item], category: Str) -> Size {
+  claim result == min(unprotected_in(items, category), max(size_of(items, category) - 1, 0))
+
   size = items.count(item => item.category == category)
   unprotected = items.count(item => not item.is_protected and item.category == category)
   if size == 0 { 0 } else { min(unprotected, size - 1) }
 }
 
-fn category_of(items: [Item], limits: [Limit], weight: Weight) -> Category {
+fn category_of(items: [Item], limits: [Limit], weight: Weight) -> Category fails Refusal {
+  proved require are_valid(items) and weight.weight > 0 and size_of(items, weight.category) > 0
+  proved require not has_repeats(limits) and every limit in limits { can_be_met(items, limit) }
+  claim succeeds and is_category(items, limits, weight, result)
+
   name = weight.category
   positions = positions_in(items, name)
   members = positions.map(at => items[at])
   limit = limits.first_where(each => each.category == name) else Limit { category: name }
-  quotas = Quotas.new(members, [limit]) catch _ { never }
-  Category { name, weight: weight.weight, positions, items: members, quotas }
+  prove are_members(items, name, positions, members)
+  proof members_add_up(items, name, positions, members)
+  prove is_limit_on(limits, name, limit)
+  prove can_be_met(items, limit)
+  proof fewest_drops_decide(items, limit)
+  prove rules.can_be_met(members, limit)
+  quotas = Quotas.new(members, [limit])
+  category = Category { name, weight: weight.weight, positions, items: members, quotas }
+  prove every marks: List<Bool> {
+    category.allows(marks) == respects(items, limits, marks, name)
+  } by {
+    view_is_permitted(items, limits, marks, category, limit)
+  }
+
+  category
 }
 
 fn positions_in(items: [Item], category: Str) -> List<Size> {
+  claim result == range_list(0, items.size).filter(at => items[at].category == category)
+  claim are_positions(items, category, result)
+
   var positions = List<Size>()
   for at, item in items {
     if item.category == category { positions.push(at) }
   }
 
   positions
+}
+
+// Whether these are the positions of just the items in this category, in order.
+pub spec fn are_positions(items: [Item], name: Str, positions: [Size]) -> Bool {
+  (every at in positions { at < items.size and items[at].category == name })
+    and (every at, item in items { item.category != name or positions.has(at) })
+    and every later, at in positions {
+      every earlier in 0..later { positions[earlier] < at }
+    }
+}
+
+pub spec fn are_members(items: [Item], name: Str, positions: [Size], members: [Item]) -> Bool {
+  positions == range_list(0, items.size).filter(at => items[at].category == name)
+    and are_positions(items, name, positions)
+    and members.size == positions.size
+    and every index, at in positions { members[index] == items[at] }
+}
+
+// The marks that a choice has on this category's items.
+pub spec fn Category.view(self, marks: [Bool]) -> [Bool] {
+  @positions.map(at => is_marked(marks, at))
+}
+
+pub spec fn Category.allows(self, marks: [Bool]) -> Bool {
+  count = count_marked(@view(marks))
+  @quotas.allows(count, @view(marks)) and @quotas.fewest <= count <= @quotas.most
+}
+
+// The category's weight times its ratio.
+pub spec fn Category.term(self, marks: [Bool]) -> Quotient {
+  Quotient {
+    numerator: @weight * kept_numerator(@items, @view(marks)),
+    denominator: kept_denominator(@items, @view(marks)),
+  }
+}
+
+// Which of the categories the item at this position is in.
+pub spec fn Course.group_of(self, at: Int) -> Int {
+  opaque
+
+  require 0 <= at < @items.size
+  claim 0 <= result < @categories.size
+  claim every index, category in @categories {
+    (category.name == @items[at].category) == (index == result)
+  }
+
+  @categories.find_where(category => category.name == @items[at].category) else 0
+}
+
+pub spec fn Course.allows(self, marks: [Bool]) -> Bool {
+  marks.size == @items.size and every category in @categories { category.allows(marks) }
+}
+
+// The sum of the terms of the categories in `from..to`.
+pub spec fn Course.sum(self, from: Int, to: Int, marks: [Bool]) -> Quotient {
+  require 0 <= from <= to <= @categories.size
+  decreases to
+
+  if to == from { return Quotient { numerator: 0, denominator: 1 } }
+  @sum(from, to - 1, marks).plus(@categories[to - 1].term(marks))
+}
+
+pub spec fn Course.total_weight(self) -> Int {
+  claim result > 0
+
+  @categories.sum(category => category.weight)
+}
+
+pub spec fn Course.grade_for(self, marks: [Bool]) -> Quotient {
+  @sum(0, @categories.size, marks).divided_by(@total_weight())
 }

@@ -45,6 +45,7 @@ pub fn Quotas.new(items: [Item], limits: [Limit]) -> Quotas fails Refusal {
   }
 
   claim if fails refusal and are_valid(items) { is_first_fault(items, limits, refusal) }
+  claim if fails :nothing_to_keep { limits.sum(limit => max(limit.at_least, 0)) >= items.size }
 
   group_of = assign_groups(items, limits)
   unlimited = limits.size

@@ -27,7 +27,7 @@ pub fn best_plans(course: Course, spare: Size, goal: Goal) -> List<Plan> {
 // Returns one category's best plan for each number of drops, from its fewest to at most `spare`
 // more.
 fn options_in(category: Category, size: Size, spare: Size, goal: Goal) -> List<Plan> {
-  checked = request.check_items(category.items) catch _ { never }
+  checked = category.checked()
   quotas = category.quotas
 
   // One more drop seldom moves a ratio far, so each search starts from the one before.

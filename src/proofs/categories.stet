@@ -1,0 +1,283 @@
+// Why a category's own items and quotas say the same of a choice as the whole request does.
+part of course
+
+// Whether a choice keeps this category's protected items, meets its limit and leaves it an item.
+spec fn respects(items: [Item], limits: [Limit], marks: [Bool], name: Str) -> Bool {
+  count = dropped_from(items, marks, name)
+  count < size_of(items, name)
+    and (every at, item in items {
+      not (item.category == name and item.is_protected and is_marked(marks, at))
+    })
+    and every limit in limits { limit.category != name or is_within(limit, count) }
+}
+
+// A limit can be met just if its lower bound can.
+proof fn fewest_drops_decide(items: [Item], limit: Limit) {
+  spec least = max(limit.at_least, 0)
+  claim can_be_met(items, limit)
+    == (is_within(limit, least)
+      and least <= unprotected_in(items, limit.category)
+      and (least == 0 or least < size_of(items, limit.category)))
+}
+
+proof fn permitted_choice_meets_limit(items: [Item], limits: [Limit], marks: [Bool], at: Int) {
+  require is_permitted(items, limits, marks), 0 <= at < limits.size
+  claim can_be_met(items, limits[at])
+
+  name = limits[at].category
+  count = dropped_from(items, marks, name)
+  prove 0 <= count <= unprotected_in(items, name)
+  prove count == 0 or count < size_of(items, name)
+  prove is_within(limits[at], count)
+}
+
+// Adding up over a category's own items is adding up over the items of that category.
+proof fn members_add_up(items: [Item], name: Str, positions: [Size], members: [Item]) {
+  require are_members(items, name, positions, members)
+  claim members.size == size_of(items, name)
+  claim unprotected_in(members, name) == unprotected_in(items, name)
+  claim if are_valid(items) { are_valid(members) }
+
+  prove unprotected_in(members, name) == unprotected_in(items, name) by {
+    prove unprotected_in(members, name) == positions.count(at => not items[at].is_protected)
+    first_unprotected_add_up(items, name, items.size)
+  }
+
+  first_members_match(items, name, items.size)
+  prove members == positions.map(at => items[at])
+  prove items[..items.size] == items
+  prove members == items.filter(item => item.category == name)
+  filter_sum(items, item => item.category == name, item => item.denominator)
+  filter_sum(items, item => item.category == name, item => max(item.numerator, -item.numerator))
+}
+
+proof fn first_unprotected_add_up(items: [Item], name: Str, size: Int) {
+  require 0 <= size <= items.size
+  claim range_list(0, size)
+      .filter(at => items[at].category == name)
+      .count(at => not items[at].is_protected)
+    == range_list(0, size).count(at => not items[at].is_protected and items[at].category == name)
+
+  if size > 0 { first_unprotected_add_up(items, name, size - 1) }
+}
+
+proof fn first_members_match(items: [Item], name: Str, size: Int) {
+  require 0 <= size <= items.size
+  claim range_list(0, size).filter(at => items[at].category == name).map(at => items[at])
+    == items[..size].filter(item => item.category == name)
+
+  if size > 0 { first_members_match(items, name, size - 1) }
+}
+
+pub proof fn Category.view_adds_up(self, items: [Item], marks: [Bool]) {
+  require are_members(items, @name, @positions, @items)
+  claim count_marked(@view(marks)) == dropped_from(items, marks, @name)
+  claim kept_numerator(@items, @view(marks)) == numerator_in(items, marks, @name)
+  claim kept_denominator(@items, @view(marks)) == denominator_in(items, marks, @name)
+
+  first_in_view_add_up(items, marks, @name, items.size)
+  prove count_marked(@view(marks)) == @positions.count(at => is_marked(marks, at))
+  prove kept_numerator(@items, @view(marks))
+    == @positions.sum(at => if is_marked(marks, at) { 0 } else { items[at].numerator })
+  prove kept_denominator(@items, @view(marks))
+    == @positions.sum(at => if is_marked(marks, at) { 0 } else { items[at].denominator })
+}
+
+proof fn first_in_view_add_up(items: [Item], marks: [Bool], name: Str, size: Int) {
+  require 0 <= size <= items.size
+
+  spec positions = range_list(0, size).filter(at => items[at].category == name)
+  claim positions.count(at => is_marked(marks, at))
+    == range_list(0, size).count(at => is_marked(marks, at) and items[at].category == name)
+  claim positions.sum(at => if is_marked(marks, at) { 0 } else { items[at].numerator })
+    == range_list(0, size).sum(at => if items[at].category == name and not is_marked(marks, at) {
+      items[at].numerator
+    } else {
+      0
+    })
+
+  claim positions.sum(at => if is_marked(marks, at) { 0 } else { items[at].denominator })
+    == range_list(0, size).sum(at => if items[at].category == name and not is_marked(marks, at) {
+      items[at].denominator
+    } else {
+      0
+    })
+
+  if size > 0 { first_in_view_add_up(items, marks, name, size - 1) }
+}
+
+proof fn view_is_permitted(
+  items: [Item],
+  limits: [Limit],
+  marks: [Bool],
+  category: Category,
+  limit: Limit,
+) {
+  require are_members(items, category.name, category.positions, category.items)
+  require is_limit_on(limits, category.name, limit)
+  claim rules.is_permitted(category.items, [limit], category.view(marks))
+    == respects(items, limits, marks, category.name)
+
+  view = category.view(marks)
+  category.view_adds_up(items, marks)
+  members_add_up(items, category.name, category.positions, category.items)
+  prove dropped_from(category.items, view, category.name) == count_marked(view)
+  prove rules.keeps_protected(category.items, view) == every at, item in items {
+    not (item.category == category.name and item.is_protected and is_marked(marks, at))
+  }
+}
+
+// Whether this is the category's one limit, or a limit that asks for nothing if it has none.
+spec fn is_limit_on(limits: [Limit], name: Str, limit: Limit) -> Bool {
+  limit.category == name and every count in 0..=Size.max_items() {
+    is_within(limit, count)
+      == every each in limits { each.category != name or is_within(each, count) }
+  }
+}
+
+proof fn counted_are_weighted(items: [Item], weights: [Weight]) {
+  require is_weighted(items, weights)
+  claim is_weighted(items, counted(items, weights))
+  claim every each in counted(items, weights) { size_of(items, each.category) > 0 }
+
+  counted_are_sound(items, weights)
+}
+
+proof fn counted_are_sound(items: [Item], weights: [Weight]) {
+  require are_sound(weights)
+  claim are_sound(counted(items, weights))
+
+  if weights.size > 0 { counted_are_sound(items, weights[..weights.size - 1]) }
+}
+
+// No item is in two categories.
+proof fn sizes_add_up(items: [Item], weights: [Weight]) {
+  require are_sound(weights)
+  claim weights.sum(each => size_of(items, each.category))
+    == range_list(0, items.size).count(at => has_weight(weights, items[at].category))
+
+  if weights.size > 0 { sizes_add_up(items, weights[..weights.size - 1]) }
+}
+
+// Whether these are the categories that the weights name, in the same order.
+spec fn are_categories(
+  items: [Item],
+  limits: [Limit],
+  weights: [Weight],
+  categories: [Category],
+) -> Bool {
+  categories.size == weights.size
+    and every index, category in categories { is_category(items, limits, weights[index], category) }
+}
+
+spec fn is_category(items: [Item], limits: [Limit], weight: Weight, category: Category) -> Bool {
+  category.name == weight.category
+    and category.weight == weight.weight
+    and are_members(items, category.name, category.positions, category.items)
+    and follows_limits(items, limits, category)
+}
+
+spec fn follows_limits(items: [Item], limits: [Limit], category: Category) -> Bool {
+  opaque
+
+  every marks: List<Bool> {
+    category.allows(marks) == respects(items, limits, marks, category.name)
+  }
+}
+
+proof fn drops_fit_the_items(
+  items: [Item],
+  limits: [Limit],
+  weights: [Weight],
+  categories: [Category],
+) {
+  require are_sound(weights), are_categories(items, limits, weights, categories)
+  claim 0
+    <= categories.sum(category => category.quotas.fewest)
+    <= categories.sum(category => category.quotas.most)
+    <= items.size
+  claim every n in 0..=categories.size {
+    0 <= categories[..n].sum(category => category.quotas.fewest) <= items.size
+  }
+
+  claim every n in 0..=categories.size {
+    0 <= categories[..n].sum(category => category.quotas.most) <= items.size
+  }
+
+  sizes_add_up(items, weights)
+  prove every index, category in categories {
+    category.quotas.most <= size_of(items, weights[index].category)
+  } by {
+    members_add_up(items, category.name, category.positions, category.items)
+  }
+
+  prove categories.sum(category => category.quotas.most)
+    <= weights.sum(each => size_of(items, each.category))
+}
+
+proof fn Course.allows_the_permitted(
+  self,
+  items: [Item],
+  limits: [Limit],
+  weights: [Weight],
+  marks: List<Bool>,
+) {
+  require @items == items, are_categories(items, limits, weights, @categories)
+  require every limit in limits { can_be_met(items, limit) }
+  claim is_permitted(items, limits, marks) == @allows(marks)
+
+  prove every category in @categories {
+    category.allows(marks) == respects(items, limits, marks, category.name)
+  } by {
+    unfold follows_limits(items, limits, category)
+  }
+
+  if @allows(marks) {
+    prove every at, item in items { respects(items, limits, marks, item.category) } by {
+      prove @categories[@group_of(at)].allows(marks)
+    }
+
+    prove every limit in limits {
+      is_within(limit, dropped_from(items, marks, limit.category))
+    } by {
+      if items.find_where(item => item.category == limit.category) is some(at) {
+        prove respects(items, limits, marks, items[at].category)
+      } else {
+        prove dropped_from(items, marks, limit.category) == 0
+        prove unprotected_in(items, limit.category) == 0
+      }
+    }
+
+    prove items.size > 0
+    prove respects(items, limits, marks, items[0].category)
+    prove any at in 0..items.size { not marks[at] }
+    prove count_marked(marks) < items.size
+  }
+
+  if is_permitted(items, limits, marks) {
+    prove every category in @categories { respects(items, limits, marks, category.name) } by {
+      prove items[category.positions[0]].category == category.name
+    }
+  }
+}
+
+proof fn Course.has_the_weighted_sum(
+  self,
+  items: [Item],
+  limits: [Limit],
+  weights: [Weight],
+  marks: [Bool],
+  to: Int,
+) {
+  require @items == items,
+    are_categories(items, limits, weights, @categories),
+    0 <= to <= weights.size
+  decreases to
+  claim @sum(0, to, marks) == weighted_sum(items, weights[..to], marks)
+
+  if to > 0 {
+    @has_the_weighted_sum(items, limits, weights, marks, to - 1)
+    @categories[to - 1].view_adds_up(items, marks)
+    prove weights[..to][..to - 1] == weights[..to - 1]
+  }
+}

@@ -1,0 +1,142 @@
+// The terms that the weighted calls' claims are written in. They follow the ticket that asked for
+// those calls, and are never compiled. A choice is a list of marks, as in rules.stet.
+import ./quotient { Quotient }
+import ./request { Goal, Item, Limit, Refusal, Weight }
+import ./rules {
+  are_valid, count_marked, dropped_from, drops_earlier, has_repeats, is_first_repeat, is_marked,
+  is_within, unprotected_in,
+}
+
+pub spec fn size_of(items: [Item], category: Str) -> Int {
+  range_list(0, items.size).count(at => items[at].category == category)
+}
+
+pub spec fn numerator_in(items: [Item], marks: [Bool], category: Str) -> Int {
+  range_list(0, items.size).sum(at => {
+    if items[at].category == category and not is_marked(marks, at) {
+      items[at].numerator
+    } else {
+      0
+    }
+  })
+}
+
+pub spec fn denominator_in(items: [Item], marks: [Bool], category: Str) -> Int {
+  range_list(0, items.size).sum(at => {
+    if items[at].category == category and not is_marked(marks, at) {
+      items[at].denominator
+    } else {
+      0
+    }
+  })
+}
+
+// The weights of the categories that have items.
+pub spec fn counted(items: [Item], weights: [Weight]) -> [Weight] {
+  weights.filter(each => items.any(item => item.category == each.category))
+}
+
+// The sum of each of these weights times its category's ratio.
+pub spec fn weighted_sum(items: [Item], weights: [Weight], marks: [Bool]) -> Quotient {
+  last = weights.last() else return Quotient { numerator: 0, denominator: 1 }
+  weighted_sum(items, weights[..weights.size - 1], marks).plus(Quotient {
+    numerator: last.weight * numerator_in(items, marks, last.category),
+    denominator: denominator_in(items, marks, last.category),
+  })
+}
+
+pub spec fn grade_of(items: [Item], weights: [Weight], marks: [Bool]) -> Quotient {
+  present = counted(items, weights)
+  weighted_sum(items, present, marks).divided_by(present.sum(each => each.weight))
+}
+
+pub spec fn is_permitted(items: [Item], limits: [Limit], marks: [Bool]) -> Bool {
+  rules.is_permitted(items, limits, marks) and every item in items {
+    dropped_from(items, marks, item.category) < size_of(items, item.category)
+  }
+}
+
+// Whether some permitted choice has this many drops.
+pub spec fn can_drop(items: [Item], limits: [Limit], drops: Int) -> Bool {
+  any marks: List<Bool> {
+    is_permitted(items, limits, marks) and count_marked(marks) == drops
+  }
+}
+
+pub spec fn has_weight(weights: [Weight], category: Str) -> Bool {
+  any each in weights { each.category == category }
+}
+
+// Whether the weights are positive, and no two are for the same category.
+pub spec fn are_sound(weights: [Weight]) -> Bool {
+  every at, each in weights {
+    each.weight > 0 and every earlier in 0..at { weights[earlier].category != each.category }
+  }
+}
+
+pub spec fn is_weighted(items: [Item], weights: [Weight]) -> Bool {
+  are_sound(weights) and every item in items { has_weight(weights, item.category) }
+}
+
+pub spec fn is_valid_input(items: [Item], weights: [Weight], limits: [Limit]) -> Bool {
+  are_valid(items) and is_weighted(items, weights) and not has_repeats(limits)
+}
+
+// Whether the refusal is for the first thing that's wrong with the request, whatever the number of
+// drops. Each case rules out the ones above it, so only one refusal can be right.
+pub spec fn is_first_fault(
+  items: [Item],
+  weights: [Weight],
+  limits: [Limit],
+  refusal: Refusal,
+) -> Bool {
+  match refusal {
+    :denominator_not_positive(_) | :totals_too_large => rules.is_first_fault(items, limits, refusal)
+    :weight_not_positive(_) | :repeated_weight(_) | :no_weight(_) =>
+      are_valid(items) and is_first_weight_fault(items, weights, refusal)
+    :repeated_limit(category) =>
+      are_valid(items) and is_weighted(items, weights) and is_first_repeat(limits, category)
+    :limit_cannot_be_met(category) =>
+      is_valid_input(items, weights, limits) and is_first_unmet(items, limits, category)
+    :nothing_to_keep => is_valid_input(items, weights, limits)
+      and (every limit in limits { can_be_met(items, limit) })
+      and items.size == 0
+    :too_few_drops(_) | :too_many_drops(_) => false
+  }
+}
+
+pub spec fn is_first_weight_fault(items: [Item], weights: [Weight], refusal: Refusal) -> Bool {
+  match refusal {
+    :weight_not_positive(category) => any at, each in weights {
+      each.category == category and each.weight <= 0 and are_sound(weights[..at])
+    }
+    :repeated_weight(category) => any at, each in weights {
+      each.category == category
+        and each.weight > 0
+        and has_weight(weights[..at], category)
+        and are_sound(weights[..at])
+    }
+    :no_weight(at) => are_sound(weights)
+      and at < items.size
+      and not has_weight(weights, items[at].category)
+      and every earlier in 0..at { has_weight(weights, items[earlier].category) }
+    else => false
+  }
+}
+
+// Whether this is the category of the first limit that can't be met.
+pub spec fn is_first_unmet(items: [Item], limits: [Limit], category: Str) -> Bool {
+  any at, limit in limits {
+    limit.category == category
+      and not can_be_met(items, limit)
+      and every earlier in 0..at { can_be_met(items, limits[earlier]) }
+  }
+}
+
+// Whether some number of the category's unprotected items is within its limit, and dropping them
+// wouldn't empty it.
+pub spec fn can_be_met(items: [Item], limit: Limit) -> Bool {
+  any count in 0..=unprotected_in(items, limit.category) {
+    is_within(limit, count) and (count == 0 or count < size_of(items, limit.category))
+  }
+}
