@@ -4,9 +4,15 @@
 // each number of them. But one more drop may gain more than the last did, so the drops can't be
 // handed out one at a time. Instead the categories are added one by one, keeping the best plan for
 // each number of drops so far.
-import ./course { Category, Course }
+part proofs/options, proofs/parts, proofs/ranking
+
+import ./course { Course }
 import ./grade { Fraction }
+import ./quotient { Quotient }
 import ./request { Goal }
+import ./rules {
+  count_marked, drops_earlier, is_marked, is_preferred, kept_denominator, kept_numerator,
+}
 import ./search
 
 // The drops from some of the categories. `is_dropped` has a mark for every item of the course, and
@@ -15,10 +21,30 @@ pub data Plan { is_dropped: List<Bool>, sum: Fraction }
 
 // Returns the best plan for each number of drops, from the course's fewest to `spare` more.
 pub fn best_plans(course: Course, spare: Size, goal: Goal) -> List<Plan> {
+  claim result.size == min(course.most - course.fewest, spare) + 1
+  claim every extra, plan in result { is_best(course, goal, course.fewest + extra, plan) }
+
   size = course.items.size
   var plans: List<Plan> = [Plan { is_dropped: List.filled(size, false), sum: Fraction(0, 1) }]
-  for category in course.categories {
-    plans = combine(plans, options_in(category, size, spare, goal), spare, goal)
+  proof nothing_is_best(course, goal, plans[0])
+  for index in 0..course.categories.size {
+    invariant plans.size > 0 and have_size(plans, size)
+    invariant are_best_plans(course, index, spare, goal, plans)
+
+    options = options_in(course, index, spare, goal)
+    combined = combine(plans, options, size, spare, goal)
+    prove every extra, plan in combined {
+      is_best_part(course, 0, index + 1, goal, fewest_before(course, index + 1) + extra, plan)
+    } by {
+      best_split_is_best(course, index, spare, goal, plans, options, extra, plan)
+    }
+
+    plans = combined
+  }
+
+  proof all_categories_add_up(course)
+  prove every extra, plan in plans { is_best(course, goal, course.fewest + extra, plan) } by {
+    whole_part_is_best(course, goal, course.fewest + extra, plan)
   }
 
   plans
@@ -26,54 +52,136 @@ pub fn best_plans(course: Course, spare: Size, goal: Goal) -> List<Plan> {
 
 // Returns one category's best plan for each number of drops, from its fewest to at most `spare`
 // more.
-fn options_in(category: Category, size: Size, spare: Size, goal: Goal) -> List<Plan> {
+fn options_in(course: Course, index: Size, spare: Size, goal: Goal) -> List<Plan> {
+  require index < course.categories.size
+  claim result.size > 0 and have_size(result, course.items.size)
+  claim are_best_options(course, index, spare, goal, result)
+
+  category = course.categories[index]
   checked = category.checked()
   quotas = category.quotas
 
   // One more drop seldom moves a ratio far, so each search starts from the one before.
   var options = List<Plan>(), totals = search.no_guess
   for drops in quotas.fewest..min(quotas.most, quotas.fewest + spare) + 1 {
+    invariant options.size == drops - quotas.fewest and have_size(options, course.items.size)
+    invariant every extra, option in options {
+      is_best_part(course, index, index + 1, goal, quotas.fewest + extra, option)
+    }
+
     marks = search.best_drops(checked, quotas, drops, goal, totals)
     totals = search.kept_totals(checked, marks)
-    options.push(Plan {
-      is_dropped: spread(marks, category.positions, size),
+    option = Plan {
+      is_dropped: spread(marks, category.positions, course.items.size),
       sum: Fraction(i128(category.weight) * totals.numerator, totals.denominator),
-    })
+    }
+
+    proof option_is_best(course, index, goal, drops, marks, option)
+    options.push(option)
   }
 
   options
 }
 
 // Turns the marks on one category's items into marks on all of the items.
+// allow(slow-guard): It goes through the same list anyway.
 fn spread(marks: [Bool], positions: [Size], size: Size) -> List<Bool> {
+  require marks.size == positions.size and positions.all(at => at < size)
+  proved require every later, at in positions {
+    every earlier in 0..later { positions[earlier] < at }
+  }
+
+  claim result.size == size and is_spread(marks, positions, result)
+
   var is_dropped = List.filled(size, false)
-  for index, at in positions { is_dropped[at] = marks[index] }
+  for index, at in positions {
+    invariant is_dropped.size == size and is_spread(marks[..index], positions[..index], is_dropped)
+
+    is_dropped[at] = marks[index]
+  }
+
   is_dropped
 }
 
 // Each list is indexed by how many drops it takes beyond its fewest, and so is the result.
-fn combine(plans: [Plan], options: [Plan], spare: Size, goal: Goal) -> List<Plan> {
+// allow(slow-guard): It goes through the same lists anyway.
+fn combine(plans: [Plan], options: [Plan], size: Size, spare: Size, goal: Goal) -> List<Plan> {
+  require plans.size > 0
+    and options.size > 0
+    and have_size(plans, size)
+    and have_size(options, size)
+  claim result.size == min(plans.size + options.size - 1, spare + 1) and have_size(result, size)
+  claim every extra, best in result { is_best_split(plans, options, extra, goal, best) }
+
   var combined = List<Plan>()
   for extra in 0..min(plans.size + options.size - 1, spare + 1) {
-    combined.push(best_split(plans, options, extra, goal))
+    invariant combined.size == extra and have_size(combined, size)
+    invariant every earlier, best in combined { is_best_split(plans, options, earlier, goal, best) }
+
+    combined.push(best_split(plans, options, size, extra, goal))
   }
 
   combined
 }
 
 // Tries every way to share `extra` drops between a plan and an option.
-fn best_split(plans: [Plan], options: [Plan], extra: Size, goal: Goal) -> Plan {
+// allow(slow-guard): It goes through the same lists anyway.
+fn best_split(plans: [Plan], options: [Plan], size: Size, extra: Size, goal: Goal) -> Plan {
+  require plans.size > 0
+    and options.size > 0
+    and have_size(plans, size)
+    and have_size(options, size)
+  require extra < plans.size + options.size - 1
+  claim result.is_dropped.size == size and is_best_split(plans, options, extra, goal, result)
+
   least = max(extra - (plans.size - 1), 0)
   var best = plans[extra - least].plus(options[least])
+  spec var chosen = least
+  proof quotient.compare_is_symmetric(best.sum.value(), best.sum.value())
   for share in least + 1..min(extra + 1, options.size) {
+    invariant best.is_dropped.size == size and least <= chosen < share
+    invariant best.standing() == plans[extra - chosen].standing().plus(options[chosen].standing())
+    invariant every tried in least..share {
+      is_as_good(
+        goal,
+        best.standing(),
+        plans[extra - tried].standing().plus(options[tried].standing()),
+      )
+    }
+
     plan = plans[extra - share].plus(options[share])
-    if plan.beats(best, goal) { best = plan }
+    if plan.beats(best, goal) {
+      proof quotient.compare_is_symmetric(plan.sum.value(), plan.sum.value())
+      prove every tried in least..share {
+        is_as_good(
+          goal,
+          plan.standing(),
+          plans[extra - tried].standing().plus(options[tried].standing()),
+        )
+      } by {
+        ranking_is_transitive(
+          goal,
+          plan.standing(),
+          best.standing(),
+          plans[extra - tried].standing().plus(options[tried].standing()),
+        )
+      }
+
+      best = plan
+      spec chosen = share
+    }
   }
 
   best
 }
 
+fn have_size(plans: [Plan], size: Size) -> Bool { plans.all(plan => plan.is_dropped.size == size) }
+
 fn Plan.plus(self, other: Plan) -> Plan {
+  require @is_dropped.size == other.is_dropped.size
+  claim result.is_dropped.size == @is_dropped.size
+  claim result.standing() == @standing().plus(other.standing())
+
   Plan {
     is_dropped: List.filled_by(@is_dropped.size, at => @is_dropped[at] or other.is_dropped[at]),
     sum: @sum.plus(other.sum),
@@ -82,6 +190,38 @@ fn Plan.plus(self, other: Plan) -> Plan {
 
 // Of two plans with the same sum, the better one drops the first item on which they differ.
 fn Plan.beats(self, other: Plan, goal: Goal) -> Bool {
+  proved require @is_dropped.size == other.is_dropped.size
+  claim if result {
+    is_as_good(goal, @standing(), other.standing())
+  } else {
+    is_as_good(goal, other.standing(), @standing())
+  }
+
+  proof quotient.compare_is_symmetric(@sum.value(), other.sum.value())
   lead = goal.sign * @sum.compare(other.sum)
   lead > 0 or (lead == 0 and @is_dropped > other.is_dropped)
+}
+
+// Whether the course allows the plan, with this many drops, and allows no better one.
+pub spec fn is_best(course: Course, goal: Goal, drops: Int, plan: Plan) -> Bool {
+  all = course.categories.size
+  course.allows(plan.is_dropped)
+    and count_marked(plan.is_dropped) == drops
+    and plan.sum.value() == course.sum(0, all, plan.is_dropped)
+    and every other: List<Bool> {
+      if course.allows(other) and count_marked(other) == drops {
+        is_as_good(goal, plan.standing(), Standing { marks: other, sum: course.sum(0, all, other) })
+      }
+    }
+}
+
+// A plan as claims see it.
+pub spec data Standing { marks: List<Bool>, sum: Quotient }
+
+pub spec fn Plan.standing(self) -> Standing { Standing { marks: @is_dropped, sum: @sum.value() } }
+
+// Whether `a` has a better sum than `b`, or has the same and wins the tie.
+pub spec fn is_as_good(goal: Goal, a: Standing, b: Standing) -> Bool {
+  order = a.sum.compare(b.sum)
+  if order == 0 { drops_earlier(a.marks, b.marks) } else { (order > 0) == (goal == :highest) }
 }

@@ -106,6 +106,14 @@ proof fn first_in_view_add_up(items: [Item], marks: [Bool], name: Str, size: Int
   if size > 0 { first_in_view_add_up(items, marks, name, size - 1) }
 }
 
+pub proof fn Category.keeps_an_item(self, marks: [Bool]) {
+  require @allows(marks)
+  claim any at in @positions { not is_marked(marks, at) }
+  claim kept_denominator(@items, @view(marks)) > 0
+
+  prove any index in 0..@items.size { not @view(marks)[index] }
+}
+
 proof fn view_is_permitted(
   items: [Item],
   limits: [Limit],

@@ -1,0 +1,304 @@
+// Why the best plan for some categories is made of the best for the last one and for the others.
+part of sharing
+
+// Whether a choice drops only from the categories in `from..to`, and each of those allows it.
+spec fn is_part(course: Course, from: Int, to: Int, marks: [Bool]) -> Bool {
+  0 <= from <= to <= course.categories.size
+    and marks.size == course.items.size
+    and (every at, mark in marks { not mark or from <= course.group_of(at) < to })
+    and every index in from..to { course.categories[index].allows(marks) }
+}
+
+spec fn standing_of(course: Course, from: Int, to: Int, marks: [Bool]) -> Standing {
+  require 0 <= from <= to <= course.categories.size
+
+  Standing { marks, sum: course.sum(from, to, marks) }
+}
+
+spec fn is_best_part(
+  course: Course,
+  from: Int,
+  to: Int,
+  goal: Goal,
+  drops: Int,
+  plan: Plan,
+) -> Bool {
+  opaque
+
+  is_part(course, from, to, plan.is_dropped)
+    and count_marked(plan.is_dropped) == drops
+    and plan.sum.value() == course.sum(from, to, plan.is_dropped)
+    and every other: List<Bool> {
+      if is_part(course, from, to, other) and count_marked(other) == drops {
+        is_as_good(goal, plan.standing(), standing_of(course, from, to, other))
+      }
+    }
+}
+
+spec fn fewest_before(course: Course, to: Int) -> Int {
+  require 0 <= to <= course.categories.size
+
+  course.categories[..to].sum(category => category.quotas.fewest)
+}
+
+spec fn most_before(course: Course, to: Int) -> Int {
+  require 0 <= to <= course.categories.size
+
+  course.categories[..to].sum(category => category.quotas.most)
+}
+
+// Whether these are the best plans for the categories before `to`, as far as `spare` extra drops.
+spec fn are_best_plans(course: Course, to: Int, spare: Int, goal: Goal, plans: [Plan]) -> Bool {
+  require 0 <= to <= course.categories.size
+
+  fewest = fewest_before(course, to)
+  plans.size == min(most_before(course, to) - fewest, spare) + 1
+    and every extra, plan in plans { is_best_part(course, 0, to, goal, fewest + extra, plan) }
+}
+
+// The same for one category.
+spec fn are_best_options(
+  course: Course,
+  index: Int,
+  spare: Int,
+  goal: Goal,
+  options: [Plan],
+) -> Bool {
+  require 0 <= index < course.categories.size
+
+  quotas = course.categories[index].quotas
+  options.size == min(quotas.most - quotas.fewest, spare) + 1 and every extra, option in options {
+    is_best_part(course, index, index + 1, goal, quotas.fewest + extra, option)
+  }
+}
+
+// The drops that a choice takes from one category, and those that it takes from the others.
+spec fn inside(course: Course, index: Int, marks: [Bool]) -> [Bool] {
+  range_list(0, course.items.size).map(at => is_marked(marks, at) and course.group_of(at) == index)
+}
+
+spec fn outside(course: Course, index: Int, marks: [Bool]) -> [Bool] {
+  range_list(0, course.items.size).map(at => is_marked(marks, at) and course.group_of(at) != index)
+}
+
+// A category sees only the marks on its own items.
+proof fn same_view(course: Course, index: Int, a: [Bool], b: [Bool]) {
+  require 0 <= index < course.categories.size
+  require every at in 0..course.items.size {
+    course.group_of(at) != index or is_marked(a, at) == is_marked(b, at)
+  }
+
+  spec category = course.categories[index]
+  claim category.allows(a) == category.allows(b) and category.term(a) == category.term(b)
+
+  prove every at in category.positions { at < course.items.size and course.group_of(at) == index }
+  prove category.view(a) == category.view(b)
+}
+
+proof fn same_before(course: Course, to: Int, a: [Bool], b: [Bool]) {
+  require 0 <= to <= course.categories.size
+  require every at in 0..course.items.size {
+    course.group_of(at) >= to or is_marked(a, at) == is_marked(b, at)
+  }
+
+  decreases to
+  claim course.sum(0, to, a) == course.sum(0, to, b)
+  claim every index in 0..to {
+    course.categories[index].allows(a) == course.categories[index].allows(b)
+  }
+
+  if to > 0 {
+    same_before(course, to - 1, a, b)
+    same_view(course, to - 1, a, b)
+  }
+}
+
+// Adding nothing before a category's term leaves it as it is.
+proof fn sum_of_one(course: Course, index: Int, marks: [Bool]) {
+  require 0 <= index < course.categories.size
+  claim course.sum(index, index + 1, marks) == course.categories[index].term(marks)
+
+  unfold course.sum(index, index + 1, marks) 2
+  unfold Quotient { numerator: 0, denominator: 1 }.plus(course.categories[index].term(marks))
+}
+
+proof fn sum_has_a_value(course: Course, from: Int, to: Int, marks: [Bool]) {
+  require 0 <= from <= to <= course.categories.size
+  require every index in from..to { course.categories[index].allows(marks) }
+  decreases to
+  claim course.sum(from, to, marks).denominator > 0
+
+  if to > from {
+    sum_has_a_value(course, from, to - 1, marks)
+    course.categories[to - 1].keeps_an_item(marks)
+  }
+}
+
+proof fn parts_add_up(course: Course, last: Int, whole: [Bool], rest: [Bool], own: [Bool]) {
+  require 0 <= last < course.categories.size
+
+  spec size = course.items.size
+
+  require whole.size == size, rest.size == size, own.size == size
+  require every at in 0..size {
+    rest[at] == (whole[at] and course.group_of(at) != last)
+      and own[at] == (whole[at] and course.group_of(at) == last)
+  }
+
+  claim is_part(course, 0, last + 1, whole)
+    == (is_part(course, 0, last, rest) and is_part(course, last, last + 1, own))
+  claim count_marked(whole) == count_marked(rest) + count_marked(own)
+  claim standing_of(course, 0, last + 1, whole)
+    == standing_of(course, 0, last, rest).plus(standing_of(course, last, last + 1, own))
+
+  same_before(course, last, whole, rest)
+  same_view(course, last, whole, own)
+  sum_of_one(course, last, own)
+}
+
+// A choice within one category has as many drops as that category sees.
+proof fn count_in_one(course: Course, index: Int, marks: [Bool]) {
+  require is_part(course, index, index + 1, marks)
+
+  spec category = course.categories[index]
+  claim count_marked(marks) == count_marked(category.view(marks))
+  claim category.quotas.fewest <= count_marked(marks) <= category.quotas.most
+
+  category.view_adds_up(course.items, marks)
+  prove every at, mark in marks { not mark or course.items[at].category == category.name }
+  prove count_marked(marks) == rules.dropped_from(course.items, marks, category.name)
+}
+
+proof fn count_is_bounded(course: Course, to: Int, marks: [Bool]) {
+  require is_part(course, 0, to, marks)
+  decreases to
+  claim fewest_before(course, to) <= count_marked(marks) <= most_before(course, to)
+
+  if to > 0 {
+    (rest, own) = (outside(course, to - 1, marks), inside(course, to - 1, marks))
+    parts_add_up(course, to - 1, marks, rest, own)
+    count_is_bounded(course, to - 1, rest)
+    count_in_one(course, to - 1, own)
+  }
+}
+
+proof fn parts_join(course: Course, last: Int, rest: [Bool], own: [Bool]) {
+  require is_part(course, 0, last, rest), is_part(course, last, last + 1, own)
+
+  spec joined = standing_of(course, 0, last, rest).plus(standing_of(course, last, last + 1, own))
+  claim is_part(course, 0, last + 1, joined.marks)
+  claim count_marked(joined.marks) == count_marked(rest) + count_marked(own)
+  claim joined.sum == course.sum(0, last + 1, joined.marks)
+
+  parts_add_up(course, last, joined.marks, rest, own)
+}
+
+// With no categories, the only choice is to drop nothing.
+proof fn nothing_is_best(course: Course, goal: Goal, plan: Plan) {
+  require plan.is_dropped.size == course.items.size, every mark in plan.is_dropped { not mark }
+  require plan.sum.value() == Quotient { numerator: 0, denominator: 1 }
+  claim is_best_part(course, 0, 0, goal, 0, plan)
+
+  quotient.compare_is_symmetric(plan.sum.value(), plan.sum.value())
+  unfold is_best_part(course, 0, 0, goal, 0, plan)
+}
+
+proof fn best_split_is_best(
+  course: Course,
+  last: Int,
+  spare: Int,
+  goal: Goal,
+  plans: [Plan],
+  options: [Plan],
+  extra: Int,
+  best: Plan,
+) {
+  require 0 <= last < course.categories.size, 0 <= extra <= spare
+  require are_best_plans(course, last, spare, goal, plans)
+  require are_best_options(course, last, spare, goal, options)
+  require is_best_split(plans, options, extra, goal, best)
+
+  spec drops = fewest_before(course, last + 1) + extra
+  claim is_best_part(course, 0, last + 1, goal, drops, best)
+
+  (before, least) = (fewest_before(course, last), course.categories[last].quotas.fewest)
+  prove drops == before + least + extra
+  prove every share, option in options {
+    if 0 <= extra - share < plans.size
+        and best.standing() == plans[extra - share].standing().plus(option.standing()) {
+      is_part(course, 0, last + 1, best.is_dropped)
+        and count_marked(best.is_dropped) == drops
+        and best.sum.value() == course.sum(0, last + 1, best.is_dropped)
+    }
+  } by {
+    unfold is_best_part(course, 0, last, goal, before + (extra - share), plans[extra - share])
+    unfold is_best_part(course, last, last + 1, goal, least + share, option)
+    parts_join(course, last, plans[extra - share].is_dropped, option.is_dropped)
+  }
+
+  prove best.is_dropped.size == course.items.size
+
+  // Any other choice splits its drops in one of the ways that were tried.
+  prove every other: List<Bool> {
+    if is_part(course, 0, last + 1, other) and count_marked(other) == drops {
+      is_as_good(goal, best.standing(), standing_of(course, 0, last + 1, other))
+    }
+  } by {
+    (rest, own) = (outside(course, last, other), inside(course, last, other))
+    parts_add_up(course, last, other, rest, own)
+    count_is_bounded(course, last, rest)
+    count_in_one(course, last, own)
+    share = count_marked(own) - least
+    prove 0 <= share < options.size and 0 <= extra - share < plans.size
+    best_parts_outrank(course, last, goal, best, plans[extra - share], options[share], rest, own)
+  }
+
+  unfold is_best_part(course, 0, last + 1, goal, drops, best)
+}
+
+proof fn best_parts_outrank(
+  course: Course,
+  last: Int,
+  goal: Goal,
+  best: Plan,
+  plan: Plan,
+  option: Plan,
+  rest: [Bool],
+  own: [Bool],
+) {
+  require is_part(course, 0, last, rest), is_part(course, last, last + 1, own)
+  require is_best_part(course, 0, last, goal, count_marked(rest), plan)
+  require is_best_part(course, last, last + 1, goal, count_marked(own), option)
+  require best.is_dropped.size == course.items.size
+  require is_as_good(goal, best.standing(), plan.standing().plus(option.standing()))
+
+  spec earlier = standing_of(course, 0, last, rest)
+  spec latest = standing_of(course, last, last + 1, own)
+  claim is_as_good(goal, best.standing(), earlier.plus(latest))
+
+  unfold is_best_part(course, 0, last, goal, count_marked(rest), plan)
+  unfold is_best_part(course, last, last + 1, goal, count_marked(own), option)
+  sum_has_a_value(course, 0, last, rest)
+  sum_has_a_value(course, last, last + 1, own)
+  parts_rank_the_whole(goal, plan.standing(), earlier, option.standing(), latest)
+  ranking_is_transitive(
+    goal,
+    best.standing(),
+    plan.standing().plus(option.standing()),
+    earlier.plus(latest),
+  )
+}
+
+proof fn all_categories_add_up(course: Course) {
+  spec all = course.categories.size
+  claim fewest_before(course, all) == course.fewest and most_before(course, all) == course.most
+  claim every marks: List<Bool> { is_part(course, 0, all, marks) == course.allows(marks) }
+}
+
+proof fn whole_part_is_best(course: Course, goal: Goal, drops: Int, plan: Plan) {
+  require is_best_part(course, 0, course.categories.size, goal, drops, plan)
+  claim is_best(course, goal, drops, plan)
+
+  all_categories_add_up(course)
+  unfold is_best_part(course, 0, course.categories.size, goal, drops, plan)
+}

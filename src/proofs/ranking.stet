@@ -1,0 +1,67 @@
+// Why plans can be ranked one pair at a time, and part by part.
+part of sharing
+
+// Whether a plan is a sum of one from each list that has this many extra drops, and is as good as
+// all such sums.
+spec fn is_best_split(plans: [Plan], options: [Plan], extra: Int, goal: Goal, best: Plan) -> Bool {
+  (any share, option in options {
+    0 <= extra - share < plans.size
+      and best.standing() == plans[extra - share].standing().plus(option.standing())
+  })
+    and every share, option in options {
+      if 0 <= extra - share < plans.size {
+        is_as_good(goal, best.standing(), plans[extra - share].standing().plus(option.standing()))
+      }
+    }
+}
+
+spec fn Standing.plus(self, other: Standing) -> Standing {
+  Standing {
+    marks: range_list(0, @marks.size).map(at => @marks[at] or is_marked(other.marks, at)),
+    sum: @sum.plus(other.sum),
+  }
+}
+
+spec fn Standing.fits(self, size: Int) -> Bool { @marks.size == size and @sum.denominator > 0 }
+
+proof fn ranking_is_transitive(goal: Goal, a: Standing, b: Standing, c: Standing) {
+  require a.fits(a.marks.size), b.fits(a.marks.size), c.fits(a.marks.size)
+  require is_as_good(goal, a, b), is_as_good(goal, b, c)
+  claim is_as_good(goal, a, c)
+
+  quotient.compare_is_transitive(a.sum, b.sum, c.sum)
+  if drops_earlier(a.marks, b.marks) and drops_earlier(b.marks, c.marks) {
+    ties_are_transitive(a.marks, b.marks, c.marks)
+  }
+}
+
+// At the first item on which the three don't all agree, `a` drops it and `c` doesn't.
+proof fn ties_are_transitive(a: [Bool], b: [Bool], c: [Bool]) {
+  require a.size == b.size == c.size, drops_earlier(a, b), drops_earlier(b, c)
+  claim drops_earlier(a, c)
+
+  if range_list(0, a.size).find_where(at => a[at] != b[at] or b[at] != c[at]) is some(first) {
+    prove every at in 0..first { a[at] == b[at] and b[at] == c[at] }
+    prove a[first] or not b[first]
+    prove b[first] or not c[first]
+  }
+}
+
+// Doing as well in each of two separate parts is doing as well in all.
+proof fn parts_rank_the_whole(goal: Goal, a: Standing, b: Standing, x: Standing, y: Standing) {
+  spec size = a.marks.size
+
+  require a.fits(size), b.fits(size), x.fits(size), y.fits(size)
+  require every at in 0..size {
+    not ((a.marks[at] or b.marks[at]) and (x.marks[at] or y.marks[at]))
+  }
+
+  require is_as_good(goal, a, b), is_as_good(goal, x, y)
+
+  claim is_as_good(goal, a.plus(x), b.plus(y))
+
+  quotient.adding_keeps_order(a.sum, b.sum, x.sum, y.sum)
+  if drops_earlier(a.marks, b.marks) and drops_earlier(x.marks, y.marks) {
+    prove drops_earlier(a.plus(x).marks, b.plus(y).marks)
+  }
+}
