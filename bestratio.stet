@@ -6,7 +6,7 @@ pub module
 must not panic
 must terminate
 
-import ./src/course { Category, Course }
+import ./src/course { Course }
 import ./src/grade
 import ./src/quotas { Quotas }
 import ./src/ratio
@@ -14,6 +14,7 @@ import ./src/request
 import ./src/rules { are_ascending, count_marked, is_extreme, is_permitted, is_preferred }
 import ./src/search
 import ./src/sharing
+import ./src/weighted_rules as weighted
 
 pub type Item = request.Item
 pub type Limit = request.Limit
@@ -217,18 +218,92 @@ pub fn choose_weighted(
   limits: [Limit] = [],
   goal: Goal = :highest,
 ) -> WeightedChoice fails Refusal {
+  claim terminates
+
+  // A request is refused only if its input is invalid, or no permitted choice has that many drops.
+  claim if succeeds { weighted.is_valid_input(items, weights, limits) }
+  claim if fails and weighted.is_valid_input(items, weights, limits) {
+    every other: List<Bool> {
+      if weighted.is_permitted(items, limits, other) { count_marked(other) != drops }
+    }
+  }
+
+  // A refusal names the first fault in the request, unless it's for the number of drops.
+  claim if fails refusal {
+    refusal is :too_few_drops(_) | :too_many_drops(_)
+      or weighted.is_first_fault(items, weights, limits, refusal)
+  }
+
+  // Those refusals hold the nearest number that would be accepted.
+  claim if fails :too_few_drops(fewest) {
+    weighted.is_valid_input(items, weights, limits)
+      and drops < fewest
+      and weighted.can_drop(items, limits, fewest)
+      and every other: List<Bool> {
+        if weighted.is_permitted(items, limits, other) { count_marked(other) >= fewest }
+      }
+  }
+
+  claim if fails :too_many_drops(most) {
+    weighted.is_valid_input(items, weights, limits)
+      and drops > most
+      and weighted.can_drop(items, limits, most)
+      and every other: List<Bool> {
+        if weighted.is_permitted(items, limits, other) { count_marked(other) <= most }
+      }
+  }
+
+  // The choice is permitted, and has exactly the grade that's told. No other that's permitted has a
+  // better grade, or wins a tie with it.
+  claim if succeeds {
+    marks = rules.marks_at(result.dropped, items.size)
+    weighted.is_permitted(items, limits, marks)
+      and weighted.has_grade(items, weights, marks, result.grade)
+      and every other: List<Bool> {
+        if weighted.is_permitted(items, limits, other) and count_marked(other) == drops {
+          weighted.is_preferred(items, weights, goal, marks, other)
+        }
+      }
+  }
+
+  // Exactly the requested number is dropped, and each item is in just one of the two lists.
+  claim if succeeds {
+    result.dropped.size == drops
+      and are_ascending(result.dropped, items.size)
+      and are_ascending(result.kept, items.size)
+      and every at in 0..items.size { result.kept.has(at) != result.dropped.has(at) }
+  }
+
+  // Nobody loses a protected item, or the whole of a category.
+  claim if succeeds {
+    not result.dropped.any(at => items[at].is_protected) and every item in items {
+      any at in result.kept { items[at].category == item.category }
+    }
+  }
+
+  // Each category that has items is listed, in the order of the weights, with what it keeps.
+  claim if succeeds {
+    present = weighted.counted(items, weights)
+    marks = rules.marks_at(result.dropped, items.size)
+    result.categories.size == present.size and every index, score in result.categories {
+      is_score(items, marks, present[index].category, present[index].weight, score)
+    }
+  }
+
   course = Course.new(items, weights, limits)
+  proof sharing.permits_just_the_range(course, items, weights, limits)
   if drops < course.fewest { fail :too_few_drops(course.fewest) }
   if drops > course.most { fail :too_many_drops(course.most) }
 
   spare = drops - course.fewest
   plan = sharing.best_plans(course, spare, goal)[spare]
-  WeightedChoice {
-    kept: positions_of(plan.is_dropped, false),
-    dropped: positions_of(plan.is_dropped, true),
-    grade: course.grade(plan.sum),
-    categories: course.categories.map(category => score_of(category, plan.is_dropped)),
-  }
+  grade = course.grade(plan.sum)
+  proof sharing.best_plan_is_preferred(course, items, weights, limits, goal, drops, plan, grade)
+  proof course.keeps_every_category(plan.is_dropped)
+
+  (kept, dropped) = (positions_of(plan.is_dropped, false), positions_of(plan.is_dropped, true))
+  prove rules.marks_at(dropped, items.size) == plan.is_dropped
+  WeightedChoice { kept, dropped, grade, categories: scores_of(course, plan.is_dropped) }
 }
 
 // Returns a row for each number of drops that `choose_weighted` permits, from the fewest to the
@@ -238,29 +313,111 @@ pub fn ranges_weighted(
   weights: [Weight],
   limits: [Limit] = [],
 ) -> List<WeightedRange> fails Refusal {
+  claim terminates
+
+  // The table is refused only if its input is invalid, or no choice at all is permitted.
+  claim if succeeds { weighted.is_valid_input(items, weights, limits) }
+  claim if fails and weighted.is_valid_input(items, weights, limits) {
+    every other: List<Bool> { not weighted.is_permitted(items, limits, other) }
+  }
+
+  // A refusal names the first fault in the request.
+  claim if fails refusal { weighted.is_first_fault(items, weights, limits, refusal) }
+
+  // The rows count up by one, and every permitted choice has a row for its number of drops.
+  claim if succeeds {
+    result.size > 0
+      and (every at, row in result { row.drops == result[0].drops + at })
+      and every other: List<Bool> {
+        if weighted.is_permitted(items, limits, other) {
+          0 <= count_marked(other) - result[0].drops < result.size
+        }
+      }
+  }
+
+  // Each grade is reached by a permitted choice, and none goes past it.
+  claim if succeeds {
+    every row in result {
+      weighted.is_extreme(items, weights, limits, row.drops, :lowest, row.lowest)
+        and weighted.is_extreme(items, weights, limits, row.drops, :highest, row.highest)
+    }
+  }
+
   course = Course.new(items, weights, limits)
+  proof sharing.permits_just_the_range(course, items, weights, limits)
   spare = course.most - course.fewest
   lows = sharing.best_plans(course, spare, :lowest)
   highs = sharing.best_plans(course, spare, :highest)
 
   var rows = List<WeightedRange>()
   for extra in 0..spare + 1 {
-    (lowest, highest) = (course.grade(lows[extra].sum), course.grade(highs[extra].sum))
-    rows.push(WeightedRange { drops: course.fewest + extra, lowest, highest })
+    invariant rows.size == extra
+    invariant every at, row in rows { row.drops == course.fewest + at }
+
+    // The rows so far hold the true ends.
+    invariant every row in rows {
+      weighted.is_extreme(items, weights, limits, row.drops, :lowest, row.lowest)
+        and weighted.is_extreme(items, weights, limits, row.drops, :highest, row.highest)
+    }
+
+    drops = course.fewest + extra
+    low = lows[extra]
+    high = highs[extra]
+    (lowest, highest) = (course.grade(low.sum), course.grade(high.sum))
+    proof sharing.grade_is_extreme(course, items, weights, limits, :lowest, drops, low, lowest)
+    proof sharing.grade_is_extreme(course, items, weights, limits, :highest, drops, high, highest)
+    rows.push(WeightedRange { drops, lowest, highest })
   }
 
   rows
 }
 
-fn score_of(category: Category, is_dropped: [Bool]) -> CategoryScore {
-  totals = search.kept_totals(category.checked(), category.positions.map(at => is_dropped[at]))
-  CategoryScore {
-    category: category.name,
-    weight: category.weight,
-    numerator: totals.numerator,
-    denominator: totals.denominator,
-    ratio: totals.ratio(),
+// allow(slow-guard): It goes through the same lists anyway.
+fn scores_of(course: Course, is_dropped: [Bool]) -> List<CategoryScore> {
+  require is_dropped.size == course.items.size
+  require course.categories.all(category => category.keeps_any(is_dropped))
+  claim result.size == course.categories.size
+  claim every index, category in course.categories {
+    is_score(course.items, is_dropped, category.name, category.weight, result[index])
   }
+
+  var scores = List<CategoryScore>()
+  for index, category in course.categories {
+    invariant scores.size == index
+    invariant every earlier, score in scores {
+      scored = course.categories[earlier]
+      is_score(course.items, is_dropped, scored.name, scored.weight, score)
+    }
+
+    marks = category.positions.map(at => is_dropped[at])
+    prove marks == category.view(is_dropped)
+    proof category.view_adds_up(course.items, is_dropped)
+    totals = search.kept_totals(category.checked(), marks)
+    scores.push(CategoryScore {
+      category: category.name,
+      weight: category.weight,
+      numerator: totals.numerator,
+      denominator: totals.denominator,
+      ratio: totals.ratio(),
+    })
+  }
+
+  scores
+}
+
+// Whether the score has this category's weight, and exactly the totals and ratio of its kept items.
+spec fn is_score(
+  items: [Item],
+  marks: [Bool],
+  category: Str,
+  weight: Int,
+  score: CategoryScore,
+) -> Bool {
+  score.category == category
+    and score.weight == weight
+    and score.numerator == weighted.numerator_in(items, marks, category)
+    and score.denominator == weighted.denominator_in(items, marks, category)
+    and score.ratio.numerator * score.denominator == score.numerator * score.ratio.denominator
 }
 
 fn positions_of(marks: [Bool], wanted: Bool) -> List<Size> {

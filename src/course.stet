@@ -61,20 +61,12 @@ pub fn Course.new(items: [Item], weights: [Weight], limits: [Limit]) -> Course f
     is_valid_input(items, weights, limits) and result.items == items
   }
 
+  claim if succeeds { result.is_for(items, weights, limits) }
   claim if succeeds {
-    every marks: List<Bool> { is_permitted(items, limits, marks) == result.allows(marks) }
-  }
-
-  claim if succeeds {
-    every marks: List<Bool> { grade_of(items, weights, marks) == result.grade_for(marks) }
-  }
-
-  claim if succeeds {
-    result.categories.size == counted(items, weights).size
-      and every index, each in counted(items, weights) {
-        result.categories[index].name == each.category
-          and result.categories[index].weight == each.weight
-      }
+    present = counted(items, weights)
+    result.categories.size == present.size and every index, category in result.categories {
+      category.name == present[index].category and category.weight == present[index].weight
+    }
   }
 
   _ = request.check_items(items)
@@ -129,6 +121,12 @@ pub fn Category.checked(self) -> CheckedItems {
   claim result.items == @items
 
   request.check_items(@items) catch _ { never }
+}
+
+pub fn Category.keeps_any(self, is_dropped: [Bool]) -> Bool {
+  claim result == any at in @positions { at < is_dropped.size and not is_dropped[at] }
+
+  @positions.any(at => at < is_dropped.size and not is_dropped[at])
 }
 
 fn check_weights(items: [Item], weights: [Weight]) fails Refusal {
@@ -230,6 +228,12 @@ fn positions_in(items: [Item], category: Str) -> List<Size> {
   }
 
   positions
+}
+
+// Whether the course permits the same choices as the request, and gives each the same grade.
+pub spec fn Course.is_for(self, items: [Item], weights: [Weight], limits: [Limit]) -> Bool {
+  (every marks: List<Bool> { is_permitted(items, limits, marks) == @allows(marks) })
+    and every marks: List<Bool> { grade_of(items, weights, marks) == @grade_for(marks) }
 }
 
 // Whether these are the positions of just the items in this category, in order.

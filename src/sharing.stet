@@ -4,16 +4,17 @@
 // each number of them. But one more drop may gain more than the last did, so the drops can't be
 // handed out one at a time. Instead the categories are added one by one, keeping the best plan for
 // each number of drops so far.
-part proofs/options, proofs/parts, proofs/ranking
+part proofs/answers, proofs/options, proofs/parts, proofs/ranking
 
 import ./course { Course }
-import ./grade { Fraction }
+import ./grade { Fraction, Grade, value_of }
 import ./quotient { Quotient }
-import ./request { Goal }
+import ./request { Goal, Item, Limit, Weight }
 import ./rules {
   count_marked, drops_earlier, is_marked, is_preferred, kept_denominator, kept_numerator,
 }
 import ./search
+import ./weighted_rules { can_drop, grade_of, has_grade, is_extreme, is_permitted }
 
 // The drops from some of the categories. `is_dropped` has a mark for every item of the course, and
 // `sum` adds up those categories' weights times their ratios.

@@ -1,5 +1,6 @@
 // The terms that the weighted calls' claims are written in. They follow the ticket that asked for
 // those calls, and are never compiled. A choice is a list of marks, as in rules.stet.
+import ./grade { Grade, value_of }
 import ./quotient { Quotient }
 import ./request { Goal, Item, Limit, Refusal, Weight }
 import ./rules {
@@ -139,4 +140,50 @@ pub spec fn can_be_met(items: [Item], limit: Limit) -> Bool {
   any count in 0..=unprotected_in(items, limit.category) {
     is_within(limit, count) and (count == 0 or count < size_of(items, limit.category))
   }
+}
+
+// Whether this is exactly the grade of the items that a choice keeps.
+pub spec fn has_grade(items: [Item], weights: [Weight], marks: [Bool], grade: Grade) -> Bool {
+  exact = grade_of(items, weights, marks)
+  exact.denominator > 0 and exact.compare(value_of(grade)) == 0
+}
+
+// Whether `a` gives a better grade than `b`, or gives the same one and wins the tie.
+pub spec fn is_preferred(
+  items: [Item],
+  weights: [Weight],
+  goal: Goal,
+  a: [Bool],
+  b: [Bool],
+) -> Bool {
+  order = grade_of(items, weights, a).compare(grade_of(items, weights, b))
+  if order == 0 { return drops_earlier(a, b) }
+  match goal {
+    :highest => order > 0
+    :lowest => order < 0
+  }
+}
+
+// Whether some permitted choice with this many drops has the grade, and none has a better one.
+pub spec fn is_extreme(
+  items: [Item],
+  weights: [Weight],
+  limits: [Limit],
+  drops: Int,
+  goal: Goal,
+  grade: Grade,
+) -> Bool {
+  (any marks: List<Bool> {
+    is_permitted(items, limits, marks)
+      and count_marked(marks) == drops
+      and has_grade(items, weights, marks, grade)
+  })
+    and every marks: List<Bool> {
+      if is_permitted(items, limits, marks) and count_marked(marks) == drops {
+        match goal {
+          :highest => grade_of(items, weights, marks).compare(value_of(grade)) <= 0
+          :lowest => grade_of(items, weights, marks).compare(value_of(grade)) >= 0
+        }
+      }
+    }
 }

@@ -114,6 +114,23 @@ pub proof fn Category.keeps_an_item(self, marks: [Bool]) {
   prove any index in 0..@items.size { not @view(marks)[index] }
 }
 
+pub proof fn Course.keeps_every_category(self, marks: [Bool]) {
+  require @allows(marks)
+  claim every category in @categories {
+    any at in category.positions { at < marks.size and not marks[at] }
+  }
+
+  claim every item in @items {
+    any at, other in @items { other.category == item.category and not marks[at] }
+  }
+
+  prove every category in @categories {
+    any at in category.positions { not is_marked(marks, at) }
+  } by {
+    category.keeps_an_item(marks)
+  }
+}
+
 proof fn view_is_permitted(
   items: [Item],
   limits: [Limit],

@@ -8,6 +8,21 @@ spec fn is_spread(marks: [Bool], positions: [Size], whole: [Bool]) -> Bool {
     and every at, mark in whole { not mark or positions.has(at) }
 }
 
+spec fn spread_of(marks: [Bool], positions: [Size], size: Int) -> [Bool] {
+  opaque
+
+  require size >= 0, marks.size == positions.size, every at in positions { at < size }
+  require every later, at in positions {
+    every earlier in 0..later { positions[earlier] < at }
+  }
+
+  claim result.size == size and is_spread(marks, positions, result)
+
+  if marks.size == 0 { return range_list(0, size).map(_ => false) }
+  last = marks.size - 1
+  spread_of(marks[..last], positions[..last], size).with_item_at(positions[last], marks[last])
+}
+
 proof fn spread_is_a_part(course: Course, index: Int, marks: [Bool], whole: [Bool]) {
   require 0 <= index < course.categories.size, whole.size == course.items.size
 

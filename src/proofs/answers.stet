@@ -1,0 +1,143 @@
+// Why the course's range of drops and its best plans answer the caller's request.
+part of sharing
+
+pub proof fn permits_just_the_range(
+  course: Course,
+  items: [Item],
+  weights: [Weight],
+  limits: [Limit],
+) {
+  require course.is_for(items, weights, limits)
+  claim can_drop(items, limits, course.fewest) and can_drop(items, limits, course.most)
+  claim every marks: List<Bool> {
+    if is_permitted(items, limits, marks) { course.fewest <= count_marked(marks) <= course.most }
+  }
+
+  all = course.categories.size
+  all_categories_add_up(course)
+  has_a_part(course, all, course.fewest)
+  has_a_part(course, all, course.most)
+  prove every marks: List<Bool> {
+    if is_permitted(items, limits, marks) { course.fewest <= count_marked(marks) <= course.most }
+  } by {
+    count_is_bounded(course, all, marks)
+  }
+}
+
+spec fn can_take(course: Course, from: Int, to: Int, drops: Int) -> Bool {
+  any marks: List<Bool> {
+    is_part(course, from, to, marks) and count_marked(marks) == drops
+  }
+}
+
+proof fn has_a_part(course: Course, to: Int, drops: Int) {
+  require 0 <= to <= course.categories.size,
+    fewest_before(course, to) <= drops <= most_before(course, to)
+  decreases to
+  claim can_take(course, 0, to, drops)
+
+  if to == 0 {
+    nothing = range_list(0, course.items.size).map(_ => false)
+    prove is_part(course, 0, 0, nothing) and count_marked(nothing) == 0
+    return
+  }
+
+  last = to - 1
+  share = min(course.categories[last].quotas.most, drops - fewest_before(course, last))
+  prove fewest_before(course, last) <= most_before(course, last)
+  has_a_part(course, last, drops - share)
+  has_an_option(course, last, share)
+  prove every rest: List<Bool> {
+    if is_part(course, 0, last, rest) and count_marked(rest) == drops - share {
+      can_take(course, 0, to, drops)
+    }
+  } by {
+    prove every own: List<Bool> {
+      if is_part(course, last, to, own) and count_marked(own) == share {
+        can_take(course, 0, to, drops)
+      }
+    } by {
+      parts_join(course, last, rest, own)
+    }
+  }
+}
+
+proof fn has_an_option(course: Course, index: Int, drops: Int) {
+  require 0 <= index < course.categories.size
+
+  spec category = course.categories[index]
+
+  require category.quotas.fewest <= drops <= category.quotas.most
+
+  claim can_take(course, index, index + 1, drops)
+
+  category.quotas.has_a_choice(drops)
+  prove every marks: List<Bool> {
+    if category.quotas.allows(drops, marks) { can_take(course, index, index + 1, drops) }
+  } by {
+    whole = spread_of(marks, category.positions, course.items.size)
+    spread_is_a_part(course, index, marks, whole)
+  }
+}
+
+pub proof fn best_plan_is_preferred(
+  course: Course,
+  items: [Item],
+  weights: [Weight],
+  limits: [Limit],
+  goal: Goal,
+  drops: Int,
+  plan: Plan,
+  told: Grade,
+) {
+  require course.is_for(items, weights, limits), is_best(course, goal, drops, plan)
+  require value_of(told).compare(plan.sum.value().divided_by(course.total_weight())) == 0
+  claim is_permitted(items, limits, plan.is_dropped)
+    and has_grade(items, weights, plan.is_dropped, told)
+  claim every other: List<Bool> {
+    if is_permitted(items, limits, other) and count_marked(other) == drops {
+      weighted_rules.is_preferred(items, weights, goal, plan.is_dropped, other)
+    }
+  }
+
+  quotient.compare_is_symmetric(value_of(told), grade_of(items, weights, plan.is_dropped))
+  prove every other: List<Bool> {
+    if is_permitted(items, limits, other) and count_marked(other) == drops {
+      weighted_rules.is_preferred(items, weights, goal, plan.is_dropped, other)
+    }
+  } by {
+    sum = course.sum(0, course.categories.size, other)
+    prove is_as_good(goal, plan.standing(), Standing { marks: other, sum })
+    quotient.dividing_keeps_order(plan.sum.value(), sum, course.total_weight())
+  }
+}
+
+// The grade of the best plan is the one that the table should show.
+pub proof fn grade_is_extreme(
+  course: Course,
+  items: [Item],
+  weights: [Weight],
+  limits: [Limit],
+  goal: Goal,
+  drops: Int,
+  plan: Plan,
+  told: Grade,
+) {
+  require course.is_for(items, weights, limits), is_best(course, goal, drops, plan)
+  require value_of(told).compare(plan.sum.value().divided_by(course.total_weight())) == 0
+  claim is_extreme(items, weights, limits, drops, goal, told)
+
+  best_plan_is_preferred(course, items, weights, limits, goal, drops, plan, told)
+  best = grade_of(items, weights, plan.is_dropped)
+  prove every other: List<Bool> {
+    if is_permitted(items, limits, other) and count_marked(other) == drops {
+      order = grade_of(items, weights, other).compare(value_of(told))
+      if goal == :highest { order <= 0 } else { order >= 0 }
+    }
+  } by {
+    prove weighted_rules.is_preferred(items, weights, goal, plan.is_dropped, other)
+    sum_has_a_value(course, 0, course.categories.size, other)
+    quotient.compare_is_symmetric(best, grade_of(items, weights, other))
+    quotient.compare_is_transitive(grade_of(items, weights, other), best, value_of(told))
+  }
+}
