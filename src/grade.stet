@@ -92,14 +92,19 @@ pub fn Fraction.grade(self) -> Grade {
 fn gcd(a: Nat, b: Nat) -> Nat {
   claim result.value() == common_divisor(a.value(), b.value())
 
+  // Two steps at least halve the smaller number, so a round for each of its bits is enough. With a
+  // `while`, users would be warned that the loop may not end.
   var larger = a, smaller = b
-  while larger.div_rem(smaller) is some(division) {
+  for bits in reverse 0..b.bit_length() {
     invariant common_divisor(larger.value(), smaller.value())
       == common_divisor(a.value(), b.value())
-    decreases smaller.value()
+    invariant smaller.value() < big.power(2, bits)
 
-    larger = smaller
-    smaller = division.remainder
+    first = larger.div_rem(smaller) else return larger
+    second = smaller.div_rem(first.remainder) else return smaller
+    proof remainder_is_under_half(smaller.value(), first.remainder.value())
+    larger = first.remainder
+    smaller = second.remainder
   }
 
   larger

@@ -14,6 +14,14 @@ test "a grade's parts can outgrow an Int" {
   expect "{grade.denominator}" == "1569275433846670190278382621960039677191073366621019963388"
 }
 
+test "neighbors in the Fibonacci sequence, which take the most steps, are reduced" {
+  var lower = 1, higher = 2
+  while higher < Int.max_value() / 3 {
+    expect "{grade_of(3 * lower, 3 * higher)}" == "{lower}/{higher}"
+    (lower, higher) = (higher, lower + higher)
+  }
+}
+
 test "grades of the same value are equal" (numerator: i32, denominator: u16, factor: u16) {
   (below, times) = (Int(denominator) + 1, Int(factor) + 1)
   expect grade_of(numerator * times, below * times) == grade_of(numerator, below)

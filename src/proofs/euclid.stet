@@ -9,6 +9,11 @@ spec fn common_divisor(a: Int, b: Int) -> Int {
   if b == 0 { a } else { common_divisor(b, a % b) }
 }
 
+proof fn remainder_is_under_half(n: Int, divisor: Int) {
+  require 0 < divisor <= n
+  claim 2 * (n % divisor) < n
+}
+
 proof fn common_divisor_reduces(a: Int, b: Int) {
   require a >= 0, b > 0
   decreases b
