@@ -192,10 +192,14 @@ fn droppable(items: [Item], category: Str) -> Size {
   if size == 0 { 0 } else { min(unprotected, size - 1) }
 }
 
+// With a `proved require` here, a caller that says `must not panic` couldn't use the package.
 fn category_of(items: [Item], limits: [Limit], weight: Weight) -> Category fails Refusal {
-  proved require are_valid(items) and weight.weight > 0 and size_of(items, weight.category) > 0
-  proved require not has_repeats(limits) and every limit in limits { can_be_met(items, limit) }
-  claim succeeds and is_category(items, limits, weight, result)
+  require weight.weight > 0
+  spec is_checked = are_valid(items)
+    and size_of(items, weight.category) > 0
+    and not has_repeats(limits)
+    and every limit in limits { can_be_met(items, limit) }
+  claim if is_checked { succeeds and is_category(items, limits, weight, result) }
 
   name = weight.category
   positions = positions_in(items, name)
@@ -203,14 +207,20 @@ fn category_of(items: [Item], limits: [Limit], weight: Weight) -> Category fails
   limit = limits.first_where(each => each.category == name) else Limit { category: name }
   prove are_members(items, name, positions, members)
   proof members_add_up(items, name, positions, members)
-  prove is_limit_on(limits, name, limit)
-  prove can_be_met(items, limit)
+  prove if is_checked {
+    is_limit_on(limits, name, limit) and can_be_met(items, limit)
+  }
+
   proof fewest_drops_decide(items, limit)
-  prove rules.can_be_met(members, limit)
+  prove if is_checked { rules.can_be_met(members, limit) }
+
+  _ = request.check_items(members)
   quotas = Quotas.new(members, [limit])
   category = Category { name, weight: weight.weight, positions, items: members, quotas }
   prove every marks: List<Bool> {
-    category.allows(marks) == respects(items, limits, marks, name)
+    if is_checked {
+      category.allows(marks) == respects(items, limits, marks, name)
+    }
   } by {
     view_is_permitted(items, limits, marks, category, limit)
   }

@@ -154,7 +154,7 @@ proof fn view_is_permitted(
 
 // Whether this is the category's one limit, or a limit that asks for nothing if it has none.
 spec fn is_limit_on(limits: [Limit], name: Str, limit: Limit) -> Bool {
-  limit.category == name and every count in 0..=Size.max_items() {
+  limit.category == name and every count: Size {
     is_within(limit, count)
       == every each in limits { each.category != name or is_within(each, count) }
   }
