@@ -1,5 +1,5 @@
 # bestratio
-Chooses which items to drop so that the ratio of two totals is as high or as low as possible, with protected items and limits per category. Dropping a student's lowest percentage doesn't always give the best grade, since assignments carry different points. This finds what does, in exact fractions.
+Chooses which items to drop so that the ratio of two totals is as high or as low as possible, with protected items and limits per category. Dropping a student's lowest percentage doesn't always give the best grade, since assignments carry different points. This finds what does, in exact fractions, on total points or in a course that weighs its categories.
 
 Add it to a program with `stet add PATH/TO/THIS/FOLDER school/bestratio`.
 
@@ -26,29 +26,67 @@ fn main() {
 }
 ```
 
-demo/main.stet is a small gradebook to start from.
+If the course weighs its categories, use the weighted calls, since the best drop on total points is often the wrong one there.
+
+```stet
+import school/bestratio { Item, Weight }
+
+fn main() {
+  marks = [
+    Item { numerator: 0, denominator: 100, category: "homework" },
+    Item { numerator: 90, denominator: 100, category: "homework" },
+    Item { numerator: 30, denominator: 50, category: "exam" },
+    Item { numerator: 45, denominator: 50, category: "exam" },
+  ]
+
+  weights = [Weight { category: "homework", weight: 20 }, Weight { category: "exam", weight: 80 }]
+
+  // On total points the zero would go, but the exams count for more.
+  best = bestratio.choose_weighted(marks, weights, 1)
+  Console.print("{best.dropped} {best.grade}")  // [2] 81/100
+  for score in best.categories {
+    Console.print("{score.category}: {score.ratio}")  // homework: 9/20, and then exam: 9/10
+  }
+
+  for row in bestratio.ranges_weighted(marks, weights) {
+    Console.print("{row.drops}: {row.lowest} to {row.highest}")  // The second is 1: 57/100 to 81/100
+  }
+}
+```
+
+demo/main.stet is a small gradebook to start from. It has both kinds of course, and shows a grade as a percentage.
 
 ## The calls
 | Call | What it returns |
 |-|-|
 | `choose(items, drops, limits = [], goal = :highest)` | A `Choice`. `kept` and `dropped` are positions in `items`, from 0, in ascending order. `numerator` and `denominator` are the kept totals, and `ratio` is that fraction in lowest terms. The other goal is `:lowest`. |
 | `ranges(items, limits = [])` | A `Range` for each number of drops that's permitted, from the fewest to the most, with its `drops` and the `lowest` and `highest` ratio. |
+| `choose_weighted(items, weights, drops, limits = [], goal = :highest)` | A `WeightedChoice`, with `kept` and `dropped` as above, and the `grade`. Its `categories` has a `CategoryScore` for each category that has items, in the order of the weights, with its `category`, `weight`, kept `numerator` and `denominator`, and `ratio`. |
+| `ranges_weighted(items, weights, limits = [])` | A `WeightedRange` for each number of drops that's permitted, from the fewest to the most, with its `drops` and the `lowest` and `highest` grade. |
 
 - An `Item` has a `numerator`, which may be negative, and a positive `denominator`. It may have a `category`, and `is_protected`.
 - A `Limit` says that `at_least` and `at_most` so many items of a `category` are dropped. Either can be left out, and a category with no limit may lose any number.
 - A `Ratio` has a `numerator` and a `denominator`, and prints as `27/40`. Compare two by `==` or `is_below`.
 - If choices tie, earlier items are dropped: at the first item where two equally good choices differ, you get the one that drops it.
 
-Both calls fail with a `Refusal`, which prints as a sentence. If several apply, you get the first in this table, and it names the first item or limit that's at fault.
+In the weighted calls:
+- A `Weight` gives a `category` a positive `weight`. Weights needn't add up to 100, and their order never settles a tie.
+- A category's ratio is its kept numerators over its kept denominators. The grade is the sum of each category's weight times its ratio, divided by the sum of those weights. A category that has no items is left out of both sums.
+- The drops are shared among all of the categories, and every category that has items keeps at least one.
+- A `Grade` is in lowest terms, however many digits that takes, so its `numerator` and `denominator` are each a `big.Integer`. It prints as `81/100`. Compare two by `==` or `is_below`.
+
+Every call fails with a `Refusal`, which prints as a sentence. If several apply, you get the first in this table, and it names the first item, weight or limit that's at fault. Only the weighted calls give the three that are about weights.
 
 | Refusal | When |
 |-|-|
 | `:denominator_not_positive(position)` | An item's denominator is 0 or less. |
 | `:totals_too_large` | The denominators, or the numerators without their signs, add up to more than 2^63 - 1. |
+| `:weight_not_positive(category)`, `:repeated_weight(category)` | A weight is 0 or less, or names the same category as an earlier one. One that does both is not positive. |
+| `:no_weight(position)` | An item's category has no weight. |
 | `:repeated_limit(category)` | A limit names the same category as an earlier one. |
-| `:limit_cannot_be_met(category)` | No number of the category's unprotected items is within its limit. |
+| `:limit_cannot_be_met(category)` | No number of the category's unprotected items is within its limit, or in a weighted call, only one that would empty it. |
 | `:nothing_to_keep` | There are no items, or the limits would drop them all. |
-| `:too_few_drops(fewest)`, `:too_many_drops(most)` | `choose` was asked for a number that isn't permitted. At least one item is always kept. |
+| `:too_few_drops(fewest)`, `:too_many_drops(most)` | A choice was asked for with a number that isn't permitted. At least one item is always kept. |
 
 ## Speed
 The search tries a ratio, selects the best drops against it, and repeats with the ratio that it reached until nothing improves. Each round is one sort, and a few rounds are usual. `choose` took about a second for a million items, and up to 7 s where the denominators ran from 1 to trillions.
