@@ -1,5 +1,5 @@
 // Runs the package on inputs that are far too long for the model, with totals near their limit.
-import bestratio { Choice, Goal, Item, Limit }
+import bestratio { Choice, Goal, Item, Limit, Weight }
 import random
 
 const categories = 1000
@@ -69,8 +69,52 @@ fn confirm_table(items: [Item]) {
   }
 }
 
+fn in_categories(items: [Item], count: Int) -> List<Item> {
+  List.filled_by(items.size, at => Item { ..items[at], category: "{at % count}" })
+}
+
+// Together these are far more than an Int holds.
+fn heavy_weights(count: Size) -> List<Weight> {
+  List.filled_by(count, n => Weight { category: "{n}", weight: Int.max_value() - n })
+}
+
+// The table has to agree with the choices, whichever order the weights come in.
+fn confirm_weighted_table(items: [Item], count: Size) {
+  (course, weights) = (in_categories(items, count), heavy_weights(count))
+  rows = bestratio.ranges_weighted(course, weights)
+  for drops in 0..rows.size by rows.size / 4 {
+    for goal in Goal.all {
+      choice = bestratio.choose_weighted(course, weights, drops, goal: goal)
+      end = if goal == :highest { rows[drops].highest } else { rows[drops].lowest }
+      confirm(choice.grade == end and choice.dropped.size == drops, "a weighted row")
+      reversed = bestratio.choose_weighted(course, weights.reversed(), drops, goal: goal)
+      confirm(reversed.dropped == choice.dropped and reversed.grade == end, "reversed weights")
+    }
+  }
+}
+
+// With only one category, the grade is the ratio.
+fn confirm_one_category(items: [Item], drops: Int) {
+  plain = bestratio.choose(items, drops)
+  weighted = bestratio.choose_weighted(in_categories(items, 1), heavy_weights(1), drops)
+  confirm(weighted.dropped == plain.dropped, "the drops from one category")
+  confirm("{weighted.grade}" == "{plain.ratio}", "the grade of one category")
+}
+
+fn confirm_weighted_ties(size: Size, drops: Int) {
+  items = in_categories(List.filled(size, Item { numerator: 1, denominator: 2 }), 10)
+  choice = bestratio.choose_weighted(items, heavy_weights(10).reversed(), drops)
+  confirm(choice.dropped == List.filled_by(drops, at => Size(at)), "a long run of ties")
+}
+
 fn main() {
   items = random_items(1_000_000)
   for goal in Goal.all { confirm_best(items, 400_000, 410, goal) }
   confirm_table(random_items(2000))
+
+  confirm_weighted_table(random_items(300), 10)
+  confirm_weighted_table(random_items(300), 100)
+  confirm_weighted_table(random_items(1000), 10)
+  confirm_one_category(random_items(200_000), 3)
+  confirm_weighted_ties(1000, 990)
 }
