@@ -93,8 +93,20 @@ The search tries a ratio, selects the best drops against it, and repeats with th
 
 `ranges` searches twice for every row, so its time grows with the number of rows times the number of items. With no limits, it took 0.2 s for 1,000 items, 3.5 s for 4,000 and 80 s for 20,000. For a few rows of a long list, call `choose` with each goal. Protected items cost time too: 1,000 rows of a million items, nearly all protected, took over two minutes. Adding those up into one protected item gives the same table.
 
+The weighted calls run that search in each category, once for each number of drops that it could take. Then they add one category at a time, and try every way to share each number of drops between it and those before it. For n items and d drops that's up to n × d tries, and a table takes about as long as two choices with the most drops. Each try goes through the n items, and multiplies numbers that grow longer with each category. So a table's time grows with the square of n at first, and with its cube beyond a few thousand items, and the memory grows with n × d. Each weight and each limit also costs a few passes over the items.
+
+| Items | Categories | Call | Time |
+|-:|-:|-|-|
+| 300 | 10 | The table | 0.01 s, or 0.02 s with the largest numbers |
+| 300 | 150 | The table, with the largest numbers | 0.3 s |
+| 1,000 | 10 | The table | 0.1 s |
+| 3,000 | 10 | The table | 2 s, or 5 s if every choice ties |
+| 10,000 | 10 | The table | 90 s, in 300 MB |
+| 10,000 | 10 | A choice of 1,000 drops | 3 s |
+| 1,000,000 | 10 | A choice of 2 drops | 0.5 s |
+
 ## What's proved
-A choice is *permitted* if it keeps every protected item, meets every limit and keeps at least one item. For every input:
+A choice is *permitted* if it keeps every protected item, meets every limit and keeps at least one item. For every input to `choose` and `ranges`:
 - `choose` returns a permitted choice with exactly the requested number of drops, and each item is in just one of `kept` and `dropped`.
 - No permitted choice with that many drops has a better ratio, and ties go by input order, as above.
 - The totals and the ratio are exactly those of the kept items.
@@ -104,16 +116,26 @@ A choice is *permitted* if it keeps every protected item, meets every limit and 
 - A refusal is the first in the table above that applies, and names the first item or limit that's at fault. The number in `:too_few_drops` or `:too_many_drops` is the nearest that's permitted.
 - Every call ends and none panics, so no arithmetic overflows and no index is out of range. Running out of memory isn't covered.
 
-The claims are in bestratio.stet, in terms that src/rules.stet defines, and those on a `Ratio` are in src/ratio.stet.
+In a weighted call, a permitted choice also keeps an item of every category that has one. For every input:
+- `choose_weighted` returns a permitted choice with exactly the requested number of drops, so it never empties a category, and each item is in just one of `kept` and `dropped`.
+- No permitted choice with that many drops has a better grade, and ties go by the order of the items.
+- The grade is exactly that of the kept items. The categories that have items are listed in the order of the weights, each with its weight and exactly its kept totals and their ratio.
+- Every `Grade` is in lowest terms, so two are `==` exactly when they have the same value. Otherwise the smaller one `is_below` the other.
+- `ranges_weighted` has one row for each permitted number of drops, in order, and no others. Some permitted choice reaches each of a row's grades, and none goes past them.
+- A call is refused exactly when a denominator or a weight isn't positive, the items' totals are too large, a category has two weights or two limits, an item has no weight, or no permitted choice fits the request. So none is refused for the size of its grade or its weights.
+- A refusal is the first in the table that applies, and names the first item, weight or limit that's at fault, or the nearest number of drops that's permitted.
+- Every call ends and none panics.
+
+The claims are in bestratio.stet, in terms that src/rules.stet and src/weighted_rules.stet define. Those on a `Ratio` are in src/ratio.stet, and those on a `Grade` in src/grade.stet.
 
 ### Where the proofs stop
-- They rely on the standard library's own claims, some of which it assumes, as it does for its sort.
+- They rely on the standard library's own claims, some of which it assumes, as it does for its sort. The weighted calls also rely on the claims of Stet's `big` package.
 - They say that a call ends, and not how soon. The times above were measured by hand.
 - Some indexes and sums are still checked at run time, though it's proved that no check fails. If a program of yours says `must not panic`, it proves that again for itself.
 
 ### What's only tested
-- All printed text, of a `Ratio` and of a `Refusal`.
+- All printed text, of a `Ratio`, a `Grade` and a `Refusal`.
 - The values that you get for a field or an argument that you leave out.
-- That `stet add` warns of no guard or loop, that a program which says `must not panic` and `must terminate` can call every function, that a caller can't build a `Ratio`, and that the example above prints what it says.
+- That `stet add` warns of no guard or loop, that a program which says `must not panic` and `must terminate` can call every function, that a caller can't build a `Ratio` or a `Grade`, and that the examples above print what they say.
 
-The tests also compare both calls, and their refusals, with a model that tries every choice of up to eight items, and check the answers for a million.
+The tests also compare all four calls, and their refusals, with models that try every choice of up to eight items. They check `choose` on a million items, and the weighted table against the weighted choice on a thousand.

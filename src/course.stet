@@ -123,6 +123,7 @@ pub fn Category.checked(self) -> CheckedItems {
   request.check_items(@items) catch _ { never }
 }
 
+// Whether a choice, with marks on all of the course's items, keeps one of this category's.
 pub fn Category.keeps_any(self, is_dropped: [Bool]) -> Bool {
   claim result == any at in @positions { at < is_dropped.size and not is_dropped[at] }
 
