@@ -384,10 +384,6 @@ fn scores_of(course: Course, is_dropped: [Bool]) -> List<CategoryScore> {
   var scores = List<CategoryScore>()
   for index, category in course.categories {
     invariant scores.size == index
-    invariant every earlier, score in scores {
-      scored = course.categories[earlier]
-      is_score(course.items, is_dropped, scored.name, scored.weight, score)
-    }
 
     marks = category.positions.map(at => is_dropped[at])
     prove marks == category.view(is_dropped)

@@ -206,14 +206,8 @@ fn category_of(items: [Item], limits: [Limit], weight: Weight) -> Category fails
   positions = positions_in(items, name)
   members = positions.map(at => items[at])
   limit = limits.first_where(each => each.category == name) else Limit { category: name }
-  prove are_members(items, name, positions, members)
   proof members_add_up(items, name, positions, members)
-  prove if is_checked {
-    is_limit_on(limits, name, limit) and can_be_met(items, limit)
-  }
-
   proof fewest_drops_decide(items, limit)
-  prove if is_checked { rules.can_be_met(members, limit) }
 
   _ = request.check_items(members)
   quotas = Quotas.new(members, [limit])

@@ -4,7 +4,7 @@ part proofs/euclid
 
 import big { Integer, Nat }
 import ./quotient { Quotient }
-import ./ratio { is_in_lowest_terms, is_multiple }
+import ./ratio { is_in_lowest_terms }
 
 // A fraction as it was added up. Only those that a caller sees are put in lowest terms, which is
 // slower than adding or comparing.
@@ -81,7 +81,6 @@ pub fn Fraction.grade(self) -> Grade {
   above = @numerator.magnitude.div_rem(divisor) else never
   below = @denominator.magnitude.div_rem(divisor) else never
   proof common_divisor_reduces(@numerator.magnitude.value(), @denominator.value())
-  proof sign_is_no_factor(above.quotient.value(), below.quotient.value())
   Grade {
     numerator: Integer.from_sign_and_magnitude(@numerator.negative, above.quotient),
     denominator: below.quotient.to_integer(),

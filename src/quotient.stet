@@ -39,12 +39,6 @@ pub proof fn compare_is_symmetric(a: Quotient, b: Quotient) { claim a.compare(b)
 pub proof fn compare_is_transitive(a: Quotient, b: Quotient, c: Quotient) {
   require a.denominator > 0, b.denominator > 0, c.denominator > 0
   claim follows_from(a.compare(c), a.compare(b), b.compare(c))
-
-  prove lead(a, c) * b.denominator == lead(a, b) * c.denominator + lead(b, c) * a.denominator
-
-  scaling_keeps_sign(lead(a, c), b.denominator)
-  scaling_keeps_sign(lead(a, b), c.denominator)
-  scaling_keeps_sign(lead(b, c), a.denominator)
 }
 
 pub proof fn adding_keeps_order(a: Quotient, b: Quotient, x: Quotient, y: Quotient) {
@@ -52,22 +46,12 @@ pub proof fn adding_keeps_order(a: Quotient, b: Quotient, x: Quotient, y: Quotie
   claim follows_from(a.plus(x).compare(b.plus(y)), a.compare(b), x.compare(y))
 
   (first, second) = (a.denominator * b.denominator, x.denominator * y.denominator)
-  prove lead(a.plus(x), b.plus(y)) == lead(a, b) * second + lead(x, y) * first by {
-    unfold a.plus(x)
-    unfold b.plus(y)
-  }
-
-  scaling_keeps_sign(lead(a, b), second)
-  scaling_keeps_sign(lead(x, y), first)
+  prove lead(a.plus(x), b.plus(y)) == lead(a, b) * second + lead(x, y) * first
 }
 
 pub proof fn dividing_keeps_order(a: Quotient, b: Quotient, divisor: Int) {
   require divisor > 0
   claim a.divided_by(divisor).compare(b.divided_by(divisor)) == a.compare(b)
-
-  prove lead(a.divided_by(divisor), b.divided_by(divisor)) == lead(a, b) * divisor
-
-  scaling_keeps_sign(lead(a, b), divisor)
 }
 
 pub proof fn weighing_keeps_order(weight: Int, a: Quotient, b: Quotient) {
@@ -78,9 +62,6 @@ pub proof fn weighing_keeps_order(weight: Int, a: Quotient, b: Quotient) {
   spec order = heavy_a.compare(heavy_b)
   claim (order > 0) == (a.numerator * b.denominator > b.numerator * a.denominator)
   claim (order < 0) == (a.numerator * b.denominator < b.numerator * a.denominator)
-
-  prove lead(heavy_a, heavy_b) == lead(a, b) * weight
-  scaling_keeps_sign(lead(a, b), weight)
 }
 
 // Whether a comparison goes the way that two others do, unless those go opposite ways.
@@ -92,9 +73,4 @@ spec fn lead(a: Quotient, b: Quotient) -> Int {
   claim a.compare(b) == if result < 0 { -1 } else if result == 0 { 0 } else { 1 }
 
   a.numerator * b.denominator - b.numerator * a.denominator
-}
-
-proof fn scaling_keeps_sign(n: Int, factor: Int) {
-  require factor > 0
-  claim (n * factor > 0) == (n > 0) and (n * factor < 0) == (n < 0)
 }

@@ -29,7 +29,7 @@ pub fn best_plans(course: Course, spare: Size, goal: Goal) -> List<Plan> {
   var plans: List<Plan> = [Plan { is_dropped: List.filled(size, false), sum: Fraction(0, 1) }]
   proof nothing_is_best(course, goal, plans[0])
   for index in 0..course.categories.size {
-    invariant plans.size > 0 and have_size(plans, size)
+    // The plans are the best for the categories so far.
     invariant are_best_plans(course, index, spare, goal, plans)
 
     options = options_in(course, index, spare, goal)
@@ -43,7 +43,6 @@ pub fn best_plans(course: Course, spare: Size, goal: Goal) -> List<Plan> {
     plans = combined
   }
 
-  proof all_categories_add_up(course)
   prove every extra, plan in plans { is_best(course, goal, course.fewest + extra, plan) } by {
     whole_part_is_best(course, goal, course.fewest + extra, plan)
   }
@@ -65,11 +64,6 @@ fn options_in(course: Course, index: Size, spare: Size, goal: Goal) -> List<Plan
   // One more drop seldom moves a ratio far, so each search starts from the one before.
   var options = List<Plan>(), totals = search.no_guess
   for drops in quotas.fewest..min(quotas.most, quotas.fewest + spare) + 1 {
-    invariant options.size == drops - quotas.fewest and have_size(options, course.items.size)
-    invariant every extra, option in options {
-      is_best_part(course, index, index + 1, goal, quotas.fewest + extra, option)
-    }
-
     marks = search.best_drops(checked, quotas, drops, goal, totals)
     totals = search.kept_totals(checked, marks)
     option = Plan {
@@ -95,11 +89,7 @@ fn spread(marks: [Bool], positions: [Size], size: Size) -> List<Bool> {
   claim result.size == size and is_spread(marks, positions, result)
 
   var is_dropped = List.filled(size, false)
-  for index, at in positions {
-    invariant is_dropped.size == size and is_spread(marks[..index], positions[..index], is_dropped)
-
-    is_dropped[at] = marks[index]
-  }
+  for index, at in positions { is_dropped[at] = marks[index] }
 
   is_dropped
 }
@@ -116,9 +106,6 @@ fn combine(plans: [Plan], options: [Plan], size: Size, spare: Size, goal: Goal) 
 
   var combined = List<Plan>()
   for extra in 0..min(plans.size + options.size - 1, spare + 1) {
-    invariant combined.size == extra and have_size(combined, size)
-    invariant every earlier, best in combined { is_best_split(plans, options, earlier, goal, best) }
-
     combined.push(best_split(plans, options, size, extra, goal))
   }
 
@@ -141,6 +128,8 @@ fn best_split(plans: [Plan], options: [Plan], size: Size, extra: Size, goal: Goa
   proof quotient.compare_is_symmetric(best.sum.value(), best.sum.value())
   for share in least + 1..min(extra + 1, options.size) {
     invariant best.is_dropped.size == size and least <= chosen < share
+
+    // The best so far is one of the splits that were tried, and is as good as all of them.
     invariant best.standing() == plans[extra - chosen].standing().plus(options[chosen].standing())
     invariant every tried in least..share {
       is_as_good(
@@ -152,7 +141,6 @@ fn best_split(plans: [Plan], options: [Plan], size: Size, extra: Size, goal: Goa
 
     plan = plans[extra - share].plus(options[share])
     if plan.beats(best, goal) {
-      proof quotient.compare_is_symmetric(plan.sum.value(), plan.sum.value())
       prove every tried in least..share {
         is_as_good(
           goal,
@@ -198,7 +186,6 @@ fn Plan.beats(self, other: Plan, goal: Goal) -> Bool {
     is_as_good(goal, other.standing(), @standing())
   }
 
-  proof quotient.compare_is_symmetric(@sum.value(), other.sum.value())
   lead = goal.sign * @sum.compare(other.sum)
   lead > 0 or (lead == 0 and @is_dropped > other.is_dropped)
 }

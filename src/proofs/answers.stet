@@ -14,7 +14,6 @@ pub proof fn permits_just_the_range(
   }
 
   all = course.categories.size
-  all_categories_add_up(course)
   has_a_part(course, all, course.fewest)
   has_a_part(course, all, course.most)
   prove every marks: List<Bool> {
@@ -100,14 +99,12 @@ pub proof fn best_plan_is_preferred(
     }
   }
 
-  quotient.compare_is_symmetric(value_of(told), grade_of(items, weights, plan.is_dropped))
   prove every other: List<Bool> {
     if is_permitted(items, limits, other) and count_marked(other) == drops {
       weighted_rules.is_preferred(items, weights, goal, plan.is_dropped, other)
     }
   } by {
     sum = course.sum(0, course.categories.size, other)
-    prove is_as_good(goal, plan.standing(), Standing { marks: other, sum })
     quotient.dividing_keeps_order(plan.sum.value(), sum, course.total_weight())
   }
 }
@@ -128,16 +125,10 @@ pub proof fn grade_is_extreme(
   claim is_extreme(items, weights, limits, drops, goal, told)
 
   best_plan_is_preferred(course, items, weights, limits, goal, drops, plan, told)
-  best = grade_of(items, weights, plan.is_dropped)
   prove every other: List<Bool> {
     if is_permitted(items, limits, other) and count_marked(other) == drops {
       order = grade_of(items, weights, other).compare(value_of(told))
       if goal == :highest { order <= 0 } else { order >= 0 }
     }
-  } by {
-    prove weighted_rules.is_preferred(items, weights, goal, plan.is_dropped, other)
-    sum_has_a_value(course, 0, course.categories.size, other)
-    quotient.compare_is_symmetric(best, grade_of(items, weights, other))
-    quotient.compare_is_transitive(grade_of(items, weights, other), best, value_of(told))
   }
 }

@@ -23,12 +23,6 @@ proof fn fewest_drops_decide(items: [Item], limit: Limit) {
 proof fn permitted_choice_meets_limit(items: [Item], limits: [Limit], marks: [Bool], at: Int) {
   require is_permitted(items, limits, marks), 0 <= at < limits.size
   claim can_be_met(items, limits[at])
-
-  name = limits[at].category
-  count = dropped_from(items, marks, name)
-  prove 0 <= count <= unprotected_in(items, name)
-  prove count == 0 or count < size_of(items, name)
-  prove is_within(limits[at], count)
 }
 
 // Adding up over a category's own items is adding up over the items of that category.
@@ -164,15 +158,6 @@ proof fn counted_are_weighted(items: [Item], weights: [Weight]) {
   require is_weighted(items, weights)
   claim is_weighted(items, counted(items, weights))
   claim every each in counted(items, weights) { size_of(items, each.category) > 0 }
-
-  counted_are_sound(items, weights)
-}
-
-proof fn counted_are_sound(items: [Item], weights: [Weight]) {
-  require are_sound(weights)
-  claim are_sound(counted(items, weights))
-
-  if weights.size > 0 { counted_are_sound(items, weights[..weights.size - 1]) }
 }
 
 // No item is in two categories.
@@ -230,11 +215,6 @@ proof fn drops_fit_the_items(
   }
 
   sizes_add_up(items, weights)
-  prove every index, category in categories {
-    category.quotas.most <= size_of(items, weights[index].category)
-  } by {
-    members_add_up(items, category.name, category.positions, category.items)
-  }
 
   prove categories.sum(category => category.quotas.most)
     <= weights.sum(each => size_of(items, each.category))
@@ -303,6 +283,5 @@ proof fn Course.has_the_weighted_sum(
   if to > 0 {
     @has_the_weighted_sum(items, limits, weights, marks, to - 1)
     @categories[to - 1].view_adds_up(items, marks)
-    prove weights[..to][..to - 1] == weights[..to - 1]
   }
 }

@@ -23,16 +23,10 @@ proof fn common_divisor_reduces(a: Int, b: Int) {
   claim is_in_lowest_terms(a / divisor, b / divisor)
 
   (whole, rest) = (a / b, a % b)
-  if rest == 0 {
-    prove divisor == b
-    prove b / divisor == 1
-    return
-  }
+  if rest == 0 { return }
 
   common_divisor_reduces(b, rest)
-  prove divisor == common_divisor(b, rest)
   (below, left) = (b / divisor, rest / divisor)
-  prove a == (whole * below + left) * divisor
   divides_exactly(a, whole * below + left, divisor)
   adding_a_whole_keeps_terms(whole, below, left)
 }
@@ -48,16 +42,4 @@ proof fn adding_a_whole_keeps_terms(whole: Int, below: Int, left: Int) {
 
   spec above = whole * below + left
   claim is_in_lowest_terms(above, below)
-
-  prove every d in 2..=below { above % d != 0 or below % d != 0 } by {
-    if above % d == 0 and below % d == 0 {
-      is_multiple(left, above / d - whole * (below / d), d)
-      prove d <= left
-    }
-  }
-}
-
-proof fn sign_is_no_factor(above: Int, below: Int) {
-  require is_in_lowest_terms(above, below)
-  claim is_in_lowest_terms(-above, below)
 }

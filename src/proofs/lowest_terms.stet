@@ -55,7 +55,7 @@ spec fn common_factor(a: Int, b: Int, c: Int, d: Int) -> Int {
   common_factor(b, rest, d, c - whole * d)
 }
 
-pub proof fn is_multiple(n: Int, times: Int, divisor: Int) {
+proof fn is_multiple(n: Int, times: Int, divisor: Int) {
   require divisor > 0, n == times * divisor
   claim n % divisor == 0
 }

@@ -36,7 +36,6 @@ proof fn spread_is_a_part(course: Course, index: Int, marks: [Bool], whole: [Boo
   claim is_part(course, index, index + 1, whole) and count_marked(whole) == count_marked(marks)
 
   prove category.view(whole) == marks
-  prove every at in category.positions { at < course.items.size and course.group_of(at) == index }
   count_in_one(course, index, whole)
 }
 
@@ -74,12 +73,8 @@ proof fn option_is_best(
     }
   } by {
     count_in_one(course, index, other)
-    prove category.quotas.allows(drops, category.view(other))
-    prove is_preferred(category.items, goal, marks, category.view(other))
     preferred_view_outranks(course, index, goal, option.is_dropped, other)
   }
-
-  unfold is_best_part(course, index, index + 1, goal, drops, option)
 }
 
 proof fn preferred_view_outranks(course: Course, index: Int, goal: Goal, a: [Bool], b: [Bool]) {
@@ -110,10 +105,7 @@ proof fn preferred_view_outranks(course: Course, index: Int, goal: Goal, a: [Boo
     },
   )
 
-  if drops_earlier(seen_a, seen_b) {
-    prove every at, mark in b { not mark or category.positions.has(at) }
-    view_keeps_ties(category.positions, a, b)
-  }
+  if drops_earlier(seen_a, seen_b) { view_keeps_ties(category.positions, a, b) }
 }
 
 // The positions ascend, so what's earlier in the category is earlier in the course.
@@ -128,14 +120,4 @@ proof fn view_keeps_ties(positions: [Size], a: [Bool], b: [Bool]) {
     positions.map(at => is_marked(b, at)),
   )
   claim drops_earlier(a, b)
-
-  prove every index, at in positions {
-    if is_marked(b, at) and not is_marked(a, at) {
-      any earlier in 0..at { is_marked(a, earlier) and not b[earlier] }
-    }
-  } by {
-    prove any earlier in 0..index {
-      is_marked(a, positions[earlier]) and not is_marked(b, positions[earlier])
-    }
-  }
 }

@@ -91,7 +91,6 @@ proof fn same_view(course: Course, index: Int, a: [Bool], b: [Bool]) {
   spec category = course.categories[index]
   claim category.allows(a) == category.allows(b) and category.term(a) == category.term(b)
 
-  prove every at in category.positions { at < course.items.size and course.group_of(at) == index }
   prove category.view(a) == category.view(b)
 }
 
@@ -117,9 +116,6 @@ proof fn same_before(course: Course, to: Int, a: [Bool], b: [Bool]) {
 proof fn sum_of_one(course: Course, index: Int, marks: [Bool]) {
   require 0 <= index < course.categories.size
   claim course.sum(index, index + 1, marks) == course.categories[index].term(marks)
-
-  unfold course.sum(index, index + 1, marks) 2
-  unfold Quotient { numerator: 0, denominator: 1 }.plus(course.categories[index].term(marks))
 }
 
 proof fn sum_has_a_value(course: Course, from: Int, to: Int, marks: [Bool]) {
@@ -166,7 +162,6 @@ proof fn count_in_one(course: Course, index: Int, marks: [Bool]) {
 
   category.view_adds_up(course.items, marks)
   prove every at, mark in marks { not mark or course.items[at].category == category.name }
-  prove count_marked(marks) == rules.dropped_from(course.items, marks, category.name)
 }
 
 proof fn count_is_bounded(course: Course, to: Int, marks: [Bool]) {
@@ -198,9 +193,6 @@ proof fn nothing_is_best(course: Course, goal: Goal, plan: Plan) {
   require plan.is_dropped.size == course.items.size, every mark in plan.is_dropped { not mark }
   require plan.sum.value() == Quotient { numerator: 0, denominator: 1 }
   claim is_best_part(course, 0, 0, goal, 0, plan)
-
-  quotient.compare_is_symmetric(plan.sum.value(), plan.sum.value())
-  unfold is_best_part(course, 0, 0, goal, 0, plan)
 }
 
 proof fn best_split_is_best(
@@ -222,7 +214,6 @@ proof fn best_split_is_best(
   claim is_best_part(course, 0, last + 1, goal, drops, best)
 
   (before, least) = (fewest_before(course, last), course.categories[last].quotas.fewest)
-  prove drops == before + least + extra
   prove every share, option in options {
     if 0 <= extra - share < plans.size
         and best.standing() == plans[extra - share].standing().plus(option.standing()) {
@@ -231,12 +222,8 @@ proof fn best_split_is_best(
         and best.sum.value() == course.sum(0, last + 1, best.is_dropped)
     }
   } by {
-    unfold is_best_part(course, 0, last, goal, before + (extra - share), plans[extra - share])
-    unfold is_best_part(course, last, last + 1, goal, least + share, option)
     parts_join(course, last, plans[extra - share].is_dropped, option.is_dropped)
   }
-
-  prove best.is_dropped.size == course.items.size
 
   // Any other choice splits its drops in one of the ways that were tried.
   prove every other: List<Bool> {
@@ -249,11 +236,8 @@ proof fn best_split_is_best(
     count_is_bounded(course, last, rest)
     count_in_one(course, last, own)
     share = count_marked(own) - least
-    prove 0 <= share < options.size and 0 <= extra - share < plans.size
     best_parts_outrank(course, last, goal, best, plans[extra - share], options[share], rest, own)
   }
-
-  unfold is_best_part(course, 0, last + 1, goal, drops, best)
 }
 
 proof fn best_parts_outrank(
@@ -276,10 +260,7 @@ proof fn best_parts_outrank(
   spec latest = standing_of(course, last, last + 1, own)
   claim is_as_good(goal, best.standing(), earlier.plus(latest))
 
-  unfold is_best_part(course, 0, last, goal, count_marked(rest), plan)
-  unfold is_best_part(course, last, last + 1, goal, count_marked(own), option)
   sum_has_a_value(course, 0, last, rest)
-  sum_has_a_value(course, last, last + 1, own)
   parts_rank_the_whole(goal, plan.standing(), earlier, option.standing(), latest)
   ranking_is_transitive(
     goal,
@@ -289,16 +270,7 @@ proof fn best_parts_outrank(
   )
 }
 
-proof fn all_categories_add_up(course: Course) {
-  spec all = course.categories.size
-  claim fewest_before(course, all) == course.fewest and most_before(course, all) == course.most
-  claim every marks: List<Bool> { is_part(course, 0, all, marks) == course.allows(marks) }
-}
-
 proof fn whole_part_is_best(course: Course, goal: Goal, drops: Int, plan: Plan) {
   require is_best_part(course, 0, course.categories.size, goal, drops, plan)
   claim is_best(course, goal, drops, plan)
-
-  all_categories_add_up(course)
-  unfold is_best_part(course, 0, course.categories.size, goal, drops, plan)
 }

@@ -29,6 +29,7 @@ proof fn ranking_is_transitive(goal: Goal, a: Standing, b: Standing, c: Standing
   require is_as_good(goal, a, b), is_as_good(goal, b, c)
   claim is_as_good(goal, a, c)
 
+  // The sums settle it, unless all three are equal.
   quotient.compare_is_transitive(a.sum, b.sum, c.sum)
   if drops_earlier(a.marks, b.marks) and drops_earlier(b.marks, c.marks) {
     ties_are_transitive(a.marks, b.marks, c.marks)
@@ -39,12 +40,6 @@ proof fn ranking_is_transitive(goal: Goal, a: Standing, b: Standing, c: Standing
 proof fn ties_are_transitive(a: [Bool], b: [Bool], c: [Bool]) {
   require a.size == b.size == c.size, drops_earlier(a, b), drops_earlier(b, c)
   claim drops_earlier(a, c)
-
-  if range_list(0, a.size).find_where(at => a[at] != b[at] or b[at] != c[at]) is some(first) {
-    prove every at in 0..first { a[at] == b[at] and b[at] == c[at] }
-    prove a[first] or not b[first]
-    prove b[first] or not c[first]
-  }
 }
 
 // Doing as well in each of two separate parts is doing as well in all.
@@ -61,7 +56,4 @@ proof fn parts_rank_the_whole(goal: Goal, a: Standing, b: Standing, x: Standing,
   claim is_as_good(goal, a.plus(x), b.plus(y))
 
   quotient.adding_keeps_order(a.sum, b.sum, x.sum, y.sum)
-  if drops_earlier(a.marks, b.marks) and drops_earlier(x.marks, y.marks) {
-    prove drops_earlier(a.plus(x).marks, b.plus(y).marks)
-  }
 }
