@@ -93,7 +93,7 @@ The search tries a ratio, selects the best drops against it, and repeats with th
 
 `ranges` searches twice for every row, so its time grows with the number of rows times the number of items. With no limits, it took 0.2 s for 1,000 items, 3.5 s for 4,000 and 80 s for 20,000. For a few rows of a long list, call `choose` with each goal. Protected items cost time too: 1,000 rows of a million items, nearly all protected, took over two minutes. Adding those up into one protected item gives the same table.
 
-The weighted calls run that search in each category, once for each number of drops that it could take. Then they add one category at a time, and try every way to share each number of drops between it and those before it. For n items and d drops that's up to n × d tries, and a table takes about as long as two choices with the most drops. Each try goes through the n items, and multiplies numbers that grow longer with each category. So a table's time grows with the square of n at first, and with its cube beyond a few thousand items, and the memory grows with n × d. Each weight and each limit also costs a few passes over the items.
+The weighted calls run that search in each category, once for each number of drops that it could take. Then they add one category at a time, and try every way to share each number of drops between it and those before it. For n items and d drops that's up to n × d tries, and a table does that for each goal, with d at its most. Each try goes through the n items, and multiplies numbers that grow longer with each category. So a table's time grows with the square of n at first, and with its cube beyond a few thousand items, and the memory grows with n × d. Each weight and each limit also costs a few passes over the items.
 
 | Items | Categories | Call | Time |
 |-:|-:|-|-|
