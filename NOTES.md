@@ -1,10 +1,14 @@
 # Notes
 
 ## Open questions
-None.
+The ticket says that a missed item is always dropped, which can clash with rules 2, 3, 6 and 11. Those rules stand, so such a request is refused, and a missed item is never kept without a word. Should any of these keep the item and count its score instead? For now, a caller gets that by not marking it.
+
+- An item is both missed and protected, as a missed final exam would be.
+- A category has more missed items than its limit lets it lose.
+- Every item is missed, or in a weighted call, every item of one category.
 
 ## Rules that must always hold
-These hold for the weighted calls too, with the grade in place of the ratio.
+These hold for the weighted calls too, with the grade in place of the ratio. A choice is permitted only if it drops every missed item.
 
 1. No permitted choice gives a better ratio than the one that I'm given.
 2. Exactly as many items are dropped as I asked for, and every other item is kept.
@@ -18,6 +22,8 @@ These hold for the weighted calls too, with the grade in place of the ratio.
 10. Every call ends, and none panics. My program can use the package even if it says `must not panic`.
 11. In a weighted call, dropping never empties a category that has items.
 12. No request is refused for the size of its grade, or of its weights' sum.
+13. My missed items are dropped, and no permitted choice that drops them all is better than mine.
+14. A request with no missed item gets the same answer as it did before items could be missed, as fast.
 
 ## Other rules
 - A tie drops the earlier item, for the highest ratio or grade and for the lowest.
@@ -30,3 +36,6 @@ These hold for the weighted calls too, with the grade in place of the ratio.
 - A weight may name a category that has no items. It's then left out of the grade, but is still refused if it isn't positive or is repeated.
 - A negative `at_least` asks for nothing, as 0 does.
 - The requested number is dropped even where dropping fewer would give a better ratio.
+- An item is missed only if it's marked so, whatever its score. It counts as one of the requested drops, and as a drop from its category.
+- A missed item is checked like any other: its denominator has to be positive, its numbers count toward the limit on the totals, and in a weighted call its category needs a weight.
+- A missed item that's protected, and then a weighted category whose items are all missed, is refused after any fault in the input and before any limit that can't be met. The first such item is the one that's named, or whose category is.
