@@ -58,7 +58,8 @@ pub data CategoryScore {
 pub data WeightedRange { drops: Size, lowest: Grade, highest: Grade }
 
 // Drops exactly `drops` of the items, so that the ratio of the others is the best for the goal.
-// Where equally good choices first differ, the result is the one that drops that item.
+// Every missed item takes one of those drops. Where equally good choices first differ, the result
+// is the one that drops that item.
 pub fn choose(items: [Item], drops: Int, limits: [Limit] = [], goal: Goal = :highest) -> Choice
     fails Refusal {
   claim terminates
@@ -119,6 +120,9 @@ pub fn choose(items: [Item], drops: Int, limits: [Limit] = [], goal: Goal = :hig
   claim if succeeds {
     result.kept.size > 0 and not result.dropped.any(at => items[at].is_protected)
   }
+
+  // A missed item never counts against anybody.
+  claim if succeeds { not result.kept.any(at => items[at].is_missed) }
 
   // The totals and the ratio are exactly those of the kept items.
   claim if succeeds {

@@ -178,7 +178,7 @@ fn check_limits(items: [Item], limits: [Limit]) fails Refusal {
       permitted_choice_meets_limit(items, limits, marks, at)
     }
 
-    if quotas.quota_for(limit, droppable(items, limit.category)) is none {
+    if quotas.quota_for(limit, 0, droppable(items, limit.category)) is none {
       fail :limit_cannot_be_met(limit.category)
     }
   }

@@ -12,7 +12,8 @@ import ./rules {
 pub data Quota { least: Size, most: Size }
 
 // Puts each item in one group. There's a group for each limit, in the limits' order, then one for
-// the items that have no limit, and last one for the protected items, whose quota is zero.
+// the items that have no limit, one for the protected items, whose quota is zero, and last one for
+// the missed items, whose quota is all of them.
 pub type Quotas {
   group_of: List<Size>,
   quotas: List<Quota>,
@@ -26,7 +27,7 @@ pub type Quotas {
   claim @most == min(@quotas.sum(quota => quota.most), @group_of.size - 1)
   claim @fewest <= @most
 
-// Refuses the limits if they permit no choice at all.
+// Refuses the items and limits if they permit no choice at all.
 pub fn Quotas.new(items: [Item], limits: [Limit]) -> Quotas fails Refusal {
   claim if succeeds {
     result.size() == items.size and result.most < items.size and not has_repeats(limits)
@@ -48,8 +49,9 @@ pub fn Quotas.new(items: [Item], limits: [Limit]) -> Quotas fails Refusal {
   claim if fails :nothing_to_keep { limits.sum(limit => max(limit.at_least, 0)) >= items.size }
 
   group_of = assign_groups(items, limits)
-  unlimited = limits.size
-  sizes = group_sizes(group_of, unlimited + 2)
+  missed_counts = request.count_missed(items)
+  (unlimited, missed) = (limits.size, limits.size + 2)
+  sizes = group_sizes(group_of, missed + 1)
 
   var quotas = List<Quota>()
   for group, limit in limits {
@@ -74,11 +76,14 @@ pub fn Quotas.new(items: [Item], limits: [Limit]) -> Quotas fails Refusal {
       group_is_category(items, limits, group_of, marks, group)
     }
 
-    quotas.push(quota_for(limit, sizes[group]) else fail :limit_cannot_be_met(limit.category))
+    quota = quota_for(limit, missed_counts.get(limit.category) else 0, sizes[group])
+      else fail :limit_cannot_be_met(limit.category)
+    quotas.push(quota)
   }
 
   quotas.push(Quota { least: 0, most: sizes[unlimited] })
   quotas.push(Quota { least: 0, most: 0 })
+  quotas.push(Quota { least: sizes[missed], most: sizes[missed] })
 
   prove every marks: List<Bool> {
     if marks.size == items.size {
@@ -113,8 +118,10 @@ fn assign_groups(items: [Item], limits: [Limit]) -> List<Size> fails Refusal {
   claim if succeeds { is_grouping(items, limits, result) }
 
   groups = index_limits(limits)
-  (unlimited, protected) = (limits.size, limits.size + 1)
-  items.map(item => if item.is_protected {
+  (unlimited, protected, missed) = (limits.size, limits.size + 1, limits.size + 2)
+  items.map(item => if item.is_missed {
+    missed
+  } else if item.is_protected {
     protected
   } else {
     groups.get(item.category) else unlimited
@@ -157,11 +164,13 @@ fn group_sizes(group_of: [Size], groups: Size) -> List<Size> {
   sizes
 }
 
-// Returns none if no number of drops from a group of this size meets the limit.
-pub fn quota_for(limit: Limit, size: Size) -> Quota? {
-  least = max(limit.at_least, 0)
-  most = min(limit.at_most else size, size)
-  if least <= most { Quota { least, most } } else { none }
+// Returns how many of a group of this size can be dropped, when the category's missed items count
+// toward its limit too. It's none if no number meets the limit.
+pub fn quota_for(limit: Limit, missed: Size, size: Size) -> Quota? {
+  all = missed + size
+  least = max(limit.at_least, missed)
+  most = min(limit.at_most else all, all)
+  if least <= most { Quota { least: least - missed, most: most - missed } } else { none }
 }
 
 // Returns whether each item is dropped, in the permitted choice of `count` drops whose costs add up

@@ -1,8 +1,15 @@
 // What a caller asks for, and the reasons that it can be refused.
-import ./rules { are_valid, is_first_fault }
+import ./rules { are_valid, is_first_fault, is_first_protected_miss, missed_in, misses_protected }
 
 // The numerator may be any whole number. The denominator has to be positive.
-pub data Item { numerator: Int, denominator: Int, category: Text = "", is_protected: Bool = false }
+pub data Item {
+  numerator: Int,
+  denominator: Int,
+  category: Text = "",
+  // A protected item is always kept, and a missed one always takes one of the drops.
+  is_protected: Bool = false,
+  is_missed: Bool = false,
+}
 
 // How many of the items in one category are to be dropped.
 pub data Limit { category: Text, at_least: Int = 0, at_most: Int? = none }
@@ -22,9 +29,10 @@ pub type Refusal =
   | totals_too_large
   | weight_not_positive(Text)  // This and the next hold the category.
   | repeated_weight(Text)
-  | no_weight(Size)       // This holds the item's position.
-  | repeated_limit(Text)  // This and the next hold the category.
-  | limit_cannot_be_met(Text)
+  | no_weight(Size)             // This holds the item's position.
+  | repeated_limit(Text)        // This holds the category.
+  | missed_but_protected(Size)  // This holds the item's position.
+  | limit_cannot_be_met(Text)   // This holds the category.
   | nothing_to_keep
   | too_few_drops(Int)   // This holds the fewest that are permitted.
   | too_many_drops(Int)  // This holds the most that are permitted.
@@ -38,6 +46,7 @@ pub Refusal is Shown {
       :repeated_weight(category) => "the category \"{category}\" has more than one weight"
       :no_weight(at) => "the category of the item at position {at} has no weight"
       :repeated_limit(category) => "the category \"{category}\" has more than one limit"
+      :missed_but_protected(at) => "the item at position {at} is both missed and protected"
       :limit_cannot_be_met(category) => "the limit on the category \"{category}\" can't be met"
       :nothing_to_keep => "no item would be kept, so there is no ratio"
       :too_few_drops(fewest) => "at least {fewest} of the items must be dropped"
@@ -67,4 +76,26 @@ pub fn check_items(items: [Item]) -> CheckedItems fails Refusal {
   denominators = items.sum(item => i128(item.denominator))
   if max(numerators, denominators) > Int.max_value() { fail :totals_too_large }
   CheckedItems { items }
+}
+
+// Returns how many missed items there are in each category that has any. Refuses one that's
+// protected, since it can't be both dropped and kept.
+pub fn count_missed(items: [Item]) -> Map<Text, Size> fails Refusal {
+  claim fails == misses_protected(items)
+  claim if fails refusal {
+    refusal is :missed_but_protected(at) and is_first_protected_miss(items, at)
+  }
+
+  claim if succeeds {
+    every category: Text { (result.get(category) else 0) == missed_in(items, category) }
+  }
+
+  var counts = Map<Text, Size>()
+  for at, item in items {
+    if not item.is_missed { continue }
+    if item.is_protected { fail :missed_but_protected(at) }
+    counts.get_or_insert(item.category, 0) += 1
+  }
+
+  counts
 }

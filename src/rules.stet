@@ -49,6 +49,7 @@ pub spec fn is_permitted(items: [Item], limits: [Limit], marks: [Bool]) -> Bool 
   marks.size == items.size
     and count_marked(marks) < items.size
     and keeps_protected(items, marks)
+    and drops_missed(items, marks)
     and meets_limits(items, limits, marks)
 }
 
@@ -61,6 +62,10 @@ pub spec fn can_drop(items: [Item], limits: [Limit], drops: Int) -> Bool {
 
 pub spec fn keeps_protected(items: [Item], marks: [Bool]) -> Bool {
   every at, item in items { not (item.is_protected and is_marked(marks, at)) }
+}
+
+pub spec fn drops_missed(items: [Item], marks: [Bool]) -> Bool {
+  every at, item in items { not item.is_missed or is_marked(marks, at) }
 }
 
 pub spec fn meets_limits(items: [Item], limits: [Limit], marks: [Bool]) -> Bool {
@@ -84,9 +89,13 @@ pub spec fn is_first_fault(items: [Item], limits: [Limit], refusal: Refusal) -> 
       and every earlier in 0..at { items[earlier].denominator > 0 }
     :totals_too_large => (every item in items { item.denominator > 0 }) and not are_valid(items)
     :repeated_limit(category) => are_valid(items) and is_first_repeat(limits, category)
-    :limit_cannot_be_met(category) =>
-      is_valid_input(items, limits) and is_first_unmet(items, limits, category)
+    :missed_but_protected(at) =>
+      is_valid_input(items, limits) and is_first_protected_miss(items, at)
+    :limit_cannot_be_met(category) => is_valid_input(items, limits)
+      and not misses_protected(items)
+      and is_first_unmet(items, limits, category)
     :nothing_to_keep => is_valid_input(items, limits)
+      and not misses_protected(items)
       and (every limit in limits { can_be_met(items, limit) })
       and every marks: List<Bool> { not is_permitted(items, limits, marks) }
     :too_few_drops(_) | :too_many_drops(_) => false
@@ -103,6 +112,18 @@ pub spec fn is_first_repeat(limits: [Limit], category: Str) -> Bool {
   }
 }
 
+pub spec fn misses_protected(items: [Item]) -> Bool {
+  any item in items { item.is_missed and item.is_protected }
+}
+
+// Whether this is the position of the first item that's both missed and protected.
+pub spec fn is_first_protected_miss(items: [Item], at: Int) -> Bool {
+  0 <= at < items.size
+    and items[at].is_missed
+    and items[at].is_protected
+    and not misses_protected(items[..at])
+}
+
 // Whether this is the category of the first limit that can't be met.
 pub spec fn is_first_unmet(items: [Item], limits: [Limit], category: Str) -> Bool {
   any at, limit in limits {
@@ -112,9 +133,16 @@ pub spec fn is_first_unmet(items: [Item], limits: [Limit], category: Str) -> Boo
   }
 }
 
-// Whether some number of the category's unprotected items is within its limit.
+// Whether some number of the category's unprotected items is within its limit, and is enough for
+// its missed ones.
 pub spec fn can_be_met(items: [Item], limit: Limit) -> Bool {
-  any count in 0..=unprotected_in(items, limit.category) { is_within(limit, count) }
+  any count in missed_in(items, limit.category)..=unprotected_in(items, limit.category) {
+    is_within(limit, count)
+  }
+}
+
+pub spec fn missed_in(items: [Item], category: Str) -> Int {
+  range_list(0, items.size).count(at => items[at].is_missed and items[at].category == category)
 }
 
 pub spec fn unprotected_in(items: [Item], category: Str) -> Int {

@@ -102,7 +102,7 @@ pub spec fn is_first_fault(
     :nothing_to_keep => is_valid_input(items, weights, limits)
       and (every limit in limits { can_be_met(items, limit) })
       and items.size == 0
-    :too_few_drops(_) | :too_many_drops(_) => false
+    :missed_but_protected(_) | :too_few_drops(_) | :too_many_drops(_) => false
   }
 }
 

@@ -24,12 +24,17 @@ fn outcome_of(items: [Item], dropped: [Size]) -> Outcome {
   }
 }
 
-// Whether a choice meets the limits and keeps the protected items, even if it keeps nothing else.
+// Whether a choice meets the limits, drops the missed items and keeps the protected ones, even if
+// it keeps nothing else.
 pub fn respects(items: [Item], limits: [Limit], dropped: [Size]) -> Bool {
   for limit in limits {
     count = dropped.count(at => items[at].category == limit.category)
     if count < limit.at_least { return false }
     if limit.at_most is some(most) and count > most { return false }
+  }
+
+  for at, item in items {
+    if item.is_missed and not dropped.has(at) { return false }
   }
 
   not dropped.any(at => items[at].is_protected)
@@ -56,6 +61,10 @@ pub fn first_fault(items: [Item], limits: [Limit]) -> Refusal? {
     if limits[..at].any(earlier => earlier.category == limit.category) {
       return :repeated_limit(limit.category)
     }
+  }
+
+  for at, item in items {
+    if item.is_missed and item.is_protected { return :missed_but_protected(at) }
   }
 
   choices = subsets(0, items.size)
@@ -175,28 +184,51 @@ pub fn limits_of(bounds: Map<Category, Bounds>) -> List<Limit> {
   })
 }
 
+// Marks each unprotected item as missed if its flag is set.
+pub fn with_misses(items: [Item], flags: [Bool; most_items]) -> List<Item> {
+  List.filled_by(items.size, at => {
+    Item { ..items[at], is_missed: flags[at] and not items[at].is_protected }
+  })
+}
+
+// Marks about one item in four as missed, and seldom one that's protected.
+pub fn with_some_misses(items: [Item], edit rng: random.Rng) -> List<Item> {
+  var marked = copy items
+  for edit item in marked {
+    item.is_missed = rng.below(if item.is_protected { 10 } else { 4 }) == 0
+  }
+
+  marked
+}
+
 test "small items get the model's answers" (
   drawn: Few<(Small, Kind)>,
   bounds: Map<Category, Bounds>,
+  misses: [Bool; most_items],
 ) {
   items = drawn.map(((score, kind)) => item_of(score.numerator, score.denominator, kind))
   expect_agreement(items, [])
   expect_agreement(items, limits_of(bounds))
+  expect_agreement(with_misses(items, misses), [])
+  expect_agreement(with_misses(items, misses), limits_of(bounds))
 }
 
 test "items of any size get the model's answers" (
   drawn: Few<(Large, Kind)>,
   bounds: Map<Category, Bounds>,
+  misses: [Bool; most_items],
 ) {
   items = drawn.map(((score, kind)) => item_of(score.numerator, score.denominator, kind))
   expect_agreement(items, [])
   expect_agreement(items, limits_of(bounds))
+  expect_agreement(with_misses(items, misses), [])
+  expect_agreement(with_misses(items, misses), limits_of(bounds))
 }
 
 // Generated lists tend to be short, and generated limits often permit nothing. These cases are all
-// as long as the model allows, and their limits can always be met.
+// as long as the model allows, and their limits can always be met until items are missed.
 test "full lists under tight limits get the model's answers" {
-  var rng = random.new(1)
+  var rng = random.new(1), misses = random.new(3)
   for _ in 0..300 {
     largest = [2, 5, 100, huge][rng.below(4)]
     var items = List<Item>()
@@ -213,12 +245,13 @@ test "full lists under tight limits get the model's answers" {
     }
 
     expect_agreement(items, limits)
+    expect_agreement(with_some_misses(items, edit misses), limits)
   }
 }
 
 // Each kind of fault is put in at random, so a request often has several, or one more than once.
 test "faulty requests get the model's refusals" {
-  var rng = random.new(2)
+  var rng = random.new(2), misses = random.new(4)
   for _ in 0..1000 {
     var items = List<Item>()
     for _ in 0..rng.below(6) {
@@ -234,6 +267,7 @@ test "faulty requests get the model's refusals" {
     }
 
     expect_agreement(items, limits)
+    expect_agreement(with_some_misses(items, edit misses), limits)
   }
 }
 

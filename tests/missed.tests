@@ -1,0 +1,92 @@
+// Missed items, on cases that were worked out beforehand.
+import bestratio { Choice, Goal, Item, Limit, choose, ranges }
+
+fn item(category: Str, numerator: Int, denominator: Int) -> Item {
+  Item { numerator, denominator, category }
+}
+
+fn missing(items: [Item], positions: [Int]) -> List<Item> {
+  List.filled_by(items.size, at => Item { ..items[at], is_missed: positions.has(at) })
+}
+
+fn outcome(choice: Choice) -> Text { "{choice.dropped} {choice.ratio}" }
+
+const marks: List<Item> = [
+  item("essay", 20, 100),
+  item("quiz", 0, 10),
+  item("quiz", 3, 20),
+  item("essay", 80, 100),
+  item("quiz", 9, 10),
+]
+
+test "a zero isn't missed unless it's marked so" { expect outcome(choose(marks, 1)) == "[0] 23/35" }
+
+test "a missed item takes a drop, even if another drop would help more" {
+  items = missing(marks, [1])
+  choice = choose(items, 1, goal: each(Goal.all))
+  expect outcome(choice) == "[1] 56/115" and choice.kept == [0, 2, 3, 4]
+  expect choice.numerator == 112 and choice.denominator == 230
+  expect outcome(choose(items, 2)) == "[0, 1] 46/65"
+  expect outcome(choose(items, 2, goal: :lowest)) == "[1, 3] 16/65"
+}
+
+test "the table covers only the choices that drop the missed item" {
+  items = missing(marks, [1])
+  expect ranges(items).map(row => "{row.drops}: {row.lowest} to {row.highest}")
+    == ["1: 56/115 to 56/115", "2: 16/65 to 46/65", "3: 23/120 to 89/110", "4: 3/20 to 9/10"]
+  expect choose(items, 0) fails :too_few_drops(1)
+}
+
+test "a missed item counts as a drop from its category" {
+  items = missing(marks, [1])
+  expect outcome(choose(items, 3)) == "[0, 1, 2] 89/110"
+  expect outcome(choose(items, 3, [Limit { category: "quiz", at_most: 1 }])) == "[0, 1, 3] 2/5"
+  expect choose(items, 1, [Limit { category: "quiz", at_least: 1 }]).dropped == [1]
+  expect choose(items, 1, [Limit { category: "essay", at_least: 1 }]) fails :too_few_drops(2)
+}
+
+test "each missed item takes a drop, whatever its score" {
+  items = missing(marks, [1, 4])
+  expect outcome(choose(items, 2)) == "[1, 4] 103/220"
+  expect outcome(choose(items, 3)) == "[0, 1, 4] 83/120"
+  expect choose(items, 1) fails :too_few_drops(2)
+}
+
+test "a tie among the remaining drops goes to the earlier item" {
+  items = missing(List.filled(4, item("", 5, 10)), [2])
+  expect outcome(choose(items, 2, goal: each(Goal.all))) == "[0, 2] 1/2"
+}
+
+test "a missed item is checked like any other" {
+  first = item("", 5, 10)
+  expect choose(missing([first, item("", 0, 0)], [1]), 1) fails :denominator_not_positive(1)
+
+  huge = each(item("", Int.max_value(), 1), item("", 0, Int.max_value()))
+  expect choose(missing([first, huge], [1]), 1) fails :totals_too_large
+}
+
+fn protecting(items: [Item], positions: [Int]) -> List<Item> {
+  List.filled_by(items.size, at => Item { ..items[at], is_protected: positions.has(at) })
+}
+
+test "a missed item that's protected is refused" {
+  items = protecting(missing(marks, [1, 2, 4]), [0, 2, 4])
+  expect choose(items, each(0..=5)) fails :missed_but_protected(2)
+  expect ranges(items) fails :missed_but_protected(2)
+  expect "{bestratio.Refusal.missed_but_protected(2)}"
+    == "the item at position 2 is both missed and protected"
+}
+
+test "more missed items than a limit allows are refused" {
+  limits = [Limit { category: "quiz", at_most: each(1, 0, Int.min_value()) }]
+  expect choose(missing(marks, [1, 4]), 2, limits) fails :limit_cannot_be_met("quiz")
+  expect ranges(missing(marks, [1, 4]), limits) fails :limit_cannot_be_met("quiz")
+}
+
+test "a whole category may be missed, but not every item" {
+  expect outcome(choose(missing(marks, [1, 2, 4]), 3)) == "[1, 2, 4] 1/2"
+  expect choose(missing(marks, [0, 1, 2, 3, 4]), each(4, 5)) fails :nothing_to_keep
+  expect ranges(missing(marks, [1, 2, 4]), [
+    Limit { category: "essay", at_least: 2 },
+  ]) fails :nothing_to_keep
+}
