@@ -214,7 +214,8 @@ pub fn ranges(items: [Item], limits: [Limit] = []) -> List<Range> fails Refusal 
 }
 
 // Drops exactly `drops` of the items, from any categories, so that the weighted grade of the others
-// is the best for the goal. Every category that has items keeps one. Ties go as in `choose`.
+// is the best for the goal. Every category that has items keeps one. Missed items and ties go as in
+// `choose`.
 pub fn choose_weighted(
   items: [Item],
   weights: [Weight],
@@ -284,6 +285,9 @@ pub fn choose_weighted(
       any at in result.kept { items[at].category == item.category }
     }
   }
+
+  // A missed item never counts against anybody.
+  claim if succeeds { not result.kept.any(at => items[at].is_missed) }
 
   // Each category that has items is listed, in the order of the weights, with what it keeps.
   claim if succeeds {

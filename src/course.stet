@@ -7,12 +7,12 @@ import ./quotient { Quotient }
 import ./request { CheckedItems, Item, Limit, Refusal, Weight }
 import ./rules {
   are_valid, count_marked, dropped_from, has_repeats, is_first_repeat, is_marked, is_within,
-  kept_denominator, kept_numerator, unprotected_in,
+  kept_denominator, kept_numerator, missed_in, unprotected_in,
 }
 import ./weighted_rules {
-  are_sound, can_be_met, counted, denominator_in, grade_of, has_weight, is_first_fault,
-  is_first_unmet, is_first_weight_fault, is_permitted, is_valid_input, is_weighted, numerator_in,
-  size_of, weighted_sum,
+  are_sound, can_be_met, can_drop_missed, counted, denominator_in, grade_of, has_weight,
+  is_first_fault, is_first_missed_fault, is_first_unmet, is_first_weight_fault, is_permitted,
+  is_valid_input, is_weighted, numerator_in, size_of, weighted_sum,
 }
 
 // The items of one category, and their positions among all of the items. Quotas always keep at
@@ -147,19 +147,48 @@ fn check_weights(items: [Item], weights: [Weight]) fails Refusal {
   if items.find_where(item => not weighted.has(item.category)) is some(at) { fail :no_weight(at) }
 }
 
+// Returns how many missed items there are in each category that has any. Refuses them if dropping
+// them would lose a protected item, or empty a category.
+fn check_missed(items: [Item]) -> Map<Text, Size> fails Refusal {
+  claim succeeds == can_drop_missed(items)
+  claim if fails refusal { is_first_missed_fault(items, refusal) }
+  claim if succeeds {
+    every category: Text { (result.get(category) else 0) == missed_in(items, category) }
+  }
+
+  counts = request.count_missed(items)
+  if counts.is_empty() { return counts }
+
+  var attended = Set<Text>()
+  for item in items {
+    if not item.is_missed { attended.add(item.category) }
+  }
+
+  if items.first_where(item => not attended.has(item.category)) is some(item) {
+    fail :category_all_missed(item.category)
+  }
+
+  counts
+}
+
 // The categories' own quotas would find the same faults, but in the order of the weights, and not
-// in a limit whose category has no items.
+// in a limit whose category has no items. The missed items are checked here too, since their faults
+// come between a limit that's repeated and one that can't be met.
 fn check_limits(items: [Item], limits: [Limit]) fails Refusal {
   claim if succeeds {
-    not has_repeats(limits) and every limit in limits { can_be_met(items, limit) }
+    not has_repeats(limits)
+      and can_drop_missed(items)
+      and every limit in limits { can_be_met(items, limit) }
   }
 
   claim if fails refusal {
     (refusal is :repeated_limit(repeated)
         and has_repeats(limits)
         and is_first_repeat(limits, repeated))
+      or (not has_repeats(limits) and is_first_missed_fault(items, refusal))
       or (refusal is :limit_cannot_be_met(unmet)
         and not has_repeats(limits)
+        and can_drop_missed(items)
         and is_first_unmet(items, limits, unmet))
   }
 
@@ -168,6 +197,7 @@ fn check_limits(items: [Item], limits: [Limit]) fails Refusal {
   }
 
   _ = quotas.index_limits(limits)
+  missed_counts = check_missed(items)
   for at, limit in limits {
     invariant every earlier in 0..at { can_be_met(items, limits[earlier]) }
 
@@ -178,18 +208,24 @@ fn check_limits(items: [Item], limits: [Limit]) fails Refusal {
       permitted_choice_meets_limit(items, limits, marks, at)
     }
 
-    if quotas.quota_for(limit, 0, droppable(items, limit.category)) is none {
+    missed = missed_counts.get(limit.category) else 0
+    if quotas.quota_for(limit, missed, droppable(items, limit.category)) is none {
       fail :limit_cannot_be_met(limit.category)
     }
   }
 }
 
-// How many items a category can lose, and still keep its protected ones and at least one in all.
+// How many items a category can lose besides its missed ones, and still keep its protected ones and
+// at least one in all.
 fn droppable(items: [Item], category: Str) -> Size {
-  claim result == min(unprotected_in(items, category), max(size_of(items, category) - 1, 0))
+  claim if can_drop_missed(items) {
+    missed_in(items, category) + result
+      == min(unprotected_in(items, category), max(size_of(items, category) - 1, 0))
+  }
 
-  size = items.count(item => item.category == category)
-  unprotected = items.count(item => not item.is_protected and item.category == category)
+  size = items.count(item => not item.is_missed and item.category == category)
+  unprotected =
+    items.count(item => not item.is_missed and not item.is_protected and item.category == category)
   if size == 0 { 0 } else { min(unprotected, size - 1) }
 }
 
@@ -199,6 +235,7 @@ fn category_of(items: [Item], limits: [Limit], weight: Weight) -> Category fails
   spec is_checked = are_valid(items)
     and size_of(items, weight.category) > 0
     and not has_repeats(limits)
+    and can_drop_missed(items)
     and every limit in limits { can_be_met(items, limit) }
   claim if is_checked { succeeds and is_category(items, limits, weight, result) }
 

@@ -32,7 +32,8 @@ pub type Refusal =
   | no_weight(Size)             // This holds the item's position.
   | repeated_limit(Text)        // This holds the category.
   | missed_but_protected(Size)  // This holds the item's position.
-  | limit_cannot_be_met(Text)   // This holds the category.
+  | category_all_missed(Text)   // This and the next hold the category.
+  | limit_cannot_be_met(Text)
   | nothing_to_keep
   | too_few_drops(Int)   // This holds the fewest that are permitted.
   | too_many_drops(Int)  // This holds the most that are permitted.
@@ -47,6 +48,7 @@ pub Refusal is Shown {
       :no_weight(at) => "the category of the item at position {at} has no weight"
       :repeated_limit(category) => "the category \"{category}\" has more than one limit"
       :missed_but_protected(at) => "the item at position {at} is both missed and protected"
+      :category_all_missed(category) => "every item in the category \"{category}\" is missed"
       :limit_cannot_be_met(category) => "the limit on the category \"{category}\" can't be met"
       :nothing_to_keep => "no item would be kept, so there is no ratio"
       :too_few_drops(fewest) => "at least {fewest} of the items must be dropped"

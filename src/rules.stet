@@ -99,7 +99,7 @@ pub spec fn is_first_fault(items: [Item], limits: [Limit], refusal: Refusal) -> 
       and (every limit in limits { can_be_met(items, limit) })
       and every marks: List<Bool> { not is_permitted(items, limits, marks) }
     :too_few_drops(_) | :too_many_drops(_) => false
-    :weight_not_positive(_) | :repeated_weight(_) | :no_weight(_) => false
+    :weight_not_positive(_) | :repeated_weight(_) | :no_weight(_) | :category_all_missed(_) => false
   }
 }
 

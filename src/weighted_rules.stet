@@ -4,8 +4,8 @@ import ./grade { Grade, value_of }
 import ./quotient { Quotient }
 import ./request { Goal, Item, Limit, Refusal, Weight }
 import ./rules {
-  are_valid, count_marked, dropped_from, drops_earlier, has_repeats, is_first_repeat, is_marked,
-  is_within, unprotected_in,
+  are_valid, count_marked, dropped_from, drops_earlier, has_repeats, is_first_protected_miss,
+  is_first_repeat, is_marked, is_within, missed_in, misses_protected, unprotected_in,
 }
 
 pub spec fn size_of(items: [Item], category: Str) -> Int {
@@ -97,12 +97,15 @@ pub spec fn is_first_fault(
       are_valid(items) and is_first_weight_fault(items, weights, refusal)
     :repeated_limit(category) =>
       are_valid(items) and is_weighted(items, weights) and is_first_repeat(limits, category)
-    :limit_cannot_be_met(category) =>
-      is_valid_input(items, weights, limits) and is_first_unmet(items, limits, category)
+    :missed_but_protected(_) | :category_all_missed(_) =>
+      is_valid_input(items, weights, limits) and is_first_missed_fault(items, refusal)
+    :limit_cannot_be_met(category) => is_valid_input(items, weights, limits)
+      and can_drop_missed(items)
+      and is_first_unmet(items, limits, category)
     :nothing_to_keep => is_valid_input(items, weights, limits)
       and (every limit in limits { can_be_met(items, limit) })
       and items.size == 0
-    :missed_but_protected(_) | :too_few_drops(_) | :too_many_drops(_) => false
+    :too_few_drops(_) | :too_many_drops(_) => false
   }
 }
 
@@ -125,6 +128,28 @@ pub spec fn is_first_weight_fault(items: [Item], weights: [Weight], refusal: Ref
   }
 }
 
+// Whether the category has an item that isn't missed.
+pub spec fn is_attended(items: [Item], category: Str) -> Bool {
+  any item in items { item.category == category and not item.is_missed }
+}
+
+// Whether dropping the missed items would lose no protected item, and empty no category.
+pub spec fn can_drop_missed(items: [Item]) -> Bool {
+  not misses_protected(items) and every item in items { is_attended(items, item.category) }
+}
+
+pub spec fn is_first_missed_fault(items: [Item], refusal: Refusal) -> Bool {
+  match refusal {
+    :missed_but_protected(at) => is_first_protected_miss(items, at)
+    :category_all_missed(category) => not misses_protected(items) and any at, item in items {
+      item.category == category
+        and not is_attended(items, category)
+        and every earlier in 0..at { is_attended(items, items[earlier].category) }
+    }
+    else => false
+  }
+}
+
 // Whether this is the category of the first limit that can't be met.
 pub spec fn is_first_unmet(items: [Item], limits: [Limit], category: Str) -> Bool {
   any at, limit in limits {
@@ -134,10 +159,10 @@ pub spec fn is_first_unmet(items: [Item], limits: [Limit], category: Str) -> Boo
   }
 }
 
-// Whether some number of the category's unprotected items is within its limit, and dropping them
-// wouldn't empty it.
+// Whether some number of the category's unprotected items is within its limit and is enough for its
+// missed ones, and dropping them wouldn't empty it.
 pub spec fn can_be_met(items: [Item], limit: Limit) -> Bool {
-  any count in 0..=unprotected_in(items, limit.category) {
+  any count in missed_in(items, limit.category)..=unprotected_in(items, limit.category) {
     is_within(limit, count) and (count == 0 or count < size_of(items, limit.category))
   }
 }

@@ -1,5 +1,7 @@
 // Missed items, on cases that were worked out beforehand.
-import bestratio { Choice, Goal, Item, Limit, choose, ranges }
+import bestratio {
+  Choice, Goal, Item, Limit, Weight, choose, choose_weighted, ranges, ranges_weighted,
+}
 
 fn item(category: Str, numerator: Int, denominator: Int) -> Item {
   Item { numerator, denominator, category }
@@ -89,4 +91,67 @@ test "a whole category may be missed, but not every item" {
   expect ranges(missing(marks, [1, 2, 4]), [
     Limit { category: "essay", at_least: 2 },
   ]) fails :nothing_to_keep
+}
+
+const course: List<Item> = [
+  item("homework", 0, 100),
+  item("homework", 90, 100),
+  item("exam", 30, 50),
+  item("exam", 45, 50),
+]
+
+const syllabus: List<Weight> = [
+  Weight { category: "homework", weight: 20 },
+  Weight { category: "exam", weight: 80 },
+]
+
+test "a missed item takes a drop in a weighted course" {
+  items = missing(course, [0])
+  one = choose_weighted(items, syllabus, 1, goal: each(Goal.all))
+  expect one.dropped == [0] and "{one.grade}" == "39/50"
+  expect one.categories.map(it => "{it.category}: {it.numerator} of {it.denominator}")
+    == ["homework: 90 of 100", "exam: 75 of 100"]
+
+  two = choose_weighted(items, syllabus, 2)
+  expect two.dropped == [0, 2] and "{two.grade}" == "9/10"
+}
+
+test "the weighted table covers only the choices that drop the missed item" {
+  items = missing(course, [0])
+  expect ranges_weighted(items, syllabus).map(row => "{row.drops}: {row.lowest} to {row.highest}")
+    == ["1: 39/50 to 39/50", "2: 33/50 to 9/10"]
+  expect choose_weighted(items, syllabus, 0) fails :too_few_drops(1)
+}
+
+test "a missed item's category needs a weight" {
+  items = missing(course, [0, 1][..each(1, 2)])
+  expect choose_weighted(items, syllabus[1..], 1) fails :no_weight(0)
+}
+
+test "a weighted category whose items are all missed is refused" {
+  expect choose_weighted(missing(course, [0, 2, 3]), syllabus, 3) fails :category_all_missed("exam")
+
+  // It's the first by the order of the items, and not of the weights.
+  expect ranges_weighted(
+    missing(course, [0, 1, 2, 3]),
+    syllabus.reversed(),
+  ) fails :category_all_missed("homework")
+}
+
+fn refusal_of(items: [Item], limits: [Limit]) -> Text {
+  _ = choose_weighted(items, syllabus, 0, limits) catch refusal { return "{refusal}" }
+  "accepted"
+}
+
+test "a weighted request with several faults in its missed items is told of them in order" {
+  no_exams = Limit { category: "exam", at_most: 0 }
+  items = missing(course, [0, 1, 3])
+  expect refusal_of(protecting(items, [3]), [no_exams, no_exams])
+    == `the category "exam" has more than one limit`
+  expect refusal_of(protecting(items, [3]), [no_exams])
+    == "the item at position 3 is both missed and protected"
+  expect refusal_of(items, [no_exams]) == `every item in the category "homework" is missed`
+  expect refusal_of(missing(course, [0, 3]), [no_exams])
+    == `the limit on the category "exam" can't be met`
+  expect refusal_of(missing(course, [0, 3]), []) == "at least 2 of the items must be dropped"
 }

@@ -1,5 +1,5 @@
-// Compares the weighted calls with a model that tries every choice. It's written from the ticket
-// that asked for them, and shares only the package's types.
+// Compares the weighted calls with a model that tries every choice. It's written from the tickets
+// that asked for them and for missed items, and shares only the package's types.
 import bestratio { Goal, Grade, Item, Limit, Refusal, Weight, choose_weighted, ranges_weighted }
 import big { Integer }
 import random
@@ -66,7 +66,13 @@ fn first_fault(items: [Item], weights: [Weight], limits: [Limit]) -> Refusal? {
     if not weights.any(each => each.category == item.category) { return :no_weight(at) }
   }
 
-  if unweighted is some(:repeated_limit(_)) { return unweighted }
+  if unweighted is some(:repeated_limit(_) | :missed_but_protected(_)) { return unweighted }
+  for item in items {
+    if items.all(other => other.is_missed or other.category != item.category) {
+      return :category_all_missed(item.category)
+    }
+  }
+
   for limit in limits {
     if permitted_drops(items, [limit]).is_empty() { return :limit_cannot_be_met(limit.category) }
   }
@@ -160,27 +166,34 @@ test "small items and weights get the model's answers" (
   drawn: Few<(Small, Kind)>,
   amounts: [Light; 3],
   bounds: Map<Category, Bounds>,
+  misses: [Bool; model.most_items],
 ) {
   items = drawn.map(((score, kind)) => item_of(score.numerator, score.denominator, kind))
   weights = weights_of(amounts[0], amounts[1], amounts[2])
   expect_agreement(items, weights, [])
   expect_agreement(items, weights.reversed(), model.limits_of(bounds))
+  expect_agreement(model.with_misses(items, misses), weights, [])
+  expect_agreement(model.with_misses(items, misses), weights.reversed(), model.limits_of(bounds))
 }
 
 test "items and weights of any size get the model's answers" (
   drawn: Few<(Large, Kind)>,
   amounts: [Heavy; 3],
   bounds: Map<Category, Bounds>,
+  misses: [Bool; model.most_items],
 ) {
   items = drawn.map(((score, kind)) => item_of(score.numerator, score.denominator, kind))
   weights = weights_of(amounts[0], amounts[1], amounts[2])
   expect_agreement(items, weights, [])
   expect_agreement(items, weights.reversed(), model.limits_of(bounds))
+  expect_agreement(model.with_misses(items, misses), weights, [])
+  expect_agreement(model.with_misses(items, misses), weights.reversed(), model.limits_of(bounds))
 }
 
-// These cases are all as long as the model allows, and their limits can always be met.
+// These cases are all as long as the model allows, and their limits can always be met until items
+// are missed.
 test "full weighted lists under tight limits get the model's answers" {
-  var rng = random.new(1)
+  var rng = random.new(1), misses = random.new(3)
   for _ in 0..300 {
     largest = [2, 3, 100, model.huge][rng.below(4)]
     var items = List<Item>()
@@ -200,13 +213,14 @@ test "full weighted lists under tight limits get the model's answers" {
     }
 
     expect_agreement(items, weights, limits)
+    expect_agreement(model.with_some_misses(items, edit misses), weights, limits)
   }
 }
 
 // Each kind of fault is put in at random, so a request often has several, or one more than once.
 test "faulty weighted requests get the model's refusals" {
   names = ["quiz", "lab", "exam", "essay", ""]
-  var rng = random.new(2)
+  var rng = random.new(2), misses = random.new(4)
   for _ in 0..2000 {
     var items = List<Item>()
     for _ in 0..rng.below(6) {
@@ -228,5 +242,6 @@ test "faulty weighted requests get the model's refusals" {
     }
 
     expect_agreement(items, weights, limits)
+    expect_agreement(model.with_some_misses(items, edit misses), weights, limits)
   }
 }
