@@ -49,11 +49,12 @@ pub fn Quotas.new(items: [Item], limits: [Limit]) -> Quotas fails Refusal {
   claim if fails :nothing_to_keep { limits.sum(limit => max(limit.at_least, 0)) >= items.size }
 
   group_of = assign_groups(items, limits)
-  missed_counts = request.count_missed(items)
   (unlimited, missed) = (limits.size, limits.size + 2)
   sizes = group_sizes(group_of, missed + 1)
+  missed_counts = if sizes[missed] > 0 { request.count_missed(items) } else { Map<Text, Size>() }
 
   var quotas = List<Quota>()
+  quotas.reserve(sizes.size)
   for group, limit in limits {
     invariant quotas.size == group
 
