@@ -11,8 +11,8 @@ import ./rules {
 }
 import ./weighted_rules {
   are_sound, can_be_met, can_drop_missed, counted, denominator_in, grade_of, has_weight,
-  is_first_fault, is_first_missed_fault, is_first_unmet, is_first_weight_fault, is_permitted,
-  is_valid_input, is_weighted, numerator_in, size_of, weighted_sum,
+  is_attended, is_first_fault, is_first_missed_fault, is_first_unmet, is_first_weight_fault,
+  is_permitted, is_valid_input, is_weighted, numerator_in, size_of, weighted_sum,
 }
 
 // The items of one category, and their positions among all of the items. Quotas always keep at
@@ -160,7 +160,9 @@ fn check_missed(items: [Item]) -> Map<Text, Size> fails Refusal {
   if counts.is_empty() { return counts }
 
   var attended = Set<Text>()
-  for item in items {
+  for at, item in items {
+    invariant every name: Text { attended.has(name) == is_attended(items[..at], name) }
+
     if not item.is_missed { attended.add(item.category) }
   }
 
@@ -197,6 +199,12 @@ fn check_limits(items: [Item], limits: [Limit]) fails Refusal {
   }
 
   _ = quotas.index_limits(limits)
+  prove every marks: List<Bool> {
+    if is_permitted(items, limits, marks) { can_drop_missed(items) }
+  } by {
+    permitted_choice_drops_missed(items, limits, marks)
+  }
+
   missed_counts = check_missed(items)
   for at, limit in limits {
     invariant every earlier in 0..at { can_be_met(items, limits[earlier]) }
@@ -226,6 +234,8 @@ fn droppable(items: [Item], category: Str) -> Size {
   size = items.count(item => not item.is_missed and item.category == category)
   unprotected =
     items.count(item => not item.is_missed and not item.is_protected and item.category == category)
+  proof missed_and_others_add_up(items, category)
+  proof missed_fit_category(items, category)
   if size == 0 { 0 } else { min(unprotected, size - 1) }
 }
 
@@ -245,6 +255,13 @@ fn category_of(items: [Item], limits: [Limit], weight: Weight) -> Category fails
   limit = limits.first_where(each => each.category == name) else Limit { category: name }
   proof members_add_up(items, name, positions, members)
   proof fewest_drops_decide(items, limit)
+
+  proof missed_fit_category(items, name)
+  prove if is_checked {
+    not rules.misses_protected(members) and rules.can_be_met(members, limit)
+  }
+
+  prove rules.missed_total(members) == missed_in(members, name)
 
   _ = request.check_items(members)
   quotas = Quotas.new(members, [limit])

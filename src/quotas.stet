@@ -3,9 +3,9 @@ part proofs/counting, proofs/exchange, proofs/filling, proofs/groups
 
 import ./request { Item, Limit, Refusal }
 import ./rules {
-  are_valid, can_be_met, count_marked, dropped_from, drops_earlier, has_repeats, is_first_fault,
-  is_first_repeat, is_marked, is_permitted, is_within, keeps_protected, meets_limits,
-  unprotected_in,
+  are_valid, can_be_met, count_marked, dropped_from, drops_earlier, drops_missed, has_repeats,
+  is_first_fault, is_first_repeat, is_marked, is_permitted, is_within, keeps_protected,
+  meets_limits, missed_in, missed_total, misses_protected, unprotected_in,
 }
 
 // How many of one group's items can be dropped.
@@ -46,12 +46,20 @@ pub fn Quotas.new(items: [Item], limits: [Limit]) -> Quotas fails Refusal {
   }
 
   claim if fails refusal and are_valid(items) { is_first_fault(items, limits, refusal) }
-  claim if fails :nothing_to_keep { limits.sum(limit => max(limit.at_least, 0)) >= items.size }
+  claim if fails :nothing_to_keep {
+    missed_total(items)
+        + limits.sum(limit => max(limit.at_least - missed_in(items, limit.category), 0))
+      >= items.size
+  }
 
   group_of = assign_groups(items, limits)
   (unlimited, missed) = (limits.size, limits.size + 2)
   sizes = group_sizes(group_of, missed + 1)
   missed_counts = if sizes[missed] > 0 { request.count_missed(items) } else { Map<Text, Size>() }
+  prove not misses_protected(items)
+  prove every category: Text {
+    (missed_counts.get(category) else 0) == missed_in(items, category)
+  }
 
   var quotas = List<Quota>()
   quotas.reserve(sizes.size)
@@ -60,7 +68,7 @@ pub fn Quotas.new(items: [Item], limits: [Limit]) -> Quotas fails Refusal {
 
     // Each quota so far says just what its limit does.
     invariant every earlier, quota in quotas {
-      quota.least <= quota.most and is_quota_for(quota, limits[earlier], sizes[earlier])
+      quota.least <= quota.most and is_quota_for(quota, items, limits[earlier], sizes[earlier])
     }
 
     invariant every earlier in 0..group { can_be_met(items, limits[earlier]) }
@@ -70,7 +78,7 @@ pub fn Quotas.new(items: [Item], limits: [Limit]) -> Quotas fails Refusal {
     // A permitted choice would show that this limit can be met, so refusing it loses none.
     prove every marks: List<Bool> {
       if is_permitted(items, limits, marks) {
-        is_within(limit, marked_in(group_of, marks, group))
+        is_within(limit, missed_in(items, limit.category) + marked_in(group_of, marks, group))
           and 0 <= marked_in(group_of, marks, group) <= sizes[group]
       }
     } by {
@@ -82,6 +90,10 @@ pub fn Quotas.new(items: [Item], limits: [Limit]) -> Quotas fails Refusal {
     quotas.push(quota)
   }
 
+  prove quotas.sum(quota => quota.least)
+    == limits.sum(limit => max(limit.at_least - missed_in(items, limit.category), 0))
+  prove sizes[missed] == missed_total(items)
+
   quotas.push(Quota { least: 0, most: sizes[unlimited] })
   quotas.push(Quota { least: 0, most: 0 })
   quotas.push(Quota { least: sizes[missed], most: sizes[missed] })
@@ -89,7 +101,9 @@ pub fn Quotas.new(items: [Item], limits: [Limit]) -> Quotas fails Refusal {
   prove every marks: List<Bool> {
     if marks.size == items.size {
       meets_quotas(quotas, group_of, marks)
-        == (keeps_protected(items, marks) and meets_limits(items, limits, marks))
+        == (keeps_protected(items, marks)
+          and drops_missed(items, marks)
+          and meets_limits(items, limits, marks))
     }
   } by {
     quotas_match_limits(items, limits, group_of, quotas, marks)

@@ -141,6 +141,10 @@ pub spec fn can_be_met(items: [Item], limit: Limit) -> Bool {
   }
 }
 
+pub spec fn missed_total(items: [Item]) -> Int {
+  range_list(0, items.size).count(at => items[at].is_missed)
+}
+
 pub spec fn missed_in(items: [Item], category: Str) -> Int {
   range_list(0, items.size).count(at => items[at].is_missed and items[at].category == category)
 }

@@ -1,19 +1,23 @@
 // Why a category's own items and quotas say the same of a choice as the whole request does.
 part of course
 
-// Whether a choice keeps this category's protected items, meets its limit and leaves it an item.
+// Whether a choice keeps this category's protected items, drops its missed ones, meets its limit
+// and leaves it an item.
 spec fn respects(items: [Item], limits: [Limit], marks: [Bool], name: Str) -> Bool {
   count = dropped_from(items, marks, name)
   count < size_of(items, name)
     and (every at, item in items {
       not (item.category == name and item.is_protected and is_marked(marks, at))
     })
+    and (every at, item in items {
+      not (item.category == name and item.is_missed and not is_marked(marks, at))
+    })
     and every limit in limits { limit.category != name or is_within(limit, count) }
 }
 
-// A limit can be met just if its lower bound can.
+// A limit can be met just if its lower bound can, once that's raised to take in the missed items.
 proof fn fewest_drops_decide(items: [Item], limit: Limit) {
-  spec least = max(limit.at_least, 0)
+  spec least = max(limit.at_least, missed_in(items, limit.category))
   claim can_be_met(items, limit)
     == (is_within(limit, least)
       and least <= unprotected_in(items, limit.category)
@@ -23,6 +27,38 @@ proof fn fewest_drops_decide(items: [Item], limit: Limit) {
 proof fn permitted_choice_meets_limit(items: [Item], limits: [Limit], marks: [Bool], at: Int) {
   require is_permitted(items, limits, marks), 0 <= at < limits.size
   claim can_be_met(items, limits[at])
+
+  category = limits[at].category
+  prove missed_in(items, category)
+    <= dropped_from(items, marks, category)
+    <= unprotected_in(items, category)
+}
+
+proof fn permitted_choice_drops_missed(items: [Item], limits: [Limit], marks: [Bool]) {
+  require is_permitted(items, limits, marks)
+  claim can_drop_missed(items)
+}
+
+// A category that keeps an item has fewer missed ones than it has in all.
+proof fn missed_fit_category(items: [Item], name: Str) {
+  claim if can_drop_missed(items) {
+    missed_in(items, name) <= unprotected_in(items, name)
+      and (size_of(items, name) == 0 or missed_in(items, name) < size_of(items, name))
+  }
+
+  missed_and_others_add_up(items, name)
+}
+
+proof fn missed_and_others_add_up(items: [Item], name: Str) {
+  claim missed_in(items, name) + items.count(item => not item.is_missed and item.category == name)
+    == size_of(items, name)
+  claim if not rules.misses_protected(items) {
+    missed_in(items, name) + items.count(
+      item => not item.is_missed and not item.is_protected and item.category == name
+    ) == unprotected_in(items, name)
+  }
+
+  if items.size > 0 { missed_and_others_add_up(items[..items.size - 1], name) }
 }
 
 // Adding up over a category's own items is adding up over the items of that category.
@@ -30,7 +66,13 @@ proof fn members_add_up(items: [Item], name: Str, positions: [Size], members: [I
   require are_members(items, name, positions, members)
   claim members.size == size_of(items, name)
   claim unprotected_in(members, name) == unprotected_in(items, name)
+  claim missed_in(members, name) == missed_in(items, name)
   claim if are_valid(items) { are_valid(members) }
+
+  prove missed_in(members, name) == missed_in(items, name) by {
+    prove missed_in(members, name) == positions.count(at => items[at].is_missed)
+    first_missed_add_up(items, name, items.size)
+  }
 
   prove unprotected_in(members, name) == unprotected_in(items, name) by {
     prove unprotected_in(members, name) == positions.count(at => not items[at].is_protected)
@@ -53,6 +95,16 @@ proof fn first_unprotected_add_up(items: [Item], name: Str, size: Int) {
     == range_list(0, size).count(at => not items[at].is_protected and items[at].category == name)
 
   if size > 0 { first_unprotected_add_up(items, name, size - 1) }
+}
+
+proof fn first_missed_add_up(items: [Item], name: Str, size: Int) {
+  require 0 <= size <= items.size
+  claim range_list(0, size)
+      .filter(at => items[at].category == name)
+      .count(at => items[at].is_missed)
+    == range_list(0, size).count(at => items[at].is_missed and items[at].category == name)
+
+  if size > 0 { first_missed_add_up(items, name, size - 1) }
 }
 
 proof fn first_members_match(items: [Item], name: Str, size: Int) {
@@ -143,6 +195,10 @@ proof fn view_is_permitted(
   prove dropped_from(category.items, view, category.name) == count_marked(view)
   prove rules.keeps_protected(category.items, view) == every at, item in items {
     not (item.category == category.name and item.is_protected and is_marked(marks, at))
+  }
+
+  prove rules.drops_missed(category.items, view) == every at, item in items {
+    not (item.category == category.name and item.is_missed and not is_marked(marks, at))
   }
 }
 

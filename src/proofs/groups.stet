@@ -1,34 +1,43 @@
-// Why meeting the groups' quotas is the same as keeping the protected items and meeting the limits.
+// Why meeting the groups' quotas is the same as keeping the protected items, dropping the missed
+// ones and meeting the limits.
 part of quotas
 
-// Whether each item is in the group that its category and its protection call for.
+// Whether each item is in the group that its category and its flags call for.
 spec fn is_grouping(items: [Item], limits: [Limit], group_of: [Size]) -> Bool {
   group_of.size == items.size
-    and (every group in group_of { group < limits.size + 2 })
-    and (every at, item in items { (group_of[at] == limits.size + 1) == item.is_protected })
+    and (every group in group_of { group < limits.size + 3 })
+    and (every at, item in items { (group_of[at] == limits.size + 2) == item.is_missed })
+    and (every at, item in items {
+      (group_of[at] == limits.size + 1) == (item.is_protected and not item.is_missed)
+    })
     and every at, item in items {
       every group, limit in limits {
-        (group_of[at] == group) == (not item.is_protected and item.category == limit.category)
+        (group_of[at] == group)
+          == (not item.is_protected and not item.is_missed and item.category == limit.category)
       }
     }
 }
 
-// Whether a quota allows the same numbers of drops from a group of this size as a limit does.
-spec fn is_quota_for(quota: Quota, limit: Limit, size: Int) -> Bool {
-  quota.least == max(limit.at_least, 0)
-    and quota.most == if limit.at_most is some(most) { min(most, size) } else { size }
+// Whether a quota allows the same numbers of drops from a group of this size as a limit does,
+// once its category's missed items are dropped.
+spec fn is_quota_for(quota: Quota, items: [Item], limit: Limit, size: Int) -> Bool {
+  missed = missed_in(items, limit.category)
+  quota.least == max(limit.at_least - missed, 0)
+    and quota.most == if limit.at_most is some(most) { min(most - missed, size) } else { size }
 }
 
-spec fn are_quotas_for(quotas: [Quota], limits: [Limit], group_of: [Size]) -> Bool {
-  (unlimited, protected) = (limits.size, limits.size + 1)
-  quotas.size == limits.size + 2
+spec fn are_quotas_for(quotas: [Quota], items: [Item], limits: [Limit], group_of: [Size]) -> Bool {
+  (unlimited, protected, missed) = (limits.size, limits.size + 1, limits.size + 2)
+  quotas.size == limits.size + 3
     and (every group, limit in limits {
-      is_quota_for(quotas[group], limit, group_size(group_of, group))
+      is_quota_for(quotas[group], items, limit, group_size(group_of, group))
     })
     and quotas[unlimited].least == 0
     and quotas[unlimited].most == group_size(group_of, unlimited)
     and quotas[protected].least == 0
     and quotas[protected].most == 0
+    and quotas[missed].least == group_size(group_of, missed)
+    and quotas[missed].most == group_size(group_of, missed)
 }
 
 proof fn group_is_category(
@@ -39,8 +48,9 @@ proof fn group_is_category(
   group: Int,
 ) {
   require is_grouping(items, limits, group_of), marks.size == items.size, 0 <= group < limits.size
-  claim if keeps_protected(items, marks) {
-    marked_in(group_of, marks, group) == dropped_from(items, marks, limits[group].category)
+  claim if keeps_protected(items, marks) and drops_missed(items, marks) {
+    missed_in(items, limits[group].category) + marked_in(group_of, marks, group)
+      == dropped_from(items, marks, limits[group].category)
   }
 
   claim 0 <= marked_in(group_of, marks, group) <= group_size(group_of, group)
@@ -48,10 +58,13 @@ proof fn group_is_category(
 
 proof fn group_has_the_unprotected(items: [Item], limits: [Limit], group_of: [Size], group: Int) {
   require is_grouping(items, limits, group_of), 0 <= group < limits.size
-  claim group_size(group_of, group) == unprotected_in(items, limits[group].category)
+  require not misses_protected(items)
+
+  spec missed = missed_in(items, limits[group].category)
+  spec least = max(limits[group].at_least, missed)
+  claim missed + group_size(group_of, group) == unprotected_in(items, limits[group].category)
   claim can_be_met(items, limits[group])
-    == (max(limits[group].at_least, 0) <= group_size(group_of, group)
-      and is_within(limits[group], max(limits[group].at_least, 0)))
+    == (least <= missed + group_size(group_of, group) and is_within(limits[group], least))
 }
 
 proof fn quotas_match_limits(
@@ -61,15 +74,23 @@ proof fn quotas_match_limits(
   quotas: [Quota],
   marks: [Bool],
 ) {
-  require is_grouping(items, limits, group_of), are_quotas_for(quotas, limits, group_of)
-  require marks.size == items.size
+  require is_grouping(items, limits, group_of), are_quotas_for(quotas, items, limits, group_of)
+  require marks.size == items.size, not misses_protected(items)
   claim meets_quotas(quotas, group_of, marks)
-    == (keeps_protected(items, marks) and meets_limits(items, limits, marks))
+    == (keeps_protected(items, marks)
+      and drops_missed(items, marks)
+      and meets_limits(items, limits, marks))
 
-  if keeps_protected(items, marks) {
+  missed = limits.size + 2
+  marks_fit_group(group_of, marks, missed)
+  prove drops_missed(items, marks)
+    == (marked_in(group_of, marks, missed) == group_size(group_of, missed))
+  if keeps_protected(items, marks) and drops_missed(items, marks) {
     prove every group, limit in limits {
       (quotas[group].least <= marked_in(group_of, marks, group) <= quotas[group].most)
         == is_within(limit, dropped_from(items, marks, limit.category))
+    } by {
+      group_is_category(items, limits, group_of, marks, group)
     }
   }
 }
