@@ -12,7 +12,7 @@ proof fn dividing_by_gcd_reduces(a: Int, b: Int, gcd: Int) {
   // If d divided both, then d * gcd would be a greater common divisor.
   prove every d in 2..=b / gcd { (a / gcd) % d != 0 or (b / gcd) % d != 0 } by {
     if (a / gcd) % d == 0 and (b / gcd) % d == 0 {
-      is_multiple(a, a / gcd / d, d * gcd)
+      is_multiple(a, a / gcd / d, d * gcd)  // So d * gcd divides a.
       is_multiple(b, b / gcd / d, d * gcd)  // Likewise.
     }
   }
@@ -23,7 +23,7 @@ pub proof fn lowest_terms_are_unique(a: Int, b: Int, c: Int, d: Int) {
   claim a == c and b == d
 
   factor = common_factor(a, b, c, d)
-  is_multiple(c, a, factor)
+  is_multiple(c, a, factor)  // So the factor divides c.
   is_multiple(d, b, factor)  // Likewise.
   prove factor == 1          // Nothing greater divides both c and d.
 }
