@@ -96,7 +96,9 @@ pub fn count_missed(items: [Item]) -> Map<Text, Size> fails Refusal {
   for at, item in items {
     if not item.is_missed { continue }
     if item.is_protected { fail :missed_but_protected(at) }
-    counts.get_or_insert(item.category, 0) += 1
+
+    // With `get_or_insert`, `stet add` would warn that the count may overflow.
+    counts[item.category] = (counts.get(item.category) else 0) + 1
   }
 
   counts
