@@ -1,5 +1,5 @@
 # bestratio
-Chooses which items to drop so that the ratio of two totals is as high or as low as possible, with protected items and limits per category. Dropping a student's lowest percentage doesn't always give the best grade, since assignments carry different points. This finds what does, in exact fractions, on total points or in a course that weighs its categories.
+Chooses which items to drop so that the ratio of two totals is as high or as low as possible, with protected items, missed items and limits per category. Dropping a student's lowest percentage doesn't always give the best grade, since assignments carry different points. This finds what does, in exact fractions, on total points or in a course that weighs its categories.
 
 Add it to a program with `stet add PATH/TO/THIS/FOLDER school/bestratio`.
 
@@ -54,6 +54,33 @@ fn main() {
 }
 ```
 
+If a missed quiz uses up one of the drops, mark it `is_missed`. It stays in the list, so no position shifts, and the number of drops and the limits stay as they are. This works in all four calls.
+
+```stet
+import school/bestratio { Item }
+
+fn main() {
+  marks = [
+    Item { numerator: 20, denominator: 100, category: "essay" },
+    Item { numerator: 0, denominator: 10, category: "quiz", is_missed: true },
+    Item { numerator: 3, denominator: 20, category: "quiz" },
+    Item { numerator: 80, denominator: 100, category: "essay" },
+    Item { numerator: 9, denominator: 10, category: "quiz" },
+  ]
+
+  // Dropping the first essay would help more, but the missed quiz takes the only drop.
+  one = bestratio.choose(marks, 1)
+  Console.print("{one.dropped} {one.ratio}")  // [1] 56/115
+
+  two = bestratio.choose(marks, 2)
+  Console.print("{two.dropped} {two.ratio}")  // [0, 1] 46/65
+
+  _ = bestratio.choose(marks, 0) catch refusal {
+    Console.print("{refusal}")  // at least 1 of the items must be dropped
+  }
+}
+```
+
 demo/main.stet is a small gradebook to start from. It has both kinds of course, and shows a grade as a percentage.
 
 ## The calls
@@ -64,7 +91,8 @@ demo/main.stet is a small gradebook to start from. It has both kinds of course, 
 | `choose_weighted(items, weights, drops, limits = [], goal = :highest)` | A `WeightedChoice`, with `kept` and `dropped` as above, and the `grade`. Its `categories` has a `CategoryScore` for each category that has items, in the order of the weights, with its `category`, `weight`, kept `numerator` and `denominator`, and `ratio`. |
 | `ranges_weighted(items, weights, limits = [])` | A `WeightedRange` for each number of drops that's permitted, from the fewest to the most, with its `drops` and the `lowest` and `highest` grade. |
 
-- An `Item` has a `numerator`, which may be negative, and a positive `denominator`. It may have a `category`, and `is_protected`.
+- An `Item` has a `numerator`, which may be negative, and a positive `denominator`. It may have a `category`, `is_protected` and `is_missed`.
+- A missed item is always dropped, whatever its score, and is checked like any other. It counts as one of the `drops`, and as a drop from its category. The tables cover only the choices that drop every missed item. If they can't all be dropped, the call is refused.
 - A `Limit` says that `at_least` and `at_most` so many items of a `category` are dropped. Either can be left out, and a category with no limit may lose any number.
 - A `Ratio` has a `numerator` and a `denominator`, and prints as `27/40`. Compare two by `==` or `is_below`.
 - If choices tie, earlier items are dropped: at the first item where two equally good choices differ, you get the one that drops it.
@@ -75,7 +103,7 @@ In the weighted calls:
 - The drops are shared among all of the categories, and every category that has items keeps at least one.
 - A `Grade` is in lowest terms, however many digits that takes, so its `numerator` and `denominator` are each a `big.Integer`. It prints as `81/100`. Compare two by `==` or `is_below`.
 
-Every call fails with a `Refusal`, which prints as a sentence. If several apply, you get the first in this table, and it names the first item, weight or limit that's at fault. Only the weighted calls give the three that are about weights.
+Every call fails with a `Refusal`, which prints as a sentence. If several apply, you get the first in this table, and it names the first item, weight or limit that's at fault. Only the weighted calls give the three that are about weights, and `:category_all_missed`.
 
 | Refusal | When |
 |-|-|
@@ -84,9 +112,11 @@ Every call fails with a `Refusal`, which prints as a sentence. If several apply,
 | `:weight_not_positive(category)`, `:repeated_weight(category)` | A weight is 0 or less, or names the same category as an earlier one. One that does both is not positive. |
 | `:no_weight(position)` | An item's category has no weight. |
 | `:repeated_limit(category)` | A limit names the same category as an earlier one. |
-| `:limit_cannot_be_met(category)` | No number of the category's unprotected items is within its limit, or in a weighted call, only one that would empty it. |
-| `:nothing_to_keep` | There are no items, or the limits would drop them all. |
-| `:too_few_drops(fewest)`, `:too_many_drops(most)` | A choice was asked for with a number that isn't permitted. At least one item is always kept. |
+| `:missed_but_protected(position)` | An item is both missed and protected. |
+| `:category_all_missed(category)` | Every item of a category is missed, which would leave it with no ratio to weigh. |
+| `:limit_cannot_be_met(category)` | No number of the category's unprotected items is within its limit, or in a weighted call, only one that would empty it. The number has to take in its missed items, so it's refused if there are more of them than `at_most`. |
+| `:nothing_to_keep` | There are no items, or the missed items and the limits would drop them all. |
+| `:too_few_drops(fewest)`, `:too_many_drops(most)` | A choice was asked for with a number that isn't permitted. Every missed item takes a drop, and at least one item is always kept. |
 
 ## Speed
 The search tries a ratio, selects the best drops against it, and repeats with the ratio that it reached until nothing improves. Each round is one sort, and a few rounds are usual. `choose` took about a second for a million items, and up to 7 s where the denominators ran from 1 to trillions.
@@ -106,8 +136,8 @@ The weighted calls run that search in each category, once for each number of dro
 | 1,000,000 | 10 | A choice of 2 drops | 0.5 s |
 
 ## What's proved
-A choice is *permitted* if it keeps every protected item, meets every limit and keeps at least one item. For every input to `choose` and `ranges`:
-- `choose` returns a permitted choice with exactly the requested number of drops, and each item is in just one of `kept` and `dropped`.
+A choice is *permitted* if it keeps every protected item, drops every missed one, meets every limit and keeps at least one item. For every input to `choose` and `ranges`:
+- `choose` returns a permitted choice with exactly the requested number of drops, so it never keeps a missed item, and each item is in just one of `kept` and `dropped`.
 - No permitted choice with that many drops has a better ratio, and ties go by input order, as above.
 - The totals and the ratio are exactly those of the kept items.
 - Every `Ratio` is in lowest terms, so two are `==` exactly when they have the same value. Otherwise the smaller one `is_below` the other.
@@ -117,7 +147,7 @@ A choice is *permitted* if it keeps every protected item, meets every limit and 
 - Every call ends and none panics, so no arithmetic overflows and no index is out of range. Running out of memory isn't covered.
 
 In a weighted call, a permitted choice also keeps an item of every category that has one. For every input:
-- `choose_weighted` returns a permitted choice with exactly the requested number of drops, so it never empties a category, and each item is in just one of `kept` and `dropped`.
+- `choose_weighted` returns a permitted choice with exactly the requested number of drops, so it never keeps a missed item or empties a category, and each item is in just one of `kept` and `dropped`.
 - No permitted choice with that many drops has a better grade, and ties go by the order of the items.
 - The grade is exactly that of the kept items. The categories that have items are listed in the order of the weights, each with its weight and exactly its kept totals and their ratio.
 - Every `Grade` is in lowest terms, so two are `==` exactly when they have the same value. Otherwise the smaller one `is_below` the other.

@@ -50,6 +50,12 @@ exam: 9/10
 2: 12/25 to 9/10
 END
 
+try_example 3 <<END
+[1] 56/115
+[0, 1] 46/65
+at least 1 of the items must be dropped
+END
+
 # A caller's compiler proves the package's guards again, and may not manage all that ours does.
 # So the strictest program has to be able to use every function, with any arguments.
 cat > src/main.stet <<END
