@@ -168,4 +168,4 @@ The claims are in bestratio.stet, in terms that src/rules.stet and src/weighted_
 - The values that you get for a field or an argument that you leave out.
 - That `stet add` warns of no guard or loop, that a program which says `must not panic` and `must terminate` can call every function, that a caller can't build a `Ratio` or a `Grade`, and that the examples above print what they say.
 
-The tests also compare all four calls, and their refusals, with models that try every choice of up to eight items. They check `choose` on a million items, and the weighted table against the weighted choice on a thousand.
+The tests also compare all four calls, and their refusals, with models that try every choice of up to eight items. They check `choose` on a million items, and the weighted table against the weighted choice on a thousand. On lists of those sizes, they check that marking items as missed matches taking them out by hand.

@@ -1,5 +1,5 @@
 // Runs the package on inputs that are far too long for the model, with totals near their limit.
-import bestratio { Choice, Goal, Item, Limit, Weight }
+import bestratio { Choice, Goal, Item, Limit, Weight, WeightedRange }
 import random
 
 const categories = 1000
@@ -107,6 +107,42 @@ fn confirm_weighted_ties(size: Size, drops: Int) {
   confirm(choice.dropped == List.filled_by(drops, at => Size(at)), "a long run of ties")
 }
 
+fn with_misses(items: [Item]) -> List<Item> {
+  List.filled_by(items.size, at => Item {
+    ..items[at],
+    is_missed: at % 7 == 0 and not items[at].is_protected,
+  })
+}
+
+// Marking items as missed has to match taking them out by hand, and lowering the number of drops
+// and the limits to match.
+fn confirm_missed(items: [Item], spare: Int, limit: Int) {
+  others = List.filled_by(items.size, at => at).filter(at => not items[at].is_missed)
+  var missed = Map<Text, Int>()
+  for item in items {
+    if item.is_missed { missed.increment(item.category) }
+  }
+
+  limits = missed.map((category, _) => Limit { category, at_most: limit })
+  lowered = missed.map((category, count) => Limit { category, at_most: limit - count })
+  marked = bestratio.choose(items, items.size - others.size + spare, limits)
+  by_hand = bestratio.choose(others.map(at => items[at]), spare, lowered)
+  confirm(
+    marked.kept == by_hand.kept.map(at => Size(others[at])),
+    "the items kept besides the missed",
+  )
+  confirm(marked.ratio == by_hand.ratio, "the ratio without the missed items")
+}
+
+fn confirm_weighted_missed(items: [Item], count: Size) {
+  (course, weights) = (in_categories(items, count), heavy_weights(count))
+  marked = bestratio.ranges_weighted(course, weights)
+  by_hand = bestratio.ranges_weighted(course.filter(item => not item.is_missed), weights)
+  missed = course.count(item => item.is_missed)
+  shifted = by_hand.map(row => WeightedRange { ..row, drops: row.drops + missed })
+  confirm(marked == shifted, "the weighted table without the missed items")
+}
+
 fn main() {
   items = random_items(1_000_000)
   for goal in Goal.all { confirm_best(items, 400_000, 410, goal) }
@@ -117,4 +153,7 @@ fn main() {
   confirm_weighted_table(random_items(1000), 10)
   confirm_one_category(random_items(200_000), 3)
   confirm_weighted_ties(1000, 990)
+
+  confirm_missed(with_misses(items), 260_000, 410)
+  confirm_weighted_missed(with_misses(random_items(1000)), 10)
 }
