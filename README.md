@@ -136,31 +136,25 @@ The weighted calls run that search in each category, once for each number of dro
 | 1,000,000 | 10 | A choice of 2 drops | 0.5 s |
 
 ## What's proved
-A choice is *permitted* if it keeps every protected item, drops every missed one, meets every limit and keeps at least one item. For every input to `choose` and `ranges`:
-- `choose` returns a permitted choice with exactly the requested number of drops, so it never keeps a missed item, and each item is in just one of `kept` and `dropped`.
-- No permitted choice with that many drops has a better ratio, and ties go by input order, as above.
-- The totals and the ratio are exactly those of the kept items.
-- Every `Ratio` is in lowest terms, so two are `==` exactly when they have the same value. Otherwise the smaller one `is_below` the other.
-- `ranges` has one row for each permitted number of drops, in order, and no others. Some permitted choice reaches each of a row's ratios, and none goes past them.
-- A call is refused exactly when a denominator isn't positive, the totals are too large, a category has two limits, or no permitted choice fits the request.
-- A refusal is the first in the table above that applies, and names the first item or limit that's at fault. The number in `:too_few_drops` or `:too_many_drops` is the nearest that's permitted.
-- Every call ends and none panics, so no arithmetic overflows and no index is out of range. Running out of memory isn't covered.
+A choice is *permitted* if it keeps every protected item, drops every missed one, meets every limit and keeps at least one item. In a weighted call, it also keeps an item of every category that has one.
 
-In a weighted call, a permitted choice also keeps an item of every category that has one. For every input:
-- `choose_weighted` returns a permitted choice with exactly the requested number of drops, so it never keeps a missed item or empties a category, and each item is in just one of `kept` and `dropped`.
-- No permitted choice with that many drops has a better grade, and ties go by the order of the items.
-- The grade is exactly that of the kept items. The categories that have items are listed in the order of the weights, each with its weight and exactly its kept totals and their ratio.
-- Every `Grade` is in lowest terms, so two are `==` exactly when they have the same value. Otherwise the smaller one `is_below` the other.
-- `ranges_weighted` has one row for each permitted number of drops, in order, and no others. Some permitted choice reaches each of a row's grades, and none goes past them.
-- A call is refused exactly when a denominator or a weight isn't positive, the items' totals are too large, a category has two weights or two limits, an item has no weight, or no permitted choice fits the request. So none is refused for the size of its grade or its weights.
-- A refusal is the first in the table that applies, and names the first item, weight or limit that's at fault, or the nearest number of drops that's permitted.
-- Every call ends and none panics.
+These hold for every input, in the plain calls and the weighted ones. For the weighted ones, read "grade" for "ratio".
+- You get a permitted choice with exactly the number of drops that you asked for. Each item is in just one of `kept` and `dropped`.
+- No permitted choice with that many drops has a better ratio for your goal. If two tie, you get the one that drops the first item where they differ.
+- The ratio is exactly that of the kept items, and so are the totals that come with it.
+- A weighted choice lists the categories that have items, in the order of the weights. Each has its weight, and the exact totals and ratio of its kept items.
+- A table has one row for each permitted number of drops, in order, and no others. The row's `lowest` and `highest` are the lowest and highest ratio of any permitted choice with that many drops.
+- A call is refused exactly when its input is invalid, or no choice is permitted. When you ask for a number of drops, only choices with that number count.
+- Input is invalid only if a denominator isn't positive, the items' totals are too large, or a category has two limits. In a weighted call, it's also invalid if a weight isn't positive, a category has two weights, or an item's category has none. So nothing is refused for the size of its grade or its weights.
+- You get the first refusal that applies in the table of refusals above, and it names the first item, weight or limit that's at fault. The number in `:too_few_drops` or `:too_many_drops` is the nearest that's permitted.
+- Every `Ratio` and `Grade` is in lowest terms, so two are `==` exactly when they have the same value. One `is_below` another exactly when it's smaller.
+- Every call ends and none panics, so no arithmetic overflows and no index is out of range.
 
 The claims are in bestratio.stet, in terms that src/rules.stet and src/weighted_rules.stet define. Those on a `Ratio` are in src/ratio.stet, and those on a `Grade` in src/grade.stet.
 
 ### Where the proofs stop
 - They rely on the standard library's own claims, some of which it assumes, as it does for its sort. The weighted calls also rely on the claims of Stet's `big` package.
-- They say that a call ends, and not how soon. The times above were measured by hand.
+- They don't say how soon a call ends, or that it won't run out of memory. A weighted call with many drops from a long list can take minutes and gigabytes. The figures under Speed were measured by hand.
 - Some indexes and sums are still checked at run time, though it's proved that no check fails. If a program of yours says `must not panic`, it proves that again for itself.
 
 ### What's only tested
