@@ -30,3 +30,31 @@ README.md or NOTES.md names each of these, so I don't count them as bugs.
    | 60,000 | 1 | 30,000 | 150 s, in 3.4 GB. `choose` reaches the same ratio in 0.03 s. |
 
 4. **Missed items slow a table as protected ones do.** `ranges` on 100,000 items, 99% of them missed, took 15 s. With those taken out by hand, it took 0.15 s.
+
+## 2027-01-09, of b341149 (the same code, where the first review didn't look)
+**I found no bug.**
+
+### What I tried
+The calls were made from separate programs that added the package as a user would.
+
+- Lists too long to try every choice: 3,000 of 12 to 48 items, against a new model in Python that tabulates the kept totals and uses exact fractions. I compared all four calls, with every permitted number of drops and both goals, down to the dropped positions and the printed fractions. The lists had missed and protected items, limits, ties and near ties, and numbers on both sides of 2^32 and 2^53. All 239,268 answers matched.
+- The same requests in a development build, in JavaScript and in WebAssembly. All of them matched too.
+- Lists of a million items shaped to slow the search or its sort, such as keeping just one from a curve of ever better ratios. The slowest took 5 s. Limits that force 30,000 drops, or leave a narrow table of 100,000 items, took about 0.1 s or less.
+- 1.2 million calls in one process, refusals among them. Its memory stayed at 14 MB. Grading 20,000 students on several cores gave the same answers as on one.
+- A `Ratio` and a `Grade` as keys of a Map, where equal values share a key. The compiler refuses to read a `Ratio` from JSON, to build one with `..`, or to change the sign inside a `Grade`.
+- `stet release` of the package and of a caller, and `stet prove deps` in a caller. A program that says `must not panic` can index its items by the positions that it gets, and can use the package both directly and through another package.
+
+### For the owner to decide
+The first review's four points still stand. These are smaller.
+
+1. **The demo's helpers can show one fraction as two percentages.** Its own marks don't show this, and the package's answer is exact, but README.md offers the demo to start from. For one item of 51/80, which is 63.75%, `percent` shows the category as 63.8% and `grade_percent` shows the grade as 63.7%. So it goes for 23/80 and 41/80.
+2. **Thousands of weighted categories are slow, even with few drops.** README.md says that the numbers grow with each category, but times no more than 150 of them. No course has so many.
+
+   | Items | Categories | Denominators | Call | Time |
+   |-:|-:|-|-|-|
+   | 2,000 | 1,000 | 10, 20, 50 or 100 | The table | 6 s |
+   | 2,000 | 1,000 | Up to a million | The table | 45 s |
+   | 2,000 | 1,000 | Up to 2^52 | The table | Stopped after 100 s |
+   | 60,000 | 20,000 | Up to a million | A choice of 2 drops | 81 s |
+
+3. **A weighted table is much slower in JavaScript,** and README.md doesn't say that its times are for a native build. With 1,000 items in 10 categories, it took 0.1 s natively, 0.5 s in WebAssembly and 18 s in JavaScript. With 60 items, each took 0.1 s at most.
