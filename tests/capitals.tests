@@ -1,0 +1,81 @@
+// Limits that miss the items only by their capitals, on cases that were worked out beforehand.
+import bestratio { Item, Limit, Weight, choose, choose_weighted, ranges, ranges_weighted }
+
+fn item(category: Str, numerator: Int, denominator: Int) -> Item {
+  Item { numerator, denominator, category }
+}
+
+const marks: List<Item> = [item("exam", 40, 100), item("quiz", 5, 10), item("quiz", 9, 10)]
+
+const syllabus: List<Weight> = [
+  Weight { category: "exam", weight: 60 },
+  Weight { category: "quiz", weight: 40 },
+]
+
+fn keep_all(category: Str) -> Limit { Limit { category, at_most: 0 } }
+
+fn outcome(items: [Item], limits: [Limit]) -> Text {
+  choice = choose(items, 1, limits)
+  "{choice.dropped} {choice.ratio}"
+}
+
+// What each of the four calls says of a request.
+fn refusals_of(items: [Item], limits: [Limit]) -> List<Text> {
+  var said = List<Text>()
+  _ = choose(items, 1, limits) catch refusal { said.push("{refusal}") }
+  _ = ranges(items, limits) catch refusal { said.push("{refusal}") }
+  _ = choose_weighted(items, syllabus, 1, limits) catch refusal { said.push("{refusal}") }
+  _ = ranges_weighted(items, syllabus, limits) catch refusal { said.push("{refusal}") }
+  said
+}
+
+fn from_all(sentence: Text) -> List<Text> { List.filled(4, sentence) }
+
+const for_exam = `the limit on the category "Exam" matches an item only if capitals are ignored`
+
+test "a limit that misses the items only by its capitals is refused, whatever its numbers" {
+  limit = each(
+    keep_all("Exam"),
+    Limit { category: "Exam" },
+    Limit { category: "Exam", at_least: 1 },
+    Limit { category: "Exam", at_most: -1 },
+  )
+
+  expect refusals_of(marks, [limit]) == from_all(for_exam)
+  expect outcome(marks, [keep_all("exam")]) == "[1] 49/110"
+}
+
+test "the first limit with the wrong capitals is named" {
+  limits = [Limit { category: "QUIZ", at_most: 1 }, Limit { category: "Exam", at_least: 1 }]
+  expect refusals_of(marks, limits)
+    == from_all(`the limit on the category "QUIZ" matches an item only if capitals are ignored`)
+}
+
+test "capitals are refused after a repeated limit, and before any other fault that follows it" {
+  expect refusals_of(marks, [keep_all("Exam"), keep_all("Exam")])
+    == from_all(`the category "Exam" has more than one limit`)
+  expect refusals_of(marks, [Limit { category: "quiz", at_least: 3 }, keep_all("Exam")])
+    == from_all(for_exam)
+
+  var items = copy marks
+  items[0].is_missed = true
+  items[0].is_protected = each(true, false)
+  expect refusals_of(items, [keep_all("Exam")]) == from_all(for_exam)
+}
+
+test "a limit that has an item of its own matches byte for byte" {
+  var items = copy marks
+  items[2].category = "Exam"
+  expect outcome(items, [keep_all("Exam")]) == "[0] 7/10"
+
+  items[2].is_protected = true
+  expect outcome(items, [keep_all("Exam")]) == "[0] 7/10"
+}
+
+test "any other misspelling goes unnoticed" {
+  expect outcome(marks, [keep_all("exams")]) == "[0] 7/10"
+
+  var items = copy marks
+  items[0].category = "éxam"
+  expect outcome(items, [keep_all("Éxam")]) == "[0] 7/10"
+}
