@@ -72,6 +72,9 @@ pub fn choose(items: [Item], drops: Int, limits: [Limit] = [], goal: Goal = :hig
     }
   }
 
+  // No limit is ignored for its capitals.
+  claim if succeeds { rules.find_their_items(items, limits) }
+
   // A refusal names the first fault in the items or the limits, unless it's for the number of
   // drops.
   claim if fails refusal {
@@ -163,6 +166,9 @@ pub fn ranges(items: [Item], limits: [Limit] = []) -> List<Range> fails Refusal 
     every other: List<Bool> { not is_permitted(items, limits, other) }
   }
 
+  // No limit is ignored for its capitals.
+  claim if succeeds { rules.find_their_items(items, limits) }
+
   // A refusal names the first fault in the items or the limits.
   claim if fails refusal { rules.is_first_fault(items, limits, refusal) }
 
@@ -232,6 +238,9 @@ pub fn choose_weighted(
       if weighted.is_permitted(items, limits, other) { count_marked(other) != drops }
     }
   }
+
+  // No limit is ignored for its capitals.
+  claim if succeeds { rules.find_their_items(items, limits) }
 
   // A refusal names the first fault in the request, unless it's for the number of drops.
   claim if fails refusal {
@@ -328,6 +337,9 @@ pub fn ranges_weighted(
   claim if fails and weighted.is_valid_input(items, weights, limits) {
     every other: List<Bool> { not weighted.is_permitted(items, limits, other) }
   }
+
+  // No limit is ignored for its capitals.
+  claim if succeeds { rules.find_their_items(items, limits) }
 
   // A refusal names the first fault in the request.
   claim if fails refusal { weighted.is_first_fault(items, weights, limits, refusal) }

@@ -29,8 +29,9 @@ pub type Refusal =
   | totals_too_large
   | weight_not_positive(Text)  // This and the next hold the category.
   | repeated_weight(Text)
-  | no_weight(Size)             // This holds the item's position.
-  | repeated_limit(Text)        // This holds the category.
+  | no_weight(Size)       // This holds the item's position.
+  | repeated_limit(Text)  // This and the next hold the limit's category.
+  | miscapitalized_limit(Text)
   | missed_but_protected(Size)  // This holds the item's position.
   | category_all_missed(Text)   // This and the next hold the category.
   | limit_cannot_be_met(Text)
@@ -47,6 +48,8 @@ pub Refusal is Shown {
       :repeated_weight(category) => "the category \"{category}\" has more than one weight"
       :no_weight(at) => "the category of the item at position {at} has no weight"
       :repeated_limit(category) => "the category \"{category}\" has more than one limit"
+      :miscapitalized_limit(category) =>
+        "the limit on the category \"{category}\" matches an item only if capitals are ignored"
       :missed_but_protected(at) => "the item at position {at} is both missed and protected"
       :category_all_missed(category) => "every item in the category \"{category}\" is missed"
       :limit_cannot_be_met(category) => "the limit on the category \"{category}\" can't be met"

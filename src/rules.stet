@@ -40,8 +40,27 @@ pub spec fn has_repeats(limits: [Limit]) -> Bool {
   }
 }
 
+// Whether no item is in the category, but one would be if the capitals of A to Z were ignored.
+pub spec fn is_miscapitalized(items: [Item], category: Str) -> Bool {
+  (every item in items { item.category != category })
+    and any item in items { item.category.lower_ascii() == category.lower_ascii() }
+}
+
+pub spec fn are_valid_limits(items: [Item], limits: [Limit]) -> Bool {
+  not has_repeats(limits) and every limit in limits { not is_miscapitalized(items, limit.category) }
+}
+
 pub spec fn is_valid_input(items: [Item], limits: [Limit]) -> Bool {
-  are_valid(items) and not has_repeats(limits)
+  are_valid(items) and are_valid_limits(items, limits)
+}
+
+// Whether each limit that would apply to an item, if capitals were ignored, does apply to one.
+pub spec fn find_their_items(items: [Item], limits: [Limit]) -> Bool {
+  every limit in limits {
+    if any item in items { item.category.equals_no_case_ascii(limit.category) } {
+      any item in items { item.category == limit.category }
+    }
+  }
 }
 
 // A choice has to keep something, or it would have no ratio.
@@ -88,7 +107,8 @@ pub spec fn is_first_fault(items: [Item], limits: [Limit], refusal: Refusal) -> 
       and items[at].denominator <= 0
       and every earlier in 0..at { items[earlier].denominator > 0 }
     :totals_too_large => (every item in items { item.denominator > 0 }) and not are_valid(items)
-    :repeated_limit(category) => are_valid(items) and is_first_repeat(limits, category)
+    :repeated_limit(_) | :miscapitalized_limit(_) =>
+      are_valid(items) and is_first_invalid_limit(items, limits, refusal)
     :missed_but_protected(at) =>
       is_valid_input(items, limits) and is_first_protected_miss(items, at)
     :limit_cannot_be_met(category) => is_valid_input(items, limits)
@@ -100,6 +120,24 @@ pub spec fn is_first_fault(items: [Item], limits: [Limit], refusal: Refusal) -> 
       and every marks: List<Bool> { not is_permitted(items, limits, marks) }
     :too_few_drops(_) | :too_many_drops(_) => false
     :weight_not_positive(_) | :repeated_weight(_) | :no_weight(_) | :category_all_missed(_) => false
+  }
+}
+
+pub spec fn is_first_invalid_limit(items: [Item], limits: [Limit], refusal: Refusal) -> Bool {
+  match refusal {
+    :repeated_limit(category) => is_first_repeat(limits, category)
+    :miscapitalized_limit(category) =>
+      not has_repeats(limits) and is_first_miscapitalized(items, limits, category)
+    else => false
+  }
+}
+
+// Whether this is the category of the first limit that misses the items only by its capitals.
+pub spec fn is_first_miscapitalized(items: [Item], limits: [Limit], category: Str) -> Bool {
+  any at, limit in limits {
+    limit.category == category
+      and is_miscapitalized(items, category)
+      and every earlier in 0..at { not is_miscapitalized(items, limits[earlier].category) }
   }
 }
 

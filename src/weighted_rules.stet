@@ -4,8 +4,8 @@ import ./grade { Grade, value_of }
 import ./quotient { Quotient }
 import ./request { Goal, Item, Limit, Refusal, Weight }
 import ./rules {
-  are_valid, count_marked, dropped_from, drops_earlier, has_repeats, is_first_protected_miss,
-  is_first_repeat, is_marked, is_within, missed_in, misses_protected, unprotected_in,
+  are_valid, are_valid_limits, count_marked, dropped_from, drops_earlier, is_first_invalid_limit,
+  is_first_protected_miss, is_marked, is_within, missed_in, misses_protected, unprotected_in,
 }
 
 pub spec fn size_of(items: [Item], category: Str) -> Int {
@@ -80,7 +80,7 @@ pub spec fn is_weighted(items: [Item], weights: [Weight]) -> Bool {
 }
 
 pub spec fn is_valid_input(items: [Item], weights: [Weight], limits: [Limit]) -> Bool {
-  are_valid(items) and is_weighted(items, weights) and not has_repeats(limits)
+  are_valid(items) and is_weighted(items, weights) and are_valid_limits(items, limits)
 }
 
 // Whether the refusal is for the first thing that's wrong with the request, whatever the number of
@@ -95,8 +95,9 @@ pub spec fn is_first_fault(
     :denominator_not_positive(_) | :totals_too_large => rules.is_first_fault(items, limits, refusal)
     :weight_not_positive(_) | :repeated_weight(_) | :no_weight(_) =>
       are_valid(items) and is_first_weight_fault(items, weights, refusal)
-    :repeated_limit(category) =>
-      are_valid(items) and is_weighted(items, weights) and is_first_repeat(limits, category)
+    :repeated_limit(_) | :miscapitalized_limit(_) => are_valid(items)
+      and is_weighted(items, weights)
+      and is_first_invalid_limit(items, limits, refusal)
     :missed_but_protected(_) | :category_all_missed(_) =>
       is_valid_input(items, weights, limits) and is_first_missed_fault(items, refusal)
     :limit_cannot_be_met(category) => is_valid_input(items, weights, limits)

@@ -46,6 +46,16 @@ fn permitted_outcomes(items: [Item], limits: [Limit]) -> List<Outcome> {
     .map(dropped => outcome_of(items, dropped))
 }
 
+fn differ_only_in_capitals(a: Str, b: Str) -> Bool {
+  if a.size != b.size { return false }
+  for at, byte in a.bytes {
+    (low, high) = (min(byte, b[at]), max(byte, b[at]))
+    if low != high and not (low is 'A'..='Z' and high - low == 32) { return false }
+  }
+
+  true
+}
+
 // The first reason that no number of drops is accepted, if there is one.
 pub fn first_fault(items: [Item], limits: [Limit]) -> Refusal? {
   var numerators = i128(0), denominators = i128(0)
@@ -60,6 +70,13 @@ pub fn first_fault(items: [Item], limits: [Limit]) -> Refusal? {
   for at, limit in limits {
     if limits[..at].any(earlier => earlier.category == limit.category) {
       return :repeated_limit(limit.category)
+    }
+  }
+
+  for limit in limits {
+    if items.any(item => item.category == limit.category) { continue }
+    if items.any(item => differ_only_in_capitals(item.category, limit.category)) {
+      return :miscapitalized_limit(limit.category)
     }
   }
 
@@ -268,6 +285,51 @@ test "faulty requests get the model's refusals" {
 
     expect_agreement(items, limits)
     expect_agreement(with_some_misses(items, edit misses), limits)
+  }
+}
+
+// Some of these differ only in the capitals of A to Z. Others differ in the capital of another
+// letter, or in the same bit of a byte that's just outside the alphabet.
+pub const spellings: List<Text> = [
+  "az",
+  "Az",
+  "aZ",
+  "AZ",
+  "azs",
+  "az ",
+  "éz",
+  "éZ",
+  "Éz",
+  "@",
+  "`",
+  "[",
+  "\{",
+  "",
+]
+
+pub fn spelled_request(edit rng: random.Rng) -> (List<Item>, List<Limit>) {
+  names = spellings[..2 + rng.below(spellings.size - 1)]
+  var items = List<Item>()
+  for _ in 0..rng.below(6) {
+    category = names[rng.below(names.size)]
+    is_protected = rng.below(4) == 0
+    items.push(Item { numerator: rng.below(4), denominator: 3, category, is_protected })
+  }
+
+  var limits = List<Limit>()
+  for _ in 0..rng.below(4) {
+    category = names[rng.below(names.size)]
+    limits.push(Limit { category, at_least: rng.below(5) / 4, at_most: rng.below(3) })
+  }
+
+  (with_some_misses(items, edit rng), limits)
+}
+
+test "categories that are spelled nearly alike get the model's answers" {
+  var rng = random.new(5)
+  for _ in 0..2000 {
+    (items, limits) = spelled_request(edit rng)
+    expect_agreement(items, limits)
   }
 }
 

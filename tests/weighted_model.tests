@@ -66,7 +66,10 @@ fn first_fault(items: [Item], weights: [Weight], limits: [Limit]) -> Refusal? {
     if not weights.any(each => each.category == item.category) { return :no_weight(at) }
   }
 
-  if unweighted is some(:repeated_limit(_) | :missed_but_protected(_)) { return unweighted }
+  if unweighted is some(:repeated_limit(_) | :miscapitalized_limit(_) | :missed_but_protected(_)) {
+    return unweighted
+  }
+
   for item in items {
     if items.all(other => other.is_missed or other.category != item.category) {
       return :category_all_missed(item.category)
@@ -243,5 +246,14 @@ test "faulty weighted requests get the model's refusals" {
 
     expect_agreement(items, weights, limits)
     expect_agreement(model.with_some_misses(items, edit misses), weights, limits)
+  }
+}
+
+test "weighted categories that are spelled nearly alike get the model's answers" {
+  weights = model.spellings.map(category => Weight { category, weight: 1 })
+  var rng = random.new(5)
+  for _ in 0..2000 {
+    (items, limits) = model.spelled_request(edit rng)
+    expect_agreement(items, weights, limits)
   }
 }
