@@ -23,16 +23,16 @@ These hold for the weighted calls too, with the grade in place of the ratio. A c
 11. In a weighted call, dropping never empties a category that has items.
 12. No request is refused for the size of its grade, or of its weights' sum.
 13. My missed items are dropped, and no permitted choice that drops them all is better than mine.
-14. A request with no missed item gets the same answer as it did before items could be missed, as fast.
+14. A request with no missed item gets the same answer as it did before items could be missed, as fast. The exception is one that rule 15 refuses.
+15. A limit that misses my items only by the capitals of A to Z is refused, and never ignored.
 
 ## Other rules
 - A tie drops the earlier item, for the highest ratio or grade and for the lowest.
 - A limit bounds how many of its category's items are dropped, from either side: at least so many, at most so many, or both.
 - A numerator may be negative, as a penalty or a loss is.
 - The numerators without their signs have to add up to at most 2^63 - 1, and so do the denominators, even if the best choice's own totals would fit. In a weighted call, that's still over all of the categories together.
-- Categories match byte for byte, so "Quiz" isn't "quiz".
 - An item with no category is in the category "", which can have a limit and needs a weight like any other.
-- A limit may name a category that has no items, so one set of limits serves a whole term. It's refused only if it demands a drop, or has a negative `at_most`. Its category needs no weight.
+- A limit may name a category that has no items, so one set of limits serves a whole term. It's refused only if it demands a drop, has a negative `at_most`, or falls under rule 15. A missed or protected item counts as an item of its category there. Its category needs no weight.
 - A weight may name a category that has no items. It's then left out of the grade, but is still refused if it isn't positive or is repeated.
 - A negative `at_least` asks for nothing, as 0 does.
 - The requested number is dropped even where dropping fewer would give a better ratio.

@@ -94,6 +94,7 @@ demo/main.stet is a small gradebook to start from. It has both kinds of course, 
 - An `Item` has a `numerator`, which may be negative, and a positive `denominator`. It may have a `category`, `is_protected` and `is_missed`.
 - A missed item is always dropped, whatever its score, and is checked like any other. It counts as one of the `drops`, and as a drop from its category. The tables cover only the choices that drop every missed item. If they can't all be dropped, the call is refused.
 - A `Limit` says that `at_least` and `at_most` so many items of a `category` are dropped. Either can be left out, and a category with no limit may lose any number.
+- Categories match byte for byte. A limit on a category with no items is refused if some item's category differs from it only in the capitals of A to Z, as "exam" does from "Exam". Any other misspelling, such as "exams", goes unnoticed, and that limit protects nothing.
 - A `Ratio` has a `numerator` and a `denominator`, and prints as `27/40`. Compare two by `==` or `is_below`.
 - If choices tie, earlier items are dropped: at the first item where two equally good choices differ, you get the one that drops it.
 
@@ -112,6 +113,7 @@ Every call fails with a `Refusal`, which prints as a sentence. If several apply,
 | `:weight_not_positive(category)`, `:repeated_weight(category)` | A weight is 0 or less, or names the same category as an earlier one. One that does both is not positive. |
 | `:no_weight(position)` | An item's category has no weight. |
 | `:repeated_limit(category)` | A limit names the same category as an earlier one. |
+| `:miscapitalized_limit(category)` | A limit's category has no items, but some item's category differs from it only in the capitals of A to Z. The limit's numbers don't matter. |
 | `:missed_but_protected(position)` | An item is both missed and protected. |
 | `:category_all_missed(category)` | Every item of a category is missed, which would leave it with no ratio to weigh. |
 | `:limit_cannot_be_met(category)` | No number of the category's unprotected items is within its limit, or in a weighted call, only one that would empty it. The number has to take in its missed items, so it's refused if there are more of them than `at_most`. |
@@ -145,7 +147,7 @@ These hold for every input, in the plain calls and the weighted ones. For the we
 - A weighted choice lists the categories that have items, in the order of the weights. Each has its weight, and the exact totals and ratio of its kept items.
 - A table has one row for each permitted number of drops, in order, and no others. The row's `lowest` and `highest` are the lowest and highest ratio of any permitted choice with that many drops.
 - A call is refused exactly when its input is invalid, or no choice is permitted. When you ask for a number of drops, only choices with that number count.
-- Input is invalid only if a denominator isn't positive, the items' totals are too large, or a category has two limits. In a weighted call, it's also invalid if a weight isn't positive, a category has two weights, or an item's category has none. So nothing is refused for the size of its grade or its weights.
+- Input is invalid only if a denominator isn't positive, the items' totals are too large, a category has two limits, or a limit misses the items only by its capitals. Such a limit is always refused. In a weighted call, it's also invalid if a weight isn't positive, a category has two weights, or an item's category has none. So nothing is refused for the size of its grade or its weights.
 - You get the first refusal that applies in the table of refusals above, and it names the first item, weight or limit that's at fault. The number in `:too_few_drops` or `:too_many_drops` is the nearest that's permitted.
 - Every `Ratio` and `Grade` is in lowest terms, so two are `==` exactly when they have the same value. One `is_below` another exactly when it's smaller.
 - Every call ends and none panics, so no arithmetic overflows and no index is out of range.

@@ -86,7 +86,7 @@ test "a category gives up as many as it must, even if that hurts" {
 test "a limit that asks for nothing changes nothing" {
   limit = each(
     Limit { category: "exam", at_most: 0 },
-    Limit { category: "Quiz", at_most: 0 },
+    Limit { category: "quizzes", at_most: 0 },
     Limit { category: "quiz", at_least: Int.min_value(), at_most: Int.max_value() },
   )
 

@@ -6,8 +6,8 @@ import ./quotas { Quotas }
 import ./quotient { Quotient }
 import ./request { CheckedItems, Item, Limit, Refusal, Weight }
 import ./rules {
-  are_valid, count_marked, dropped_from, has_repeats, is_first_repeat, is_marked, is_within,
-  kept_denominator, kept_numerator, missed_in, unprotected_in,
+  are_valid, are_valid_limits, count_marked, dropped_from, has_repeats, is_first_invalid_limit,
+  is_marked, is_within, kept_denominator, kept_numerator, missed_in, unprotected_in,
 }
 import ./weighted_rules {
   are_sound, can_be_met, can_drop_missed, counted, denominator_in, grade_of, has_weight,
@@ -175,30 +175,29 @@ fn check_missed(items: [Item]) -> Map<Text, Size> fails Refusal {
 
 // The categories' own quotas would find the same faults, but in the order of the weights, and not
 // in a limit whose category has no items. The missed items are checked here too, since their faults
-// come between a limit that's repeated and one that can't be met.
+// come between a limit that's invalid and one that can't be met.
 fn check_limits(items: [Item], limits: [Limit]) fails Refusal {
   claim if succeeds {
-    not has_repeats(limits)
+    are_valid_limits(items, limits)
       and can_drop_missed(items)
       and every limit in limits { can_be_met(items, limit) }
   }
 
   claim if fails refusal {
-    (refusal is :repeated_limit(repeated)
-        and has_repeats(limits)
-        and is_first_repeat(limits, repeated))
-      or (not has_repeats(limits) and is_first_missed_fault(items, refusal))
+    (not are_valid_limits(items, limits) and is_first_invalid_limit(items, limits, refusal))
+      or (are_valid_limits(items, limits) and is_first_missed_fault(items, refusal))
       or (refusal is :limit_cannot_be_met(unmet)
-        and not has_repeats(limits)
+        and are_valid_limits(items, limits)
         and can_drop_missed(items)
         and is_first_unmet(items, limits, unmet))
   }
 
-  claim if fails and not has_repeats(limits) {
+  claim if fails and are_valid_limits(items, limits) {
     every marks: List<Bool> { not is_permitted(items, limits, marks) }
   }
 
   _ = quotas.index_limits(limits)
+  request.check_capitals(items, limits)
   prove every marks: List<Bool> {
     if is_permitted(items, limits, marks) { can_drop_missed(items) }
   } by {

@@ -3,8 +3,8 @@ part proofs/counting, proofs/exchange, proofs/filling, proofs/groups
 
 import ./request { Item, Limit, Refusal }
 import ./rules {
-  are_valid, can_be_met, count_marked, dropped_from, drops_earlier, drops_missed, has_repeats,
-  is_first_fault, is_first_repeat, is_marked, is_permitted, is_within, keeps_protected,
+  are_valid, are_valid_limits, can_be_met, count_marked, dropped_from, drops_earlier, drops_missed,
+  has_repeats, is_first_fault, is_first_repeat, is_marked, is_permitted, is_within, keeps_protected,
   meets_limits, missed_in, missed_total, misses_protected, unprotected_in,
 }
 
@@ -30,7 +30,7 @@ pub type Quotas {
 // Refuses the items and limits if they permit no choice at all.
 pub fn Quotas.new(items: [Item], limits: [Limit]) -> Quotas fails Refusal {
   claim if succeeds {
-    result.size() == items.size and result.most < items.size and not has_repeats(limits)
+    result.size() == items.size and result.most < items.size and are_valid_limits(items, limits)
   }
 
   claim if succeeds {
@@ -42,7 +42,8 @@ pub fn Quotas.new(items: [Item], limits: [Limit]) -> Quotas fails Refusal {
   }
 
   claim if fails {
-    has_repeats(limits) or every marks: List<Bool> { not is_permitted(items, limits, marks) }
+    not are_valid_limits(items, limits)
+      or every marks: List<Bool> { not is_permitted(items, limits, marks) }
   }
 
   claim if fails refusal and are_valid(items) { is_first_fault(items, limits, refusal) }
@@ -55,6 +56,11 @@ pub fn Quotas.new(items: [Item], limits: [Limit]) -> Quotas fails Refusal {
   group_of = assign_groups(items, limits)
   (unlimited, missed) = (limits.size, limits.size + 2)
   sizes = group_sizes(group_of, missed + 1)
+
+  // Only a limit whose group is empty can have missed its items.
+  if sizes[..unlimited].has(0) { request.check_capitals(items, limits) }
+  prove are_valid_limits(items, limits)
+
   missed_counts = if sizes[missed] > 0 { request.count_missed(items) } else { Map<Text, Size>() }
   prove not misses_protected(items)
   prove every category: Text {
@@ -117,11 +123,25 @@ pub fn Quotas.new(items: [Item], limits: [Limit]) -> Quotas fails Refusal {
     quotas_bound_the_count(quotas, group_of, marks)
   }
 
-  proof quotas_fit_the_items(quotas, group_of)
+  Quotas.of(group_of, quotas)
+}
 
+// Refuses the quotas if they would drop every item.
+fn Quotas.of(take group_of: List<Size>, take quotas: List<Quota>) -> Quotas fails Refusal {
+  proved require every group in group_of { group < quotas.size }
+  proved require every group, quota in quotas {
+    quota.least <= quota.most <= group_size(group_of, group)
+  }
+
+  claim fails == (quotas.sum(quota => quota.least) >= group_of.size)
+  claim if fails refusal { refusal is :nothing_to_keep }
+  claim if succeeds { result.group_of == group_of and result.quotas == quotas }
+
+  proof quotas_fit_the_items(quotas, group_of)
   fewest = quotas.sum(quota => quota.least)
-  if fewest >= items.size { fail :nothing_to_keep }
-  Quotas { group_of, quotas, fewest, most: min(quotas.sum(quota => quota.most), items.size - 1) }
+  if fewest >= group_of.size { fail :nothing_to_keep }
+  most = min(quotas.sum(quota => quota.most), group_of.size - 1)
+  Quotas { group_of, quotas, fewest, most }
 }
 
 fn assign_groups(items: [Item], limits: [Limit]) -> List<Size> fails Refusal {

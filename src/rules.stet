@@ -46,7 +46,21 @@ pub spec fn is_miscapitalized(items: [Item], category: Str) -> Bool {
     and any item in items { item.category.lower_ascii() == category.lower_ascii() }
 }
 
+pub proof fn ignoring_capitals_is_lowering(a: Str, b: Str) {
+  claim a.equals_no_case_ascii(b) == (a.lower_ascii() == b.lower_ascii())
+}
+
 pub spec fn are_valid_limits(items: [Item], limits: [Limit]) -> Bool {
+  claim if result { find_their_items(items, limits) }
+
+  prove every limit in limits {
+    every item in items {
+      if item.category.equals_no_case_ascii(limit.category) {
+        item.category.lower_ascii() == limit.category.lower_ascii()
+      }
+    }
+  }
+
   not has_repeats(limits) and every limit in limits { not is_miscapitalized(items, limit.category) }
 }
 

@@ -322,6 +322,11 @@ pub fn spelled_request(edit rng: random.Rng) -> (List<Item>, List<Limit>) {
     limits.push(Limit { category, at_least: rng.below(5) / 4, at_most: rng.below(3) })
   }
 
+  // A long list of limits is checked in another way than a short one.
+  if rng.below(2) == 0 {
+    limits.append(List.filled_by(20, n => Limit { category: "Unit {n}" }))
+  }
+
   (with_some_misses(items, edit rng), limits)
 }
 
