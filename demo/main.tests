@@ -23,3 +23,27 @@ test "the essay is dropped, and not a second quiz" {
     "Dropping 2: 53.8% to 75.2%",
   ]
 }
+
+// How the demo shows a single item, as its category's ratio and as the grade.
+fn both_ways(numerator: Int, denominator: Int) -> List<Text> {
+  weights = [Weight { category: "", weight: 1 }]
+  choice = bestratio.choose_weighted([Item { numerator, denominator }], weights, 0)
+  [percent(choice.categories[0].ratio), grade_percent(choice.grade)]
+}
+
+test "a fraction shows as one percentage, with a half going away from zero" {
+  (numerator, denominator, shown) = each(
+    (51, 80, "63.8%"),
+    (23, 80, "28.8%"),
+    (41, 80, "51.3%"),
+    (29, 400, "7.3%"),
+    (-51, 80, "-63.8%"),
+    (2, 3, "66.7%"),
+    (637499999999999999, 1000000000000000000, "63.7%"),
+    (-1, 2000, "-0.1%"),
+    (-1, 2001, "0.0%"),
+    (9223372036854775807, 1, "922337203685477580700.0%"),
+  )
+
+  expect both_ways(numerator, denominator) == [shown, shown]
+}
