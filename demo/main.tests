@@ -1,3 +1,4 @@
+import big { Integer }
 import system { FakeLog, FakeStdout }
 
 test "the essay is dropped, and not a second quiz" {
@@ -46,4 +47,50 @@ test "a fraction shows as one percentage, with a half going away from zero" {
   )
 
   expect both_ways(numerator, denominator) == [shown, shown]
+}
+
+// Reads the text back, and checks that it's less than half a tenth from the exact percentage, or
+// just that far and on the side away from zero.
+fn expect_nearest_tenth(shown: Str, numerator: Integer, denominator: Integer) {
+  expect shown.ends_with("%") and shown.find('.') == shown.size - 3 and shown != "-0.0%"
+  tenths = Integer.parse_decimal(shown.trim_suffix("%").replace(".", "")) else panic("no number")
+  error = tenths.mul(denominator).sub(numerator.mul_int(1000))
+  versus_half = error.abs().mul_int(2).compare(denominator)
+  expect versus_half < 0 or (versus_half == 0 and error.sign() == numerator.sign())
+}
+
+fn expect_exact_percentages(items: [Item]) {
+  weights = items.map(item => Weight { category: item.category, weight: 1 })
+  choice = bestratio.choose_weighted(items, weights, 0)
+  expect_nearest_tenth(
+    grade_percent(choice.grade),
+    choice.grade.numerator,
+    choice.grade.denominator,
+  )
+  for score in choice.categories {
+    (above, below) = (Integer.from_int(score.numerator), Integer.from_int(score.denominator))
+    expect_nearest_tenth(percent(score.ratio), above, below)
+  }
+}
+
+// Three of these add up to less than the limit on the totals.
+data Score { numerator: Int, denominator: Int }
+  where -(1 << 61) <= numerator <= 1 << 61 and 1 <= denominator <= 1 << 61
+
+test "every percentage is the exact value to the nearest tenth" (scores: [Score; 3]) {
+  expect_exact_percentages(List.filled_by(3, at => {
+    Item { numerator: scores[at].numerator, denominator: scores[at].denominator, category: "{at}" }
+  }))
+}
+
+// Generated fractions are seldom on a half, or closer to one than a float can tell.
+test "so is one that's on a half, or just beside it" {
+  scale = 1_000_000_000_000_000
+  for halves in -2001..=2001 by 2 {
+    for offset in -1..=1 {
+      expect_exact_percentages([
+        Item { numerator: halves * scale + offset, denominator: 2000 * scale },
+      ])
+    }
+  }
 }
