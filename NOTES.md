@@ -25,6 +25,7 @@ These hold for the weighted calls too, with the grade in place of the ratio. A c
 13. My missed items are dropped, and no permitted choice that drops them all is better than mine.
 14. A request with no missed item gets the same answer as it did before items could be missed, as fast. The exception is one that rule 15 refuses.
 15. A limit that misses my items only by the capitals of A to Z is refused, and never ignored.
+16. Equal fractions show as the same percentage in the demo, rounded from their exact value.
 
 ## Other rules
 - A tie drops the earlier item, for the highest ratio or grade and for the lowest.
@@ -39,3 +40,4 @@ These hold for the weighted calls too, with the grade in place of the ratio. A c
 - An item is missed only if it's marked so, whatever its score. It counts as one of the requested drops, and as a drop from its category.
 - A missed item is checked like any other: its denominator has to be positive, its numbers count toward the limit on the totals, and in a weighted call its category needs a weight.
 - A missed item that's protected, and then a weighted category whose items are all missed, is refused after any fault in the input and before any limit that can't be met. The first such item is the one that's named, or whose category is.
+- In the demo, a negative percentage that rounds to zero shows as 0.0%, with no sign.

@@ -81,7 +81,7 @@ fn main() {
 }
 ```
 
-demo/main.stet is a small gradebook to start from. It has both kinds of course, and shows a grade as a percentage.
+demo/main.stet is a small gradebook to start from. It has both kinds of course, and shows each ratio and grade as a percentage: the exact value to the nearest tenth, with a half going away from zero.
 
 ## The calls
 | Call | What it returns |
@@ -161,6 +161,7 @@ The claims are in bestratio.stet, in terms that src/rules.stet and src/weighted_
 
 ### What's only tested
 - All printed text, of a `Ratio`, a `Grade` and a `Refusal`.
+- The demo's percentages.
 - The values that you get for a field or an argument that you leave out.
 - That `stet add` warns of no guard or loop, that a program which says `must not panic` and `must terminate` can call every function, that a caller can't build a `Ratio` or a `Grade`, and that the examples above print what they say.
 

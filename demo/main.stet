@@ -1,6 +1,7 @@
 // A gradebook that drops two of a student's marks, first on total points and then in a course that
 // weighs its categories. The final exam always counts, and only one of the quizzes may go.
 import bestratio { Grade, Item, Limit, Ratio, Weight }
+import big { Integer }
 
 data Mark { name: Text, item: Item }
 
@@ -9,17 +10,22 @@ fn mark(name: Str, earned: Int, possible: Int, category: Str) -> Mark {
   Mark { name, item: Item { numerator: earned, denominator: possible, category, is_protected } }
 }
 
-// Rounding is only for show. The choice was made on the exact fractions.
-fn percent(ratio: Ratio) -> Text {
-  "{(100.0 * F64(ratio.numerator) / F64(ratio.denominator)).to_fixed(1)}%"
+// Rounds the exact value to the nearest tenth, with a half going away from zero. A float could land
+// on the wrong side of a half. Rounding is only for show, since the choice was made on the exact
+// fractions.
+fn percent_of(numerator: Integer, denominator: Integer) -> Text {
+  tenths = numerator.mul_int(1000).div_rounded(denominator, :half_up)
+    else panic("a ratio and a grade have positive denominators")
+  sign = if tenths.negative { "-" } else { "" }
+  digits = tenths.magnitude.decimal().pad_start(2, '0')
+  "{sign}{digits.first_bytes(digits.size - 1)}.{digits.last_bytes(1)}%"
 }
 
-// A grade's parts can be too large for a float, so they're divided before they're converted.
-fn grade_percent(grade: Grade) -> Text {
-  share = grade.numerator.divide_to_float(grade.denominator)
-    else panic("a grade is an average of ratios, which each fit in a float")
-  "{(100.0 * share).to_fixed(1)}%"
+fn percent(ratio: Ratio) -> Text {
+  percent_of(Integer.from_int(ratio.numerator), Integer.from_int(ratio.denominator))
 }
+
+fn grade_percent(grade: Grade) -> Text { percent_of(grade.numerator, grade.denominator) }
 
 fn show_weighted(marks: [Mark], limits: [Limit]) {
   items = marks.map(each => each.item)

@@ -1,4 +1,3 @@
-import big { Integer }
 import system { FakeLog, FakeStdout }
 
 test "the essay is dropped, and not a second quiz" {
