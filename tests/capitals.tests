@@ -1,5 +1,6 @@
 // Limits that miss the items only by their capitals, on cases that were worked out beforehand.
-import bestratio { Item, Limit, Weight, choose, choose_weighted, ranges, ranges_weighted }
+import bestratio { Item, Limit, Weight, choose }
+import ./wording
 
 fn item(category: Str, numerator: Int, denominator: Int) -> Item {
   Item { numerator, denominator, category }
@@ -19,14 +20,8 @@ fn outcome(items: [Item], limits: [Limit]) -> Text {
   "{choice.dropped} {choice.ratio}"
 }
 
-// What each of the four calls says of a request.
 fn refusals_of(items: [Item], limits: [Limit]) -> List<Text> {
-  var said = List<Text>()
-  _ = choose(items, 1, limits) catch refusal { said.push("{refusal}") }
-  _ = ranges(items, limits) catch refusal { said.push("{refusal}") }
-  _ = choose_weighted(items, syllabus, 1, limits) catch refusal { said.push("{refusal}") }
-  _ = ranges_weighted(items, syllabus, limits) catch refusal { said.push("{refusal}") }
-  said
+  wording.refusals_of(items, syllabus, 1, limits)
 }
 
 fn from_all(sentence: Text) -> List<Text> { List.filled(4, sentence) }
