@@ -46,7 +46,7 @@ fn permitted_outcomes(items: [Item], limits: [Limit]) -> List<Outcome> {
     .map(dropped => outcome_of(items, dropped))
 }
 
-fn differ_only_in_capitals(a: Str, b: Str) -> Bool {
+pub fn differ_only_in_capitals(a: Str, b: Str) -> Bool {
   if a.size != b.size { return false }
   for at, byte in a.bytes {
     (low, high) = (min(byte, b[at]), max(byte, b[at]))

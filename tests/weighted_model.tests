@@ -38,7 +38,7 @@ fn outcome_of(items: [Item], weights: [Weight], dropped: [Size]) -> Outcome {
   Outcome { kept, dropped, scores, above, below: below.mul(total) }
 }
 
-fn empties(items: [Item], dropped: [Size], category: Str) -> Bool {
+pub fn empties(items: [Item], dropped: [Size], category: Str) -> Bool {
   size = items.count(item => item.category == category)
   size > 0 and dropped.count(at => items[at].category == category) == size
 }
