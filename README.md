@@ -160,7 +160,7 @@ The claims are in bestratio.stet, in terms that src/rules.stet and src/weighted_
 - Some indexes and sums are still checked at run time, though it's proved that no check fails. If a program of yours says `must not panic`, it proves that again for itself.
 
 ### What's only tested
-- All printed text, of a `Ratio`, a `Grade` and a `Refusal`.
+- All printed text, of a `Ratio`, a `Grade` and a `Refusal`, and that what a refusal says is true.
 - The demo's percentages.
 - The values that you get for a field or an argument that you leave out.
 - That `stet add` warns of no guard or loop, that a program which says `must not panic` and `must terminate` can call every function, that a caller can't build a `Ratio` or a `Grade`, and that the examples above print what they say.

@@ -165,7 +165,7 @@ test "a request with several faults is told of them in order" {
   expect refusal_of([huge, huge, item(1, 0)], 9, [exam, exam])
     == "the denominator of the item at position 2 isn't positive"
   expect refusal_of([huge, huge], 9, [exam, exam])
-    == "the numerators or the denominators add up to more than 2^63 - 1"
+    == "the denominators, or the numerators without their signs, add up to more than 2^63 - 1"
   expect refusal_of([], 9, [exam, exam]) == `the category "exam" has more than one limit`
   expect refusal_of([], 9, [exam]) == `the limit on the category "exam" can't be met`
   expect refusal_of([], 9, []) == "no item would be kept, so there is no ratio"

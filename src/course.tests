@@ -62,7 +62,7 @@ test "a weighted request with several faults is told of them in order" {
   expect refusal_of([huge, huge, Item { ..huge, denominator: 0 }], [zero], limits)
     == "the denominator of the item at position 2 isn't positive"
   expect refusal_of([huge, item("lab")], [zero], limits)
-    == "the numerators or the denominators add up to more than 2^63 - 1"
+    == "the denominators, or the numerators without their signs, add up to more than 2^63 - 1"
   expect refusal_of([huge], syllabus + [zero], limits)
     == `the weight of the category "exam" is not positive`
   expect refusal_of([huge], syllabus + syllabus, limits)

@@ -46,7 +46,8 @@ pub Refusal is Shown {
   fn text(self) -> Text {
     match self {
       :denominator_not_positive(at) => "the denominator of the item at position {at} isn't positive"
-      :totals_too_large => "the numerators or the denominators add up to more than 2^63 - 1"
+      :totals_too_large =>
+        "the denominators, or the numerators without their signs, add up to more than 2^63 - 1"
       :weight_not_positive(category) => "the weight of the category \"{category}\" is not positive"
       :repeated_weight(category) => "the category \"{category}\" has more than one weight"
       :no_weight(at) => "the category of the item at position {at} has no weight"

@@ -33,10 +33,6 @@ test "the refusal of large totals says that the signs are left out" {
 fn true_of_items(items: [Item], weights: [Weight]) -> List<Text> {
   var said = List<Text>()
   denominators = items.sum(it => i128(it.denominator))
-  if max(items.sum(it => i128(it.numerator)), denominators) > Int.max_value() {
-    said.push("the numerators or the denominators add up to more than 2^63 - 1")
-  }
-
   if max(denominators, items.sum(it => i128(it.numerator).abs())) > Int.max_value() {
     said.push(too_large)
   }
