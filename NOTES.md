@@ -1,11 +1,7 @@
 # Notes
 
 ## Open questions
-The ticket says that a missed item is always dropped, which can clash with rules 2, 3, 6 and 11. Those rules stand, so such a request is refused, and a missed item is never kept without a word. Should any of these keep the item and count its score instead? For now, a caller gets that by not marking it.
-
-- An item is both missed and protected, as a missed final exam would be.
-- A category has more missed items than its limit lets it lose.
-- Every item is missed, or in a weighted call, every item of one category.
+None.
 
 ## Rules that must always hold
 These hold for the weighted calls too, with the grade in place of the ratio. A choice is permitted only if it drops every missed item.
@@ -26,6 +22,7 @@ These hold for the weighted calls too, with the grade in place of the ratio. A c
 14. A request with no missed item gets the same answer as it did before items could be missed, as fast. The exception is one that rule 15 refuses.
 15. A limit that misses my items only by the capitals of A to Z is refused, and never ignored.
 16. Equal fractions show as the same percentage in the demo, rounded from their exact value.
+17. A missed item that can't be dropped is refused, and never kept. That's so if it's protected, if its category has more missed items than its limit lets it lose, or if every item is missed, or in a weighted call, every item of its category. If I want its score counted, I leave it unmarked.
 
 ## Other rules
 - A tie drops the earlier item, for the highest ratio or grade and for the lowest.

@@ -92,7 +92,7 @@ demo/main.stet is a small gradebook to start from. It has both kinds of course, 
 | `ranges_weighted(items, weights, limits = [])` | A `WeightedRange` for each number of drops that's permitted, from the fewest to the most, with its `drops` and the `lowest` and `highest` grade. |
 
 - An `Item` has a `numerator`, which may be negative, and a positive `denominator`. It may have a `category`, `is_protected` and `is_missed`.
-- A missed item is always dropped, whatever its score, and is checked like any other. It counts as one of the `drops`, and as a drop from its category. The tables cover only the choices that drop every missed item. If they can't all be dropped, the call is refused.
+- A missed item is always dropped, whatever its score, and is checked like any other. It counts as one of the `drops`, and as a drop from its category. The tables cover only the choices that drop every missed item. If they can't all be dropped, the call is refused. To have such an item's score counted, leave it unmarked.
 - A `Limit` says that `at_least` and `at_most` so many items of a `category` are dropped. Either can be left out, and a category with no limit may lose any number.
 - Categories match byte for byte. A limit on a category with no items is refused if some item's category differs from it only in the capitals of A to Z, as "exam" does from "Exam". Any other misspelling, such as "exams", goes unnoticed, and that limit protects nothing.
 - A `Ratio` has a `numerator` and a `denominator`, and prints as `27/40`. Compare two by `==` or `is_below`.
