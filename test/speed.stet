@@ -1,0 +1,82 @@
+// Times the calls that have little to choose from a long list. The clock is this thread's CPU time,
+// so other scripts that run beside this one don't count against it.
+import bestratio { Item, Limit, Weight }
+import unix
+
+type Wrong { what: Text }
+
+Wrong is Shown {
+  fn text(self) -> Text { @what }
+}
+
+fn confirm(is_right: Bool, what: Str) {
+  if not is_right { fail Wrong { what: "got {what} wrong" } }
+}
+
+fn cpu_time() -> Duration {
+  Duration.from_ms(unix.Process.read_clock(:thread) / 1_000_000)
+}
+
+fn within_time<T>(allowed: Duration, what: Str, call: fn() -> T fails bestratio.Refusal) -> T {
+  start = cpu_time()
+  answer = call()
+  took = cpu_time() - start
+  if took > allowed {
+    fail Wrong { what: "{what} took {took}, and is allowed {allowed}" }
+  }
+
+  answer
+}
+
+fn long_list(size: Size, categories: Int) -> List<Item> {
+  List.filled_by(size, i => {
+    Item { numerator: i % 97, denominator: 100 + i % 89, category: "{i % categories}" }
+  })
+}
+
+fn even_weights(count: Size) -> List<Weight> {
+  List.filled_by(count, n => Weight { category: "{n}", weight: 1 })
+}
+
+fn confirm_one_kept_in_each() {
+  items = long_list(10_000, 10)
+  choice = within_time(2s, "keeping one item in each category", () => {
+    bestratio.choose_weighted(items, even_weights(10), 9990)
+  })
+
+  confirm("{choice.grade}" == "99730171/106110600", "the grade with one item in each category")
+}
+
+fn confirm_one_category() {
+  items = long_list(60_000, 1)
+  choice = within_time(2s, "dropping half of one category", () => {
+    bestratio.choose_weighted(items, even_weights(1), 30_000)
+  })
+
+  confirm("{choice.grade}" == "1056513/2054533", "the grade of one category")
+  confirm(choice.dropped == bestratio.choose(items, 30_000).dropped, "the drops from one category")
+}
+
+// Any category could take all of these drops, so it needs a search for each number of them, as its
+// own table would. Sharing them out shouldn't cost much more than those searches.
+fn confirm_open_sharing() {
+  items = long_list(100_000, 10)
+  start = cpu_time()
+  own = items.filter(item => item.category == "0")
+  _ = bestratio.ranges(own, [Limit { category: "0", at_most: 1000 }])
+  searches = (cpu_time() - start) * 10 / 2  // There are ten categories, but only one goal.
+
+  choice = within_time(searches * 3, "sharing 1,000 drops", () => {
+    bestratio.choose_weighted(items, even_weights(10), 1000)
+  })
+
+  numerator = "1073970466754415672343259919080020065028988862173342639621"
+  denominator = "3182791678157402018526964307180363975740885108966573168500"
+  confirm("{choice.grade}" == "{numerator}/{denominator}", "the grade after 1,000 drops")
+}
+
+fn main() {
+  confirm_one_kept_in_each()
+  confirm_one_category()
+  confirm_open_sharing()
+}
