@@ -1,6 +1,7 @@
 // Times the calls that have little to choose from a long list. The clock is this thread's CPU time,
 // so other scripts that run beside this one don't count against it.
-import bestratio { Item, Limit, Weight }
+import bestratio { Goal, Item, Limit, Weight }
+import random
 import unix
 
 type Wrong { what: Text }
@@ -75,7 +76,73 @@ fn confirm_open_sharing() {
   confirm("{choice.grade}" == "{numerator}/{denominator}", "the grade after 1,000 drops")
 }
 
+// A course of 20,000 items, some of them missed or protected. `first_share` in 1,000 of them are
+// put in the first category, and the rest in any.
+fn drawn_course(edit rng: random.Rng, categories: Size, first_share: Int) -> List<Item> {
+  var items = List<Item>()
+  for at in 0..20_000 {
+    (kind, possible) = (rng.below(20), 1 + rng.below(100))
+    category = if at < categories {
+      at
+    } else if rng.below(1000) < first_share {
+      0
+    } else {
+      rng.below(categories)
+    }
+
+    items.push(Item {
+      numerator: rng.below(possible + 1),
+      denominator: possible,
+      category: "{category}",
+      is_protected: kind == 0,
+      is_missed: kind == 1 and at >= categories,
+    })
+  }
+
+  items
+}
+
+// The refusals tell the fewest and the most drops that are permitted.
+fn nearest_permitted(items: [Item], weights: [Weight], limits: [Limit], drops: Int) -> Int {
+  _ = bestratio.choose_weighted(items, weights, drops, limits) catch refusal {
+    if refusal is :too_few_drops(nearest) | :too_many_drops(nearest) { return nearest }
+    fail refusal
+  }
+
+  drops
+}
+
+// However many the drops are, a choice is quick if each category's share of them is nearly settled.
+// That's so near the fewest drops, near the most, and if only one category has many to give.
+fn confirm_narrow_sharing() {
+  var rng = random.new(1)
+  for round in 0..24 {
+    weights = even_weights(1 + rng.below(10))
+    shape = round % 4
+    items = drawn_course(edit rng, weights.size, if shape == 0 { 999 } else { 0 })
+    limits = weights[1..].filter(_ => shape == 1).map(each => {
+      Limit { category: each.category, at_least: 1500, at_most: 1503 }
+    })
+
+    fewest = nearest_permitted(items, weights, limits, -1)
+    most = nearest_permitted(items, weights, limits, items.size)
+    drops = match shape {
+      2 => most - rng.below(20)
+      3 => fewest + rng.below(20)
+      else => fewest + rng.below(most - fewest + 1)
+    }
+
+    goal = Goal.all[rng.below(2)]
+    choice = within_time(2s, "sharing {drops} drops in round {round}", () => {
+      bestratio.choose_weighted(items, weights, drops, limits, goal)
+    })
+
+    confirm(choice.dropped.size == drops, "the number of drops in round {round}")
+  }
+}
+
 fn main() {
+  confirm_narrow_sharing()
   confirm_one_kept_in_each()
   confirm_one_category()
   confirm_open_sharing()
