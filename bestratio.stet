@@ -312,8 +312,7 @@ pub fn choose_weighted(
   if drops < course.fewest { fail :too_few_drops(course.fewest) }
   if drops > course.most { fail :too_many_drops(course.most) }
 
-  spare = drops - course.fewest
-  plan = sharing.best_plans(course, spare, goal)[spare]
+  plan = sharing.best_plans(course, drops, drops, goal)[0]
   grade = course.grade(plan.sum)
   proof sharing.best_plan_is_preferred(course, items, weights, limits, goal, drops, plan, grade)
   proof course.keeps_every_category(plan.is_dropped)
@@ -365,12 +364,11 @@ pub fn ranges_weighted(
 
   course = Course.new(items, weights, limits)
   proof sharing.permits_just_the_range(course, items, weights, limits)
-  spare = course.most - course.fewest
-  lows = sharing.best_plans(course, spare, :lowest)
-  highs = sharing.best_plans(course, spare, :highest)
+  lows = sharing.best_plans(course, course.fewest, course.most, :lowest)
+  highs = sharing.best_plans(course, course.fewest, course.most, :highest)
 
   var rows = List<WeightedRange>()
-  for extra in 0..spare + 1 {
+  for extra in 0..course.most - course.fewest + 1 {
     invariant rows.size == extra
     invariant every at, row in rows { row.drops == course.fewest + at }
 

@@ -3,7 +3,7 @@
 // A category's ratio depends only on its own drops, so the unweighted search finds its best for
 // each number of them. But one more drop may gain more than the last did, so the drops can't be
 // handed out one at a time. Instead the categories are added one by one, keeping the best plan for
-// each number of drops so far.
+// each number of drops so far that could lead to a number that's wanted.
 part proofs/answers, proofs/options, proofs/parts, proofs/ranking
 
 import ./course { Course }
@@ -20,42 +20,61 @@ import ./weighted_rules { can_drop, grade_of, has_grade, is_extreme, is_permitte
 // `sum` adds up those categories' weights times their ratios.
 pub data Plan { is_dropped: List<Bool>, sum: Fraction }
 
-// Returns the best plan for each number of drops, from the course's fewest to `spare` more.
-pub fn best_plans(course: Course, spare: Size, goal: Goal) -> List<Plan> {
-  claim result.size == min(course.most - course.fewest, spare) + 1
-  claim every extra, plan in result { is_best(course, goal, course.fewest + extra, plan) }
+// The numbers of drops that are wanted are at most `spare` more than the course's fewest, and at
+// most `slack` less than its most. So the share of any of its categories is as near to their own
+// fewest and most, and no other share needs a plan.
+data Leeway { spare: Size, slack: Size }
+
+// Returns the best plan for each number of drops from `first` to `last`.
+pub fn best_plans(course: Course, first: Size, last: Size, goal: Goal) -> List<Plan> {
+  require course.fewest <= first <= last <= course.most
+  claim result.size == last - first + 1
+  claim every index, plan in result { is_best(course, goal, first + index, plan) }
 
   size = course.items.size
+  leeway = Leeway { spare: last - course.fewest, slack: course.most - first }
   var plans: List<Plan> = [Plan { is_dropped: List.filled(size, false), sum: Fraction(0, 1) }]
   proof nothing_is_best(course, goal, plans[0])
-  for index in 0..course.categories.size {
-    // The plans are the best for the categories so far.
-    invariant are_best_plans(course, index, spare, goal, plans)
 
-    options = options_in(course, index, spare, goal)
-    combined = combine(plans, options, size, spare, goal)
-    prove every extra, plan in combined {
-      is_best_part(course, 0, index + 1, goal, fewest_before(course, index + 1) + extra, plan)
+  // How many more drops the categories so far can take than they must.
+  var room: Size = 0
+  for index, category in course.categories {
+    invariant room == room_before(course, index)
+
+    // The plans are the best for the categories so far.
+    invariant are_best_plans(course, index, leeway, goal, plans)
+
+    proof room_grows(course, index)
+    own_room = category.quotas.most - category.quotas.fewest
+    options = options_in(course, index, leeway, goal)
+
+    // Each list starts this many drops beyond its fewest.
+    skipped = max(room - leeway.slack, 0) + max(own_room - leeway.slack, 0)
+    room += own_room
+    (from, to) = (max(room - leeway.slack, 0) - skipped, min(room, leeway.spare) - skipped)
+    combined = combine(plans, options, size, from, to, goal)
+    prove every at, plan in combined {
+      is_best_part(course, 0, index + 1, goal, first_before(course, index + 1, leeway) + at, plan)
     } by {
-      best_split_is_best(course, index, spare, goal, plans, options, extra, plan)
+      best_split_is_best(course, index, leeway, goal, plans, options, from + at, plan)
     }
 
     plans = combined
   }
 
-  prove every extra, plan in plans { is_best(course, goal, course.fewest + extra, plan) } by {
-    whole_part_is_best(course, goal, course.fewest + extra, plan)
+  prove every index, plan in plans { is_best(course, goal, first + index, plan) } by {
+    whole_part_is_best(course, goal, first + index, plan)
   }
 
   plans
 }
 
-// Returns one category's best plan for each number of drops, from its fewest to at most `spare`
-// more.
-fn options_in(course: Course, index: Size, spare: Size, goal: Goal) -> List<Plan> {
+// Returns one category's best plan for each number of drops that the leeway leaves it.
+fn options_in(course: Course, index: Size, leeway: Leeway, goal: Goal) -> List<Plan> {
   require index < course.categories.size
+  proved require room_of(course, index) <= leeway.spare + leeway.slack
   claim result.size > 0 and have_size(result, course.items.size)
-  claim are_best_options(course, index, spare, goal, result)
+  claim are_best_options(course, index, leeway, goal, result)
 
   category = course.categories[index]
   checked = category.checked()
@@ -63,7 +82,8 @@ fn options_in(course: Course, index: Size, spare: Size, goal: Goal) -> List<Plan
 
   // One more drop seldom moves a ratio far, so each search starts from the one before.
   var options = List<Plan>(), totals = search.no_guess
-  for drops in quotas.fewest..min(quotas.most, quotas.fewest + spare) + 1 {
+  first = max(quotas.fewest, quotas.most - leeway.slack)
+  for drops in first..min(quotas.most, quotas.fewest + leeway.spare) + 1 {
     marks = search.best_drops(checked, quotas, drops, goal, totals)
     totals = search.kept_totals(checked, marks)
     option = Plan {
@@ -94,20 +114,27 @@ fn spread(marks: [Bool], positions: [Size], size: Size) -> List<Bool> {
   is_dropped
 }
 
-// Each list is indexed by how many drops it takes beyond its fewest, and so is the result.
+// Each list is indexed by how many drops it takes beyond its first plan. Returns the best sum of a
+// plan and an option for each total of those from `from` to `to`.
 // allow(slow-guard): It goes through the same lists anyway.
-fn combine(plans: [Plan], options: [Plan], size: Size, spare: Size, goal: Goal) -> List<Plan> {
+fn combine(
+  plans: [Plan],
+  options: [Plan],
+  size: Size,
+  from: Size,
+  to: Size,
+  goal: Goal,
+) -> List<Plan> {
   require plans.size > 0
     and options.size > 0
     and have_size(plans, size)
     and have_size(options, size)
-  claim result.size == min(plans.size + options.size - 1, spare + 1) and have_size(result, size)
-  claim every extra, best in result { is_best_split(plans, options, extra, goal, best) }
+  require from <= to < plans.size + options.size - 1
+  claim result.size == to - from + 1 and have_size(result, size)
+  claim every at, best in result { is_best_split(plans, options, from + at, goal, best) }
 
   var combined = List<Plan>()
-  for extra in 0..min(plans.size + options.size - 1, spare + 1) {
-    combined.push(best_split(plans, options, size, extra, goal))
-  }
+  for extra in from..to + 1 { combined.push(best_split(plans, options, size, extra, goal)) }
 
   combined
 }

@@ -47,29 +47,67 @@ spec fn most_before(course: Course, to: Int) -> Int {
   course.categories[..to].sum(category => category.quotas.most)
 }
 
-// Whether these are the best plans for the categories before `to`, as far as `spare` extra drops.
-spec fn are_best_plans(course: Course, to: Int, spare: Int, goal: Goal, plans: [Plan]) -> Bool {
+// How many more drops the categories before `to` can take than they must.
+spec fn room_before(course: Course, to: Int) -> Int {
   require 0 <= to <= course.categories.size
 
-  fewest = fewest_before(course, to)
-  plans.size == min(most_before(course, to) - fewest, spare) + 1
-    and every extra, plan in plans { is_best_part(course, 0, to, goal, fewest + extra, plan) }
+  most_before(course, to) - fewest_before(course, to)
+}
+
+spec fn room_of(course: Course, index: Int) -> Int {
+  require 0 <= index < course.categories.size
+
+  course.categories[index].quotas.most - course.categories[index].quotas.fewest
+}
+
+proof fn room_grows(course: Course, index: Int) {
+  require 0 <= index < course.categories.size
+  claim room_before(course, index + 1) == room_before(course, index) + room_of(course, index)
+  claim room_before(course, index + 1) <= course.most - course.fewest
+  decreases course.categories.size - index
+
+  if index + 1 < course.categories.size { room_grows(course, index + 1) }
+}
+
+// The least number of drops that the leeway leaves to the categories before `to`.
+spec fn first_before(course: Course, to: Int, leeway: Leeway) -> Int {
+  require 0 <= to <= course.categories.size
+
+  max(fewest_before(course, to), most_before(course, to) - leeway.slack)
+}
+
+spec fn first_of(course: Course, index: Int, leeway: Leeway) -> Int {
+  require 0 <= index < course.categories.size
+
+  quotas = course.categories[index].quotas
+  max(quotas.fewest, quotas.most - leeway.slack)
+}
+
+// Whether these are the best plans for the categories before `to`, one for each number of drops
+// that the leeway leaves them.
+spec fn are_best_plans(course: Course, to: Int, leeway: Leeway, goal: Goal, plans: [Plan]) -> Bool {
+  require 0 <= to <= course.categories.size
+
+  first = first_before(course, to, leeway)
+  plans.size == min(most_before(course, to), fewest_before(course, to) + leeway.spare) - first + 1
+    and every extra, plan in plans { is_best_part(course, 0, to, goal, first + extra, plan) }
 }
 
 // The same for one category.
 spec fn are_best_options(
   course: Course,
   index: Int,
-  spare: Int,
+  leeway: Leeway,
   goal: Goal,
   options: [Plan],
 ) -> Bool {
   require 0 <= index < course.categories.size
 
-  quotas = course.categories[index].quotas
-  options.size == min(quotas.most - quotas.fewest, spare) + 1 and every extra, option in options {
-    is_best_part(course, index, index + 1, goal, quotas.fewest + extra, option)
-  }
+  (quotas, first) = (course.categories[index].quotas, first_of(course, index, leeway))
+  options.size == min(quotas.most, quotas.fewest + leeway.spare) - first + 1
+    and every extra, option in options {
+      is_best_part(course, index, index + 1, goal, first + extra, option)
+    }
 }
 
 // The drops that a choice takes from one category, and those that it takes from the others.
@@ -198,22 +236,27 @@ proof fn nothing_is_best(course: Course, goal: Goal, plan: Plan) {
 proof fn best_split_is_best(
   course: Course,
   last: Int,
-  spare: Int,
+  leeway: Leeway,
   goal: Goal,
   plans: [Plan],
   options: [Plan],
   extra: Int,
   best: Plan,
 ) {
-  require 0 <= last < course.categories.size, 0 <= extra <= spare
-  require are_best_plans(course, last, spare, goal, plans)
-  require are_best_options(course, last, spare, goal, options)
+  require 0 <= last < course.categories.size
+  require are_best_plans(course, last, leeway, goal, plans)
+  require are_best_options(course, last, leeway, goal, options)
   require is_best_split(plans, options, extra, goal, best)
 
-  spec drops = fewest_before(course, last + 1) + extra
+  spec least = first_of(course, last, leeway)
+  spec drops = first_before(course, last, leeway) + least + extra
+
+  require most_before(course, last + 1) - leeway.slack
+    <= drops
+    <= fewest_before(course, last + 1) + leeway.spare
+
   claim is_best_part(course, 0, last + 1, goal, drops, best)
 
-  (before, least) = (fewest_before(course, last), course.categories[last].quotas.fewest)
   prove every share, option in options {
     if 0 <= extra - share < plans.size
         and best.standing() == plans[extra - share].standing().plus(option.standing()) {
