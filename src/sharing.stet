@@ -149,72 +149,59 @@ fn best_split(plans: [Plan], options: [Plan], size: Size, extra: Size, goal: Goa
   require extra < plans.size + options.size - 1
   claim result.is_dropped.size == size and is_best_split(plans, options, extra, goal, result)
 
+  // A split's marks take a pass over all of the items, so they're only made to settle a tie, and
+  // for the split that wins.
   least = max(extra - (plans.size - 1), 0)
-  var best = plans[extra - least].plus(options[least])
-  spec var chosen = least
-  proof quotient.compare_is_symmetric(best.sum.value(), best.sum.value())
+  var chosen = least, sum = plans[extra - least].sum.plus(options[least].sum)
+  var marks: List<Bool>? = none
+  proof quotient.compare_is_symmetric(sum.value(), sum.value())
   for share in least + 1..min(extra + 1, options.size) {
-    invariant best.is_dropped.size == size and least <= chosen < share
+    invariant least <= chosen < share
 
-    // The best so far is one of the splits that were tried, and is as good as all of them.
-    invariant best.standing() == plans[extra - chosen].standing().plus(options[chosen].standing())
+    invariant sum.value() == split_of(plans, options, extra, chosen).sum
+    invariant if marks is some(made) {
+      made.size == size and made == split_of(plans, options, extra, chosen).marks
+    }
+
+    // The best so far is as good as all of the splits that were tried.
     invariant every tried in least..share {
       is_as_good(
         goal,
-        best.standing(),
-        plans[extra - tried].standing().plus(options[tried].standing()),
+        split_of(plans, options, extra, chosen),
+        split_of(plans, options, extra, tried),
       )
     }
 
-    plan = plans[extra - share].plus(options[share])
-    if plan.beats(best, goal) {
-      prove every tried in least..share {
-        is_as_good(
-          goal,
-          plan.standing(),
-          plans[extra - tried].standing().plus(options[tried].standing()),
-        )
-      } by {
-        ranking_is_transitive(
-          goal,
-          plan.standing(),
-          best.standing(),
-          plans[extra - tried].standing().plus(options[tried].standing()),
-        )
+    rival = plans[extra - share].sum.plus(options[share].sum)
+    lead = goal.sign * rival.compare(sum)
+    if lead > 0 {
+      chosen = share
+      sum = rival
+      marks = none
+    } else if lead == 0 {
+      // Of two splits with the same sum, the better one drops the first item on which they differ.
+      held = marks.take() else plans[extra - chosen].drops_with(options[chosen])
+      rival_marks = plans[extra - share].drops_with(options[share])
+      if rival_marks > held {
+        chosen = share
+        sum = rival
+        marks = rival_marks
+      } else {
+        marks = held
       }
-
-      best = plan
-      spec chosen = share
     }
   }
 
-  best
+  Plan { is_dropped: marks else plans[extra - chosen].drops_with(options[chosen]), sum }
 }
 
 fn have_size(plans: [Plan], size: Size) -> Bool { plans.all(plan => plan.is_dropped.size == size) }
 
-fn Plan.plus(self, other: Plan) -> Plan {
+fn Plan.drops_with(self, other: Plan) -> List<Bool> {
   require @is_dropped.size == other.is_dropped.size
-  claim result.is_dropped.size == @is_dropped.size
-  claim result.standing() == @standing().plus(other.standing())
+  claim result.size == @is_dropped.size and result == @standing().plus(other.standing()).marks
 
-  Plan {
-    is_dropped: List.filled_by(@is_dropped.size, at => @is_dropped[at] or other.is_dropped[at]),
-    sum: @sum.plus(other.sum),
-  }
-}
-
-// Of two plans with the same sum, the better one drops the first item on which they differ.
-fn Plan.beats(self, other: Plan, goal: Goal) -> Bool {
-  proved require @is_dropped.size == other.is_dropped.size
-  claim if result {
-    is_as_good(goal, @standing(), other.standing())
-  } else {
-    is_as_good(goal, other.standing(), @standing())
-  }
-
-  lead = goal.sign * @sum.compare(other.sum)
-  lead > 0 or (lead == 0 and @is_dropped > other.is_dropped)
+  List.filled_by(@is_dropped.size, at => @is_dropped[at] or other.is_dropped[at])
 }
 
 // Whether the course allows the plan, with this many drops, and allows no better one.

@@ -57,3 +57,9 @@ proof fn parts_rank_the_whole(goal: Goal, a: Standing, b: Standing, x: Standing,
 
   quotient.adding_keeps_order(a.sum, b.sum, x.sum, y.sum)
 }
+
+spec fn split_of(plans: [Plan], options: [Plan], extra: Int, share: Int) -> Standing {
+  require 0 <= share < options.size, 0 <= extra - share < plans.size
+
+  plans[extra - share].standing().plus(options[share].standing())
+}
