@@ -141,7 +141,28 @@ fn confirm_narrow_sharing() {
   }
 }
 
+// Checks the first and last number of drops, and the row that's 500 after the first.
+fn confirm_settled_table(what: Str, settle: fn(Item) -> Item, expected: Str) {
+  all = long_list(100_000, 1)
+  items = List.filled_by(all.size, at => if at % 100 == 0 { all[at] } else { settle(all[at]) })
+  rows = within_time(2s, "the table with {what} items", () => bestratio.ranges(items))
+  (first, middle, last) = (rows[0], rows[500], rows[rows.size - 1])
+  shown = "{first.drops} to {last.drops}, {middle.drops}: {middle.lowest} to {middle.highest}"
+  confirm(shown == expected, "the table with {what} items")
+}
+
 fn main() {
+  confirm_settled_table(
+    "missed",
+    item => Item { ..item, is_missed: true },
+    "99000 to 99999, 99500: 11834/71957 to 791/1565",
+  )
+  confirm_settled_table(
+    "protected",
+    item => Item { ..item, is_protected: true },
+    "0 to 1000, 500: 794009/2388088 to 4787444/14325581",
+  )
+
   confirm_narrow_sharing()
   confirm_one_kept_in_each()
   confirm_one_category()
