@@ -1,6 +1,6 @@
 // Times the calls that have little to choose from a long list. The clock is this thread's CPU time,
 // so other scripts that run beside this one don't count against it.
-import bestratio { Goal, Item, Limit, Weight }
+import bestratio { Goal, Item, Limit, Range, Weight }
 import random
 import unix
 
@@ -151,7 +151,56 @@ fn confirm_settled_table(what: Str, settle: fn(Item) -> Item, expected: Str) {
   confirm(shown == expected, "the table with {what} items")
 }
 
+// The ways that an item's fate can be settled before any search.
+type Fate = missed | protected | limit_keeps_it | limit_drops_it
+
+// However many of a table's items are settled, and however, it's as quick as that of the others.
+// It's also the same as theirs, once the settled items that are kept are added up into one.
+fn confirm_any_settled_items() {
+  var rng = random.new(2)
+  for round in 0..8 {
+    fates = if round < 4 { [Fate.all[round]].list() } else { Fate.all.list() }
+    var items = List<Item>(), open = List<Item>(), dropped = 0
+    var kept = Item { numerator: 0, denominator: 0, is_protected: true }
+    for _ in 0..200_000 {
+      item = Item { numerator: rng.below(120) - 20, denominator: 1 + rng.below(100) }
+      if rng.below(400) == 0 {
+        items.push(item)
+        open.push(item)
+        continue
+      }
+
+      fate = fates[rng.below(fates.size)]
+      items.push(Item {
+        ..item,
+        category: fate.name,
+        is_missed: fate == :missed,
+        is_protected: fate == :protected,
+      })
+
+      if fate is :missed | :limit_drops_it {
+        dropped += 1
+      } else {
+        kept.numerator += item.numerator
+        kept.denominator += item.denominator
+      }
+    }
+
+    forced = items.count(item => item.category == Fate.limit_drops_it.name)
+    limits = [
+      Limit { category: Fate.limit_keeps_it.name, at_most: 0 },
+      Limit { category: Fate.limit_drops_it.name, at_least: forced },
+    ]
+
+    rows = within_time(2s, "the table of round {round}", () => bestratio.ranges(items, limits))
+    if kept.denominator > 0 { open.push(kept) }
+    by_hand = bestratio.ranges(open).map(row => Range { ..row, drops: row.drops + dropped })
+    confirm(rows == by_hand, "the table of round {round}")
+  }
+}
+
 fn main() {
+  confirm_any_settled_items()
   confirm_settled_table(
     "missed",
     item => Item { ..item, is_missed: true },
