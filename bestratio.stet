@@ -12,7 +12,7 @@ import ./src/quotas { Quotas }
 import ./src/ratio
 import ./src/request
 import ./src/rules { are_ascending, count_marked, is_extreme, is_permitted, is_preferred }
-import ./src/search
+import ./src/search { Search }
 import ./src/sharing
 import ./src/weighted_rules as weighted
 
@@ -141,8 +141,8 @@ pub fn choose(items: [Item], drops: Int, limits: [Limit] = [], goal: Goal = :hig
   if drops < quotas.fewest { fail :too_few_drops(quotas.fewest) }
   if drops > quotas.most { fail :too_many_drops(quotas.most) }
 
-  is_dropped = search.best_drops(checked, quotas, drops, goal, search.no_guess)
-  totals = search.kept_totals(checked, is_dropped)
+  best = Search(checked, quotas).best(drops, goal, search.no_guess)
+  (is_dropped, totals) = (quotas.marks(best.picks), best.totals)
   (kept, dropped) = (positions_of(is_dropped, false), positions_of(is_dropped, true))
   prove rules.marks_at(dropped, items.size) == is_dropped
   proof search.kept_positions_add_up(items, is_dropped, kept)
@@ -156,7 +156,7 @@ pub fn choose(items: [Item], drops: Int, limits: [Limit] = [], goal: Goal = :hig
 }
 
 // Returns a row for each number of drops that's permitted, from the fewest to the most. Each row
-// takes about as long as a call of `choose`.
+// takes about as long as a call of `choose` on just the items that are open to choice.
 pub fn ranges(items: [Item], limits: [Limit] = []) -> List<Range> fails Refusal {
   claim terminates
 
@@ -193,6 +193,7 @@ pub fn ranges(items: [Item], limits: [Limit] = []) -> List<Range> fails Refusal 
 
   checked = request.check_items(items)
   quotas = Quotas.new(items, limits)
+  prepared = Search(checked, quotas)
 
   // One more drop seldom moves a ratio far, so each search starts from the row before.
   var rows = List<Range>(), low = search.no_guess, high = search.no_guess
@@ -206,13 +207,25 @@ pub fn ranges(items: [Item], limits: [Limit] = []) -> List<Range> fails Refusal 
         and is_extreme(items, limits, row.drops, :highest, row.highest)
     }
 
-    for_lowest = search.best_drops(checked, quotas, drops, :lowest, low)
-    for_highest = search.best_drops(checked, quotas, drops, :highest, high)
-    low = search.kept_totals(checked, for_lowest)
-    high = search.kept_totals(checked, for_highest)
+    for_lowest = prepared.best(drops, :lowest, low)
+    for_highest = prepared.best(drops, :highest, high)
+    low = for_lowest.totals
+    high = for_highest.totals
     row = Range { drops, lowest: low.ratio(), highest: high.ratio() }
-    proof search.best_choice_has_extreme_ratio(items, limits, :lowest, for_lowest, row.lowest)
-    proof search.best_choice_has_extreme_ratio(items, limits, :highest, for_highest, row.highest)
+    proof search.best_choice_has_extreme_ratio(
+      items,
+      limits,
+      :lowest,
+      quotas.marks_for(for_lowest.picks),
+      row.lowest,
+    )
+    proof search.best_choice_has_extreme_ratio(
+      items,
+      limits,
+      :highest,
+      quotas.marks_for(for_highest.picks),
+      row.highest,
+    )
     rows.push(row)
   }
 
@@ -441,6 +454,7 @@ fn positions_of(marks: [Bool], wanted: Bool) -> List<Size> {
   claim result.size == if wanted { count_marked(marks) } else { marks.size - count_marked(marks) }
 
   var positions = List<Size>()
+  positions.reserve(marks.count(mark => mark == wanted))
   for at, mark in marks {
     if mark == wanted { positions.push(at) }
   }

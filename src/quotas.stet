@@ -1,5 +1,5 @@
 // Which choices of drops are permitted, and the cheapest of them.
-part proofs/counting, proofs/exchange, proofs/filling, proofs/groups
+part proofs/counting, proofs/exchange, proofs/filling, proofs/groups, proofs/settled
 
 import ./request { Item, Limit, Refusal }
 import ./rules {
@@ -17,12 +17,18 @@ pub data Quota { least: Size, most: Size }
 pub type Quotas {
   group_of: List<Size>,
   quotas: List<Quota>,
+  // An item is settled if its group's quota is none or all of it. `forced` marks those that have to
+  // go, and `open` has the positions of the items that aren't settled.
+  pub readonly forced: List<Bool>,
+  open: List<Size>,
   // Every number of drops from `fewest` to `most` is permitted, and no other is.
   pub readonly fewest: Size,
   pub readonly most: Size,
 }
   claim every group in @group_of { group < @quotas.size }
   claim every group, quota in @quotas { quota.least <= quota.most <= group_size(@group_of, group) }
+  claim are_forced(@group_of, @quotas, @forced)
+  claim are_open(@group_of, @quotas, @open)
   claim @fewest == @quotas.sum(quota => quota.least)
   claim @most == min(@quotas.sum(quota => quota.most), @group_of.size - 1)
   claim @fewest <= @most
@@ -123,11 +129,14 @@ pub fn Quotas.new(items: [Item], limits: [Limit]) -> Quotas fails Refusal {
     quotas_bound_the_count(quotas, group_of, marks)
   }
 
-  Quotas.of(group_of, quotas)
+  Quotas.of(group_of, quotas, sizes)
 }
 
 // Refuses the quotas if they would drop every item.
-fn Quotas.of(take group_of: List<Size>, take quotas: List<Quota>) -> Quotas fails Refusal {
+fn Quotas.of(take group_of: List<Size>, take quotas: List<Quota>, sizes: [Size]) -> Quotas
+    fails Refusal {
+  proved require sizes.size == quotas.size
+    and every group, size in sizes { size == group_size(group_of, group) }
   proved require every group in group_of { group < quotas.size }
   proved require every group, quota in quotas {
     quota.least <= quota.most <= group_size(group_of, group)
@@ -141,7 +150,34 @@ fn Quotas.of(take group_of: List<Size>, take quotas: List<Quota>) -> Quotas fail
   fewest = quotas.sum(quota => quota.least)
   if fewest >= group_of.size { fail :nothing_to_keep }
   most = min(quotas.sum(quota => quota.most), group_of.size - 1)
-  Quotas { group_of, quotas, fewest, most }
+
+  var forced = List.filled(group_of.size, false), open = List<Size>()
+  open.reserve(group_of.size)
+  for at, group in group_of {
+    invariant forced.size == group_of.size and every each, mark in forced {
+      mark == (each < at and is_forced(group_of, quotas, group_of[each]))
+    }
+
+    invariant every earlier in open {
+      earlier < at and is_open(group_of, quotas, group_of[earlier])
+    }
+
+    invariant every earlier in 0..at {
+      not is_open(group_of, quotas, group_of[earlier]) or open.has(earlier)
+    }
+
+    invariant every later in 0..open.size {
+      every earlier in 0..later { open[earlier] < open[later] }
+    }
+
+    if quotas[group].least == sizes[group] {
+      forced[at] = true
+    } else if quotas[group].most > 0 {
+      open.push(at)
+    }
+  }
+
+  Quotas { group_of, quotas, forced, open, fewest, most }
 }
 
 fn assign_groups(items: [Item], limits: [Limit]) -> List<Size> fails Refusal {
@@ -208,24 +244,58 @@ pub fn quota_for(limit: Limit, missed: Size, size: Size) -> Quota? {
   if least <= most { Quota { least: least - missed, most: most - missed } } else { none }
 }
 
-// Returns whether each item is dropped, in the permitted choice of `count` drops whose costs add up
-// to the least. Each group first gives up the cheapest items that it must. The drops that are to
-// spare go to the cheapest of the others whose groups have room.
-pub fn Quotas.cheapest(self, costs: [i128], count: Int) -> List<Bool> {
-  require costs.size == @group_of.size and @fewest <= count <= @most
-  claim @allows(count, result)
-  claim every other: List<Bool> {
-    if @allows(count, other) { is_as_cheap(costs, result, other) }
+// Returns whether each item is dropped, if these are the open items that are.
+// allow(slow-guard): It goes through the same list anyway.
+pub fn Quotas.marks(self, picks: [Size]) -> List<Bool> {
+  require picks.all(at => at < @group_of.size)
+  claim result == @marks_for(picks)
+
+  var is_dropped = copy @forced
+  for index, at in picks {
+    invariant is_dropped == @marks_for(picks[..index])
+
+    is_dropped[at] = true
   }
 
-  var is_dropped = List.filled(costs.size, false)
+  is_dropped
+}
+
+// Returns the open items that are dropped, in the permitted choice of `count` drops whose costs add
+// up to the least. Each group first gives up the cheapest items that it must. The drops that are to
+// spare go to the cheapest of the others whose groups have room.
+pub fn Quotas.cheapest(self, items: [Item], count: Int, cost: pure fn(Item) -> i128) -> List<Size> {
+  require items.size == @group_of.size and @fewest <= count <= @most
+
+  spec costs = items.map(item => cost(item))
+  claim @are_picks(result) and @allows(count, @marks_for(result))
+  claim every other: List<Bool> {
+    if @allows(count, other) { is_as_cheap(costs, @marks_for(result), other) }
+  }
+
+  var picks = List<Size>()
+  picks.reserve(min(count, @open.size))
   var taken = List.filled(@quotas.size, 0)
   var spare: Size = count - @fewest
-  order = cheapest_first(costs)
-  for step, at in order {
-    invariant every later in step..order.size { not is_dropped[order[later]] }
+  order = cheapest_first(@open.map(at => Priced { at, cost: cost(items[at]) }))
+  prove every item in order { @open.has(item.at) and item.cost == costs[item.at] }
+  prove every at in @open {
+    any step in 0..order.size { order[step].at == at }
+  }
+
+  prove every later in 0..order.size {
+    every earlier in 0..later { goes_first(costs, order[earlier].at, order[later].at) }
+  }
+
+  spec var is_dropped = @forced
+  proof @forced_are_counted()
+  for step, item in order {
+    invariant is_dropped == @marks_for(picks) and @are_picks(picks)
+    invariant every at, mark in @forced { not mark or is_dropped[at] }
+    invariant every later in step..order.size { not is_dropped[order[later].at] }
     invariant every group, quota in @quotas {
-      taken[group] == marked_in(@group_of, is_dropped, group) and taken[group] <= quota.most
+      0 <= taken[group] <= quota.most
+        and marked_in(@group_of, is_dropped, group)
+          == if is_forced(@group_of, @quotas, group) { quota.least } else { taken[group] }
     }
 
     invariant spare
@@ -234,8 +304,8 @@ pub fn Quotas.cheapest(self, costs: [i128], count: Int) -> List<Bool> {
 
     // An item is passed over only once its group can never take another.
     invariant every earlier in 0..step {
-      group = @group_of[order[earlier]]
-      is_dropped[order[earlier]]
+      group = @group_of[order[earlier].at]
+      is_dropped[order[earlier].at]
         or taken[group] == @quotas[group].most
         or (spare == 0 and taken[group] >= @quotas[group].least)
     }
@@ -243,8 +313,8 @@ pub fn Quotas.cheapest(self, costs: [i128], count: Int) -> List<Bool> {
     // An item is dropped in place of a cheaper one only if the quotas forbid swapping the two.
     invariant every later in 0..step {
       every earlier in 0..later {
-        if is_dropped[order[later]] and not is_dropped[order[earlier]] {
-          (from, to) = (@group_of[order[later]], @group_of[order[earlier]])
+        if is_dropped[order[later].at] and not is_dropped[order[earlier].at] {
+          (from, to) = (@group_of[order[later].at], @group_of[order[earlier].at])
           from != to
             and (taken[to] == @quotas[to].most
               or (spare == 0 and taken[from] <= @quotas[from].least))
@@ -252,6 +322,7 @@ pub fn Quotas.cheapest(self, costs: [i128], count: Int) -> List<Bool> {
       }
     }
 
+    at = item.at
     group = @group_of[at]
     if taken[group] >= @quotas[group].least {
       if spare == 0 or taken[group] == @quotas[group].most { continue }
@@ -260,17 +331,20 @@ pub fn Quotas.cheapest(self, costs: [i128], count: Int) -> List<Bool> {
 
     prove every other in 0..@quotas.size {
       marked_in(@group_of, is_dropped.with_item_at(at, true), other)
-        == taken[other] + Int(other == group)
+        == marked_in(@group_of, is_dropped, other) + Int(other == group)
     } by {
       one_mark_changes(@group_of, is_dropped, at, true, other)
     }
 
-    is_dropped[at] = true
+    proof @one_more_pick(picks, at)
+    spec is_dropped = is_dropped.with_item_at(at, true)
+    picks.push(at)
     taken[group] += 1
   }
 
   prove every group, quota in @quotas {
-    taken[group] == quota.most or (spare == 0 and taken[group] >= quota.least)
+    marked = marked_in(@group_of, is_dropped, group)
+    marked == max(taken[group], quota.least) and (marked == quota.most or spare == 0)
   } by {
     marks_fit_group(@group_of, is_dropped, group)
   }
@@ -281,7 +355,7 @@ pub fn Quotas.cheapest(self, costs: [i128], count: Int) -> List<Bool> {
 
   // This is what the loop achieves. proofs/exchange.stet shows that it makes the choice the
   // cheapest.
-  prove @no_swap_helps(costs, is_dropped)
+  prove @no_swap_helps(costs, is_dropped) by { @swaps_are_open(count, is_dropped) }
   prove every other: List<Bool> {
     if @allows(count, other) { is_as_cheap(costs, is_dropped, other) }
   } by {
@@ -291,23 +365,47 @@ pub fn Quotas.cheapest(self, costs: [i128], count: Int) -> List<Bool> {
     }
   }
 
-  is_dropped
+  picks
 }
 
-// Returns the positions in order of cost. The sort is stable, so ties stay in input order.
-fn cheapest_first(costs: [i128]) -> List<Size> {
-  claim result.size == costs.size and every at in result { at < costs.size }
-  claim every at in 0..costs.size {
-    any step in 0..result.size { result[step] == at }
+// An item's position, and what dropping it costs.
+data Priced { at: Size, cost: i128 }
+
+// The sort is stable, so ties stay in input order.
+fn cheapest_first(take items: List<Priced>) -> List<Priced> {
+  proved require every later in 0..items.size {
+    every earlier in 0..later { items[earlier].at < items[later].at }
+  }
+
+  claim every item in result { (old items).has(item) }
+  claim every item in old items {
+    any step in 0..result.size { result[step] == item }
   }
 
   claim every later in 0..result.size {
-    every earlier in 0..later { goes_first(costs, result[earlier], result[later]) }
+    every earlier in 0..later {
+      (a, b) = (result[earlier], result[later])
+      a.cost < b.cost or (a.cost == b.cost and a.at < b.at)
+    }
   }
 
-  var order = List.filled_by(costs.size, at => Size(at))
-  order.sort_with((a, b) => costs[a] < costs[b])
+  var order = items
+  order.sort_with((a, b) => a.cost < b.cost)
   order
+}
+
+// The choice that drops these items, and every group that has to go as a whole.
+pub spec fn Quotas.marks_for(self, picks: [Size]) -> [Bool] {
+  claim result.size == @size()
+
+  last = picks.last() else return @forced
+  before = @marks_for(picks[..picks.size - 1])
+  if last < before.size { before.with_item_at(last, true) } else { before }
+}
+
+// Whether each of these items would be kept, but for being picked once.
+pub spec fn Quotas.are_picks(self, picks: [Size]) -> Bool {
+  every index, at in picks { at < @size() and not @marks_for(picks[..index])[at] }
 }
 
 pub spec fn Quotas.size(self) -> Int { @group_of.size }

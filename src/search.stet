@@ -15,26 +15,43 @@ import ./rules {
 
 pub const no_guess = Totals { numerator: 0, denominator: 1 }
 
-// Returns whether each item is dropped. A guess that's near the best ratio saves some rounds, but
-// any guess gives the same answer.
-pub fn best_drops(
-  checked: CheckedItems,
-  quotas: Quotas,
-  count: Int,
-  goal: Goal,
-  guess: Totals,
-) -> List<Bool> {
-  proved require checked.items.size == quotas.size() and quotas.fewest <= count <= quotas.most
-  proved require quotas.most < checked.items.size
-  claim quotas.allows(count, result)
+// What every search of the same items and quotas starts from. A round then only goes through the
+// items that are open to choice.
+pub type Search {
+  pub readonly items: [Item],
+  pub readonly quotas: read Quotas,
+  // The totals while all of the open items are kept.
+  start: Totals,
+}
+  claim are_valid(@items) and @items.size == @quotas.size() and @quotas.most < @items.size
+  claim are_totals(@items, @quotas.forced, @start)
+
+// The open items that are dropped, and the totals of all that are kept.
+pub data Selection { picks: List<Size>, totals: Totals }
+
+pub fn Search.new(checked: CheckedItems, quotas: Quotas) -> Search {
+  proved require checked.items.size == quotas.size() and quotas.most < checked.items.size
+  claim result.items == checked.items and result.quotas == quotas
+
+  proof quotas.forced_keep_an_item()
+  Search { items: checked.items, quotas, start: kept_totals(checked, quotas.forced) }
+}
+
+// A guess that's near the best ratio saves some rounds, but any guess gives the same answer.
+pub fn Search.best(self, count: Int, goal: Goal, guess: Totals) -> Selection {
+  proved require @quotas.fewest <= count <= @quotas.most
+  claim @is_selection(count, result)
   claim every other: List<Bool> {
-    if quotas.allows(count, other) { is_preferred(checked.items, goal, result, other) }
+    if @quotas.allows(count, other) {
+      is_preferred(@items, goal, @quotas.marks_for(result.picks), other)
+    }
   }
 
-  items = checked.items
-  first = select(items, quotas, count, goal, guess)
-  var trial = kept_totals(checked, first)
-  spec var previous = first
+  spec items = @items
+  spec quotas = @quotas
+  first = @select(count, goal, guess)
+  var trial = first.totals
+  spec var previous = quotas.marks_for(first.picks)
 
   // A choice that beats the trial keeps a denominator of at most this, and it falls in every round.
   // Testing it changes no answer. It lets a caller's compiler see that the loop ends, since that
@@ -48,8 +65,9 @@ pub fn best_drops(
 
     decreases ceiling
 
-    is_dropped = select(items, quotas, count, goal, trial)
-    reached = kept_totals(checked, is_dropped)
+    selection = @select(count, goal, trial)
+    reached = selection.totals
+    spec is_dropped = quotas.marks_for(selection.picks)
 
     // The last round's choice has this ratio too, but only a selection against the best ratio sees
     // all of the ties, so this is the one to return.
@@ -63,7 +81,7 @@ pub fn best_drops(
         no_surplus_settles_it(items, goal, trial, is_dropped, other)
       }
 
-      return is_dropped
+      return selection
     }
 
     ceiling = reached.denominator - 1
@@ -106,24 +124,39 @@ pub fn kept_totals(checked: CheckedItems, is_dropped: [Bool]) -> Totals {
 }
 
 // Drops the items that have the least surplus over the trial ratio.
-fn select(items: [Item], quotas: Quotas, count: Int, goal: Goal, trial: Totals) -> List<Bool> {
-  proved require items.size == quotas.size() and quotas.fewest <= count <= quotas.most
-  claim quotas.allows(count, result)
-  claim if count < items.size { result.has(false) }
+fn Search.select(self, count: Int, goal: Goal, trial: Totals) -> Selection {
+  proved require @quotas.fewest <= count <= @quotas.most
+  claim @is_selection(count, result)
   claim every other: List<Bool> {
-    if quotas.allows(count, other) { keeps_as_much(items, goal, trial, result, other) }
+    if @quotas.allows(count, other) {
+      keeps_as_much(@items, goal, trial, @quotas.marks_for(result.picks), other)
+    }
   }
 
-  costs = items.map(item => surplus(item.numerator, item.denominator, goal, trial))
-  is_dropped = quotas.cheapest(costs, count)
+  picks =
+    @quotas.cheapest(@items, count, item => surplus(item.numerator, item.denominator, goal, trial))
+  spec costs = @items.map(item => surplus(item.numerator, item.denominator, goal, trial))
+  spec is_dropped = @quotas.marks_for(picks)
   prove every other: List<Bool> {
-    if quotas.allows(count, other) { keeps_as_much(items, goal, trial, is_dropped, other) }
+    if @quotas.allows(count, other) { keeps_as_much(@items, goal, trial, is_dropped, other) }
   } by {
-    surplus_is_shared(items, costs, is_dropped, goal, trial)
-    surplus_is_shared(items, costs, other, goal, trial)
+    surplus_is_shared(@items, costs, is_dropped, goal, trial)
+    surplus_is_shared(@items, costs, other, goal, trial)
   }
 
-  is_dropped
+  var numerator = @start.numerator, denominator = @start.denominator
+  for index, at in picks {
+    invariant numerator == kept_numerator(@items, @quotas.marks_for(picks[..index]))
+    invariant denominator == kept_denominator(@items, @quotas.marks_for(picks[..index]))
+
+    proof dropping_lowers_totals(@items, @quotas.marks_for(picks[..index]), at)
+    proof kept_totals_fit(@items, @quotas.marks_for(picks[..index + 1]))
+    numerator -= @items[at].numerator
+    denominator -= @items[at].denominator
+  }
+
+  proof kept_totals_fit(@items, is_dropped)
+  Selection { picks, totals: Totals { numerator, denominator } }
 }
 
 // How far a numerator is past what the trial ratio would give for its denominator, in the goal's
@@ -132,4 +165,17 @@ fn surplus(numerator: Int, denominator: Int, goal: Goal, trial: Totals) -> i128 
   claim result == exact_surplus(numerator, denominator, goal, trial)
 
   goal.sign * (i128(numerator) * trial.denominator - i128(denominator) * trial.numerator)
+}
+
+pub spec fn are_totals(items: [Item], marks: [Bool], totals: Totals) -> Bool {
+  totals.numerator == kept_numerator(items, marks)
+    and totals.denominator == kept_denominator(items, marks)
+}
+
+// Whether the quotas allow a selection with this many drops in all, and it has its true totals.
+pub spec fn Search.is_selection(self, count: Int, selection: Selection) -> Bool {
+  marks = @quotas.marks_for(selection.picks)
+  (every at in selection.picks { at < @items.size })
+    and @quotas.allows(count, marks)
+    and are_totals(@items, marks, selection.totals)
 }

@@ -13,7 +13,7 @@ import ./request { Goal, Item, Limit, Weight }
 import ./rules {
   count_marked, drops_earlier, is_marked, is_preferred, kept_denominator, kept_numerator,
 }
-import ./search
+import ./search { Search }
 import ./weighted_rules { can_drop, grade_of, has_grade, is_extreme, is_permitted }
 
 // The drops from some of the categories. `is_dropped` has a mark for every item of the course, and
@@ -77,15 +77,16 @@ fn options_in(course: Course, index: Size, leeway: Leeway, goal: Goal) -> List<P
   claim are_best_options(course, index, leeway, goal, result)
 
   category = course.categories[index]
-  checked = category.checked()
   quotas = category.quotas
+  prepared = Search(category.checked(), quotas)
 
   // One more drop seldom moves a ratio far, so each search starts from the one before.
   var options = List<Plan>(), totals = search.no_guess
   first = max(quotas.fewest, quotas.most - leeway.slack)
   for drops in first..min(quotas.most, quotas.fewest + leeway.spare) + 1 {
-    marks = search.best_drops(checked, quotas, drops, goal, totals)
-    totals = search.kept_totals(checked, marks)
+    best = prepared.best(drops, goal, totals)
+    marks = quotas.marks(best.picks)
+    totals = best.totals
     option = Plan {
       is_dropped: spread(marks, category.positions, course.items.size),
       sum: Fraction(i128(category.weight) * totals.numerator, totals.denominator),

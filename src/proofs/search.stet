@@ -152,3 +152,30 @@ proof fn better_keeps_less(
     == gain * kept_denominator(items, marks)
       + kept_surplus(items, marks, goal, reached) * trial.denominator
 }
+
+proof fn dropping_lowers_totals(items: [Item], marks: [Bool], at: Int) {
+  require marks.size == items.size, 0 <= at < items.size, not marks[at]
+
+  spec more = marks.with_item_at(at, true)
+  claim kept_numerator(items, more) == kept_numerator(items, marks) - items[at].numerator
+  claim kept_denominator(items, more) == kept_denominator(items, marks) - items[at].denominator
+}
+
+// Whichever of the items are kept, their totals fit in Ints.
+proof fn kept_totals_fit(items: [Item], marks: [Bool]) {
+  require are_valid(items), marks.size == items.size
+  claim -Int.max_value() <= kept_numerator(items, marks) <= Int.max_value()
+  claim items.size - count_marked(marks) <= kept_denominator(items, marks) <= Int.max_value()
+
+  kept_totals_are_bounded(items, marks)
+}
+
+proof fn kept_totals_are_bounded(items: [Item], marks: [Bool]) {
+  require every item in items { item.denominator > 0 }
+  decreases items.size
+  claim max(kept_numerator(items, marks), -kept_numerator(items, marks))
+    <= items.sum(item => max(item.numerator, -item.numerator))
+  claim kept_denominator(items, marks) <= items.sum(item => item.denominator)
+
+  if items.size > 0 { kept_totals_are_bounded(items[..items.size - 1], marks) }
+}
