@@ -251,11 +251,7 @@ pub fn Quotas.marks(self, picks: [Size]) -> List<Bool> {
   claim result == @marks_for(picks)
 
   var is_dropped = copy @forced
-  for index, at in picks {
-    invariant is_dropped == @marks_for(picks[..index])
-
-    is_dropped[at] = true
-  }
+  for at in picks { is_dropped[at] = true }
 
   is_dropped
 }

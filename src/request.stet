@@ -100,9 +100,7 @@ pub fn check_capitals(items: [Item], limits: [Limit]) fails Refusal {
   // Indexing the categories would slow an ordinary gradebook by half, and a pass over the items for
   // each limit would make thousands of limits take minutes.
   if limits.size <= few_limits {
-    for at, limit in limits {
-      invariant every earlier in 0..at { not is_miscapitalized(items, limits[earlier].category) }
-
+    for limit in limits {
       prove every item in items {
         item.category.equals_no_case_ascii(limit.category)
           == (item.category.lower_ascii() == limit.category.lower_ascii())

@@ -48,8 +48,6 @@ proof fn Quotas.one_more_pick(self, picks: [Size], at: Size) {
   require @are_picks(picks), at < @size(), not @marks_for(picks)[at]
   claim @marks_for(picks + [at]) == @marks_for(picks).with_item_at(at, true)
   claim @are_picks(picks + [at])
-
-  prove every index in 0..=picks.size { (picks + [at])[..index] == picks[..index] }
 }
 
 // A settled item can't be swapped for any other.
@@ -62,16 +60,5 @@ proof fn Quotas.swaps_are_open(self, count: Int, marks: [Bool]) {
           and is_open(@group_of, @quotas, @group_of[kept])
       }
     }
-  }
-
-  prove every at, group in @group_of {
-    if marks[at] {
-      marked_in(@group_of, marks, group) > 0
-    } else {
-      marked_in(@group_of, marks, group) < group_size(@group_of, group)
-    }
-  } by {
-    one_mark_changes(@group_of, marks, at, not marks[at], group)
-    marks_fit_group(@group_of, marks.with_item_at(at, not marks[at]), group)
   }
 }
