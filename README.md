@@ -121,21 +121,27 @@ Every call fails with a `Refusal`, which prints as a sentence. If several apply,
 | `:too_few_drops(fewest)`, `:too_many_drops(most)` | A choice was asked for with a number that isn't permitted. Every missed item takes a drop, and at least one item is always kept. |
 
 ## Speed
-The search tries a ratio, selects the best drops against it, and repeats with the ratio that it reached until nothing improves. Each round is one sort, and a few rounds are usual. `choose` took about a second for a million items, and up to 7 s where the denominators ran from 1 to trillions.
+These times are for an optimized native build, as `stet build` makes. Other kinds are slower, and some far slower. The weighted table of 1,000 items below took 0.3 s in a development build, which `stet run` makes, 0.5 s in WebAssembly and 2 s in JavaScript.
 
-`ranges` searches twice for every row, so its time grows with the number of rows times the number of items. With no limits, it took 0.2 s for 1,000 items, 3.5 s for 4,000 and 80 s for 20,000. For a few rows of a long list, call `choose` with each goal. Protected items cost time too: 1,000 rows of a million items, nearly all protected, took over two minutes. Adding those up into one protected item gives the same table.
+The search tries a ratio, selects the best drops against it, and repeats with the ratio that it reached until nothing improves. Each round is one sort, and a few rounds are usual. `choose` took half a second for a million items, and a second where the denominators ran up to a trillion. A list that's shaped to need many rounds can take several seconds.
 
-The weighted calls run that search in each category, once for each number of drops that it could take. Then they add one category at a time, and try every way to share each number of drops between it and those before it. For n items and d drops that's up to n × d tries, and a table does that for each goal, with d at its most. Each try goes through the n items, and multiplies numbers that grow longer with each category. So a table's time grows with the square of n at first, and with its cube beyond a few thousand items, and the memory grows with n × d. Each weight and each limit also costs a few passes over the items.
+`ranges` searches twice for every row, so its time grows with the number of rows times the number of items. With no limits, it took 0.15 s for 1,000 items, 2.5 s for 4,000 and 75 s for 20,000. For a few rows of a long list, call `choose` with each goal. An item that leaves nothing to choose is added up once, and no search looks at it again. That's so if it's missed or protected, or if a limit keeps or drops its whole category. With 99,000 of 100,000 items missed or protected, the table took 0.15 s.
+
+The weighted calls run that search in each category, once for each share of the drops that it could take. Then they add one category at a time, and try every way to share the drops between it and those before it. A choice is quick if few shares are possible: near the fewest drops, near the most, or if only one category has many to give. Otherwise, for n items and d drops, it takes up to d searches in each category and n × d tries, and its memory grows with n × d. A table does that for each goal, with d at its most. A try multiplies numbers that grow longer with each category, so thousands of categories are slow even with few drops, and one that ties also goes through the n items. Each weight and each limit costs a few passes over the items.
 
 | Items | Categories | Call | Time |
 |-:|-:|-|-|
-| 300 | 10 | The table | 0.01 s, or 0.02 s with the largest numbers |
+| 300 | 10 | The table | 0.01 s, or 0.03 s with the largest numbers |
 | 300 | 150 | The table, with the largest numbers | 0.3 s |
 | 1,000 | 10 | The table | 0.1 s |
-| 3,000 | 10 | The table | 2 s, or 5 s if every choice ties |
-| 10,000 | 10 | The table | 90 s, in 300 MB |
-| 10,000 | 10 | A choice of 1,000 drops | 3 s |
-| 1,000,000 | 10 | A choice of 2 drops | 0.5 s |
+| 3,000 | 10 | The table | 1 s, or 6 s if every choice ties |
+| 10,000 | 10 | The table | 12 s, in 300 MB |
+| 10,000 | 10 | A choice of 1,000 drops | 1.2 s |
+| 10,000 | 10 | A choice of 9,990 drops | 0.01 s, in 2 MB |
+| 60,000 | 1 | A choice of 30,000 drops | 0.03 s, in 12 MB |
+| 60,000 | 2 | A choice of 30,000 drops | 160 s, in 3.5 GB |
+| 100,000 | 10 | A choice of 1,000 drops | 9 s, in 310 MB |
+| 1,000,000 | 10 | A choice of 2 drops | 0.6 s |
 
 ## What's proved
 A choice is *permitted* if it keeps every protected item, drops every missed one, meets every limit and keeps at least one item. In a weighted call, it also keeps an item of every category that has one.
@@ -156,12 +162,13 @@ The claims are in bestratio.stet, in terms that src/rules.stet and src/weighted_
 
 ### Where the proofs stop
 - They rely on the standard library's own claims, some of which it assumes, as it does for its sort. The weighted calls also rely on the claims of Stet's `big` package.
-- They don't say how soon a call ends, or that it won't run out of memory. A weighted call with many drops from a long list can take minutes and gigabytes. The figures under Speed were measured by hand.
+- They don't say how soon a call ends, or that it won't run out of memory. A weighted call that has many ways to share many drops from a long list can take minutes and gigabytes. The figures under Speed were measured by hand.
 - Some indexes and sums are still checked at run time, though it's proved that no check fails. If a program of yours says `must not panic`, it proves that again for itself.
 
 ### What's only tested
 - All printed text, of a `Ratio`, a `Grade` and a `Refusal`, and that what a refusal says is true.
 - The demo's percentages.
+- That a weighted choice with few possible shares is quick, and so is a plain table with few items to choose from. test/speed.stet allows each 2 s.
 - The values that you get for a field or an argument that you leave out.
 - That `stet add` warns of no guard or loop, that a program which says `must not panic` and `must terminate` can call every function, that a caller can't build a `Ratio` or a `Grade`, and that the examples above print what they say.
 
