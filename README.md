@@ -123,7 +123,7 @@ Every call fails with a `Refusal`, which prints as a sentence. If several apply,
 ## Speed
 These times are for an optimized native build, as `stet build` makes. Other kinds are slower, and some far slower. The weighted table of 1,000 items below took 0.3 s in a development build, which `stet run` makes, 0.5 s in WebAssembly and 2 s in JavaScript.
 
-The search tries a ratio, selects the best drops against it, and repeats with the ratio that it reached until nothing improves. Each round is one sort, and a few rounds are usual. `choose` took half a second for a million items, and a second where the denominators ran up to a trillion. A list that's shaped to need many rounds can take several seconds.
+The search tries a ratio, selects the best drops against it, and repeats with the ratio that it reached until nothing improves. Each round is one sort, and a few rounds are usual. `choose` took half a second for a million items, and 1.5 s where the denominators ran from 1 to trillions. A list that's shaped to need many rounds takes longer.
 
 `ranges` searches twice for every row, so its time grows with the number of rows times the number of items. With no limits, it took 0.15 s for 1,000 items, 2.5 s for 4,000 and 75 s for 20,000. For a few rows of a long list, call `choose` with each goal. An item that leaves nothing to choose is added up once, and no search looks at it again. That's so if it's missed or protected, or if a limit keeps or drops its whole category. With 99,000 of 100,000 items missed or protected, the table took 0.15 s.
 
