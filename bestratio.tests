@@ -1,4 +1,4 @@
-fn item(numerator: Int, denominator: Int) -> Item { Item { numerator, denominator } }
+import ./tests/helpers { item, protecting, refusal_of, shown }
 
 test "the lowest percentage isn't always the one to drop" {
   // The second has the lowest percentage, but the third weighs far more.
@@ -117,10 +117,6 @@ test "two limits on one category are refused" {
   expect choose(term, 1, limits) fails :repeated_limit("lab")
 }
 
-fn protecting(items: [Item], positions: [Int]) -> List<Item> {
-  List.filled_by(items.size, at => Item { ..items[at], is_protected: positions.has(at) })
-}
-
 test "a protected item is kept, and counts toward the ratio" {
   choice = choose(protecting(term, [0]), 2)
   expect choice.dropped == [1, 4] and "{choice.ratio}" == "7/15"
@@ -135,16 +131,14 @@ test "a request that would have to drop a protected item is refused" {
   )
 }
 
-fn shown(rows: [Range]) -> List<Text> { rows.map(row => "{row.drops}: {row.lowest} {row.highest}") }
-
 test "the table has both ends for each number of drops" {
   rows = ranges([item(80, 100), item(1, 20), item(20, 100)])
-  expect shown(rows) == ["0: 101/220 101/220", "1: 7/40 27/40", "2: 1/20 4/5"]
+  expect shown(rows) == ["0: 101/220 to 101/220", "1: 7/40 to 27/40", "2: 1/20 to 4/5"]
 }
 
 test "the table leaves out the numbers of drops that aren't permitted" {
   limits = [Limit { category: "lab", at_least: 1, at_most: 1 }]
-  expect shown(ranges(protecting(term, [0, 1]), limits)) == ["1: 7/20 3/8", "2: 3/10 1/3"]
+  expect shown(ranges(protecting(term, [0, 1]), limits)) == ["1: 7/20 to 3/8", "2: 3/10 to 1/3"]
 }
 
 test "the table is refused when no number of drops would be accepted" {
@@ -153,24 +147,20 @@ test "the table is refused when no number of drops would be accepted" {
   expect ranges(term, [Limit { category: "lab", at_least: 3 }]) fails :limit_cannot_be_met("lab")
 }
 
-fn refusal_of(items: [Item], drops: Int, limits: [Limit]) -> Text {
-  _ = choose(items, drops, limits) catch refusal { return "{refusal}" }
-  "accepted"
-}
-
 test "a request with several faults is told of them in order" {
   exam = Limit { category: "exam", at_least: 1 }
   lab = Limit { category: "lab", at_least: 2 }
   huge = item(Int.max_value(), 1)
-  expect refusal_of([huge, huge, item(1, 0)], 9, [exam, exam])
+  expect refusal_of(() => choose([huge, huge, item(1, 0)], 9, [exam, exam]))
     == "the denominator of the item at position 2 isn't positive"
-  expect refusal_of([huge, huge], 9, [exam, exam])
+  expect refusal_of(() => choose([huge, huge], 9, [exam, exam]))
     == "the denominators, or the numerators without their signs, add up to more than 2^63 - 1"
-  expect refusal_of([], 9, [exam, exam]) == `the category "exam" has more than one limit`
-  expect refusal_of([], 9, [exam]) == `the limit on the category "exam" can't be met`
-  expect refusal_of([], 9, []) == "no item would be kept, so there is no ratio"
-  expect refusal_of(term, 9, [lab]) == "at most 4 of the items can be dropped"
-  expect refusal_of(term, 1, [lab]) == "at least 2 of the items must be dropped"
+  expect refusal_of(() => choose([], 9, [exam, exam]))
+    == `the category "exam" has more than one limit`
+  expect refusal_of(() => choose([], 9, [exam])) == `the limit on the category "exam" can't be met`
+  expect refusal_of(() => choose([], 9, [])) == "no item would be kept, so there is no ratio"
+  expect refusal_of(() => choose(term, 9, [lab])) == "at most 4 of the items can be dropped"
+  expect refusal_of(() => choose(term, 1, [lab])) == "at least 2 of the items must be dropped"
 }
 
 test "a refusal names the first item or limit that's at fault" {

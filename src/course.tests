@@ -1,8 +1,14 @@
-fn item(category: Str) -> Item { Item { numerator: 1, denominator: 2, category } }
+import bestratio { ranges_weighted }
+import /tests/helpers { item, refusal_of, weight }
 
-fn weight(category: Str, amount: Int) -> Weight { Weight { category, weight: amount } }
+const term: List<Item> = [
+  item(1, 2, "quiz"),
+  item(1, 2, "lab"),
+  item(1, 2, "quiz"),
+  item(1, 2, "lab"),
+  item(1, 2, "quiz"),
+]
 
-const term: List<Item> = [item("quiz"), item("lab"), item("quiz"), item("lab"), item("quiz")]
 const syllabus: List<Weight> = [weight("lab", 20), weight("exam", 50), weight("quiz", 30)]
 
 fn drop_range(items: [Item], limits: [Limit]) -> (Int, Int) {
@@ -20,7 +26,7 @@ test "each category keeps an item, which may be a protected one" {
   expect drop_range(term, []) == (0, 3)
   expect drop_range(term, [Limit { category: "quiz", at_least: 1, at_most: 1 }]) == (1, 2)
 
-  items = term + [Item { ..item("lab"), is_protected: true }]
+  items = term + [Item { ..item(1, 2, "lab"), is_protected: true }]
   expect drop_range(items, [Limit { category: "lab", at_least: 2 }]) == (2, 4)
 }
 
@@ -45,31 +51,30 @@ test "the first weight that's at fault is refused, even if its category has no i
 }
 
 test "an item with no category needs a weight too" {
-  items = term + [Item { numerator: 1, denominator: 2 }, item("essay")]
+  items = term + [item(1, 2), item(1, 2, "essay")]
   expect Course.new(items, syllabus, []) fails :no_weight(5)
   expect Course.new(items, syllabus + [weight("", 1)], []) fails :no_weight(6)
-}
-
-fn refusal_of(items: [Item], weights: [Weight], limits: [Limit]) -> Text {
-  _ = Course.new(items, weights, limits) catch refusal { return "{refusal}" }
-  "accepted"
 }
 
 test "a weighted request with several faults is told of them in order" {
   (exam, lab) = (Limit { category: "exam", at_least: 1 }, Limit { category: "lab" })
   (limits, zero) = ([exam, lab, lab], weight("exam", 0))
   huge = Item { numerator: Int.max_value(), denominator: 1, category: "essay" }
-  expect refusal_of([huge, huge, Item { ..huge, denominator: 0 }], [zero], limits)
-    == "the denominator of the item at position 2 isn't positive"
-  expect refusal_of([huge, item("lab")], [zero], limits)
+  expect refusal_of(
+    () => ranges_weighted([huge, huge, Item { ..huge, denominator: 0 }], [zero], limits)
+  ) == "the denominator of the item at position 2 isn't positive"
+  expect refusal_of(() => ranges_weighted([huge, item(1, 2, "lab")], [zero], limits))
     == "the denominators, or the numerators without their signs, add up to more than 2^63 - 1"
-  expect refusal_of([huge], syllabus + [zero], limits)
+  expect refusal_of(() => ranges_weighted([huge], syllabus + [zero], limits))
     == `the weight of the category "exam" is not positive`
-  expect refusal_of([huge], syllabus + syllabus, limits)
+  expect refusal_of(() => ranges_weighted([huge], syllabus + syllabus, limits))
     == `the category "lab" has more than one weight`
-  expect refusal_of([huge], syllabus, limits)
+  expect refusal_of(() => ranges_weighted([huge], syllabus, limits))
     == "the category of the item at position 0 has no weight"
-  expect refusal_of([], syllabus, limits) == `the category "lab" has more than one limit`
-  expect refusal_of([], syllabus, [exam]) == `the limit on the category "exam" can't be met`
-  expect refusal_of([], syllabus, []) == "no item would be kept, so there is no ratio"
+  expect refusal_of(() => ranges_weighted([], syllabus, limits))
+    == `the category "lab" has more than one limit`
+  expect refusal_of(() => ranges_weighted([], syllabus, [exam]))
+    == `the limit on the category "exam" can't be met`
+  expect refusal_of(() => ranges_weighted([], syllabus, []))
+    == "no item would be kept, so there is no ratio"
 }

@@ -1,30 +1,10 @@
 // Limits that miss the items only by their capitals, on cases that were worked out beforehand.
 import bestratio { Item, Limit, Weight, choose }
-import ./wording
+import ./helpers { from_all, item, keep_all, outcome, refusals_of, weight }
 
-fn item(category: Str, numerator: Int, denominator: Int) -> Item {
-  Item { numerator, denominator, category }
-}
+const marks: List<Item> = [item(40, 100, "exam"), item(5, 10, "quiz"), item(9, 10, "quiz")]
 
-const marks: List<Item> = [item("exam", 40, 100), item("quiz", 5, 10), item("quiz", 9, 10)]
-
-const syllabus: List<Weight> = [
-  Weight { category: "exam", weight: 60 },
-  Weight { category: "quiz", weight: 40 },
-]
-
-fn keep_all(category: Str) -> Limit { Limit { category, at_most: 0 } }
-
-fn outcome(items: [Item], limits: [Limit]) -> Text {
-  choice = choose(items, 1, limits)
-  "{choice.dropped} {choice.ratio}"
-}
-
-fn refusals_of(items: [Item], limits: [Limit]) -> List<Text> {
-  wording.refusals_of(items, syllabus, 1, limits)
-}
-
-fn from_all(sentence: Text) -> List<Text> { List.filled(4, sentence) }
+const weights: List<Weight> = [weight("exam", 60), weight("quiz", 40)]
 
 const for_exam = `the limit on the category "Exam" matches an item only if capitals are ignored`
 
@@ -36,41 +16,41 @@ test "a limit that misses the items only by its capitals is refused, whatever it
     Limit { category: "Exam", at_most: -1 },
   )
 
-  expect refusals_of(marks, [limit]) == from_all(for_exam)
-  expect outcome(marks, [keep_all("exam")]) == "[1] 49/110"
+  expect refusals_of(marks, weights, 1, [limit]) == from_all(for_exam)
+  expect outcome(choose(marks, 1, [keep_all("exam")])) == "[1] 49/110"
 }
 
 test "the first limit with the wrong capitals is named" {
   limits = [Limit { category: "QUIZ", at_most: 1 }, Limit { category: "Exam", at_least: 1 }]
-  expect refusals_of(marks, limits)
+  expect refusals_of(marks, weights, 1, limits)
     == from_all(`the limit on the category "QUIZ" matches an item only if capitals are ignored`)
 }
 
 test "capitals are refused after a repeated limit, and before any other fault that follows it" {
-  expect refusals_of(marks, [keep_all("Exam"), keep_all("Exam")])
+  expect refusals_of(marks, weights, 1, [keep_all("Exam"), keep_all("Exam")])
     == from_all(`the category "Exam" has more than one limit`)
-  expect refusals_of(marks, [Limit { category: "quiz", at_least: 3 }, keep_all("Exam")])
+  expect refusals_of(marks, weights, 1, [Limit { category: "quiz", at_least: 3 }, keep_all("Exam")])
     == from_all(for_exam)
 
   var items = copy marks
   items[0].is_missed = true
   items[0].is_protected = each(true, false)
-  expect refusals_of(items, [keep_all("Exam")]) == from_all(for_exam)
+  expect refusals_of(items, weights, 1, [keep_all("Exam")]) == from_all(for_exam)
 }
 
 test "a limit that has an item of its own matches byte for byte" {
   var items = copy marks
   items[2].category = "Exam"
-  expect outcome(items, [keep_all("Exam")]) == "[0] 7/10"
+  expect outcome(choose(items, 1, [keep_all("Exam")])) == "[0] 7/10"
 
   items[2].is_protected = true
-  expect outcome(items, [keep_all("Exam")]) == "[0] 7/10"
+  expect outcome(choose(items, 1, [keep_all("Exam")])) == "[0] 7/10"
 }
 
 test "any other misspelling goes unnoticed" {
-  expect outcome(marks, [keep_all("exams")]) == "[0] 7/10"
+  expect outcome(choose(marks, 1, [keep_all("exams")])) == "[0] 7/10"
 
   var items = copy marks
   items[0].category = "éxam"
-  expect outcome(items, [keep_all("Éxam")]) == "[0] 7/10"
+  expect outcome(choose(items, 1, [keep_all("Éxam")])) == "[0] 7/10"
 }

@@ -1,24 +1,15 @@
 // Missed items, on cases that were worked out beforehand.
-import bestratio {
-  Choice, Goal, Item, Limit, Weight, choose, choose_weighted, ranges, ranges_weighted,
+import bestratio { Goal, Item, Limit, choose, choose_weighted, ranges, ranges_weighted }
+import ./helpers {
+  course, item, missing, outcome, protecting, refusal_of, shown, syllabus, weighted_shown,
 }
-
-fn item(category: Str, numerator: Int, denominator: Int) -> Item {
-  Item { numerator, denominator, category }
-}
-
-fn missing(items: [Item], positions: [Int]) -> List<Item> {
-  List.filled_by(items.size, at => Item { ..items[at], is_missed: positions.has(at) })
-}
-
-fn outcome(choice: Choice) -> Text { "{choice.dropped} {choice.ratio}" }
 
 const marks: List<Item> = [
-  item("essay", 20, 100),
-  item("quiz", 0, 10),
-  item("quiz", 3, 20),
-  item("essay", 80, 100),
-  item("quiz", 9, 10),
+  item(20, 100, "essay"),
+  item(0, 10, "quiz"),
+  item(3, 20, "quiz"),
+  item(80, 100, "essay"),
+  item(9, 10, "quiz"),
 ]
 
 test "a zero isn't missed unless it's marked so" { expect outcome(choose(marks, 1)) == "[0] 23/35" }
@@ -34,7 +25,7 @@ test "a missed item takes a drop, even if another drop would help more" {
 
 test "the table covers only the choices that drop the missed item" {
   items = missing(marks, [1])
-  expect ranges(items).map(row => "{row.drops}: {row.lowest} to {row.highest}")
+  expect shown(ranges(items))
     == ["1: 56/115 to 56/115", "2: 16/65 to 46/65", "3: 23/120 to 89/110", "4: 3/20 to 9/10"]
   expect choose(items, 0) fails :too_few_drops(1)
 }
@@ -55,20 +46,16 @@ test "each missed item takes a drop, whatever its score" {
 }
 
 test "a tie among the remaining drops goes to the earlier item" {
-  items = missing(List.filled(4, item("", 5, 10)), [2])
+  items = missing(List.filled(4, item(5, 10)), [2])
   expect outcome(choose(items, 2, goal: each(Goal.all))) == "[0, 2] 1/2"
 }
 
 test "a missed item is checked like any other" {
-  first = item("", 5, 10)
-  expect choose(missing([first, item("", 0, 0)], [1]), 1) fails :denominator_not_positive(1)
+  first = item(5, 10)
+  expect choose(missing([first, item(0, 0)], [1]), 1) fails :denominator_not_positive(1)
 
-  huge = each(item("", Int.max_value(), 1), item("", 0, Int.max_value()))
+  huge = each(item(Int.max_value(), 1), item(0, Int.max_value()))
   expect choose(missing([first, huge], [1]), 1) fails :totals_too_large
-}
-
-fn protecting(items: [Item], positions: [Int]) -> List<Item> {
-  List.filled_by(items.size, at => Item { ..items[at], is_protected: positions.has(at) })
 }
 
 test "a missed item that's protected is refused" {
@@ -93,18 +80,6 @@ test "a whole category may be missed, but not every item" {
   ]) fails :nothing_to_keep
 }
 
-const course: List<Item> = [
-  item("homework", 0, 100),
-  item("homework", 90, 100),
-  item("exam", 30, 50),
-  item("exam", 45, 50),
-]
-
-const syllabus: List<Weight> = [
-  Weight { category: "homework", weight: 20 },
-  Weight { category: "exam", weight: 80 },
-]
-
 test "a missed item takes a drop in a weighted course" {
   items = missing(course, [0])
   one = choose_weighted(items, syllabus, 1, goal: each(Goal.all))
@@ -118,7 +93,7 @@ test "a missed item takes a drop in a weighted course" {
 
 test "the weighted table covers only the choices that drop the missed item" {
   items = missing(course, [0])
-  expect ranges_weighted(items, syllabus).map(row => "{row.drops}: {row.lowest} to {row.highest}")
+  expect weighted_shown(ranges_weighted(items, syllabus))
     == ["1: 39/50 to 39/50", "2: 33/50 to 9/10"]
   expect choose_weighted(items, syllabus, 0) fails :too_few_drops(1)
 }
@@ -138,20 +113,19 @@ test "a weighted category whose items are all missed is refused" {
   ) fails :category_all_missed("homework")
 }
 
-fn refusal_of(items: [Item], limits: [Limit]) -> Text {
-  _ = choose_weighted(items, syllabus, 0, limits) catch refusal { return "{refusal}" }
-  "accepted"
-}
-
 test "a weighted request with several faults in its missed items is told of them in order" {
   no_exams = Limit { category: "exam", at_most: 0 }
   items = missing(course, [0, 1, 3])
-  expect refusal_of(protecting(items, [3]), [no_exams, no_exams])
-    == `the category "exam" has more than one limit`
-  expect refusal_of(protecting(items, [3]), [no_exams])
+  expect refusal_of(() => choose_weighted(protecting(items, [3]), syllabus, 0, [
+    no_exams,
+    no_exams,
+  ])) == `the category "exam" has more than one limit`
+  expect refusal_of(() => choose_weighted(protecting(items, [3]), syllabus, 0, [no_exams]))
     == "the item at position 3 is both missed and protected"
-  expect refusal_of(items, [no_exams]) == `every item in the category "homework" is missed`
-  expect refusal_of(missing(course, [0, 3]), [no_exams])
+  expect refusal_of(() => choose_weighted(items, syllabus, 0, [no_exams]))
+    == `every item in the category "homework" is missed`
+  expect refusal_of(() => choose_weighted(missing(course, [0, 3]), syllabus, 0, [no_exams]))
     == `the limit on the category "exam" can't be met`
-  expect refusal_of(missing(course, [0, 3]), []) == "at least 2 of the items must be dropped"
+  expect refusal_of(() => choose_weighted(missing(course, [0, 3]), syllabus, 0, []))
+    == "at least 2 of the items must be dropped"
 }

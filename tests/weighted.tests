@@ -1,38 +1,15 @@
 // The weighted calls, on cases that were worked out beforehand.
-import bestratio {
-  Goal, Item, Limit, Weight, WeightedChoice, WeightedRange, choose_weighted, ranges_weighted,
-}
+import bestratio { Goal, Item, Limit, Weight, choose_weighted, ranges_weighted }
+import ./helpers { course, item, listing, syllabus, weight, weighted_outcome, weighted_shown }
 
-fn item(category: Str, numerator: Int, denominator: Int) -> Item {
-  Item { numerator, denominator, category }
-}
-
-fn weight(category: Str, amount: Int) -> Weight { Weight { category, weight: amount } }
-
-fn outcome(choice: WeightedChoice) -> Text { "{choice.dropped} {choice.grade}" }
-
-fn listing(choice: WeightedChoice) -> List<Text> {
-  choice.categories.map(it => {
-    "{it.category} {it.weight}: {it.numerator} of {it.denominator}, {it.ratio}"
-  })
-}
-
-const course: List<Item> = [
-  item("homework", 0, 100),
-  item("homework", 90, 100),
-  item("exam", 30, 50),
-  item("exam", 45, 50),
-]
-
-const syllabus: List<Weight> = [weight("homework", 20), weight("exam", 80)]
 const even: List<Weight> = [weight("a", 1), weight("b", 1)]
 
 test "the best drop for a weighted grade isn't the best on total points" {
   choice = choose_weighted(course, syllabus, 1)
-  expect choice.kept == [0, 1, 3] and outcome(choice) == "[2] 81/100"
+  expect choice.kept == [0, 1, 3] and weighted_outcome(choice) == "[2] 81/100"
   expect listing(choice) == ["homework 20: 90 of 200, 9/20", "exam 80: 45 of 50, 9/10"]
   expect bestratio.choose(course, 1).dropped == [0]
-  expect outcome(choose_weighted(course, syllabus, 1, goal: :lowest)) == "[3] 57/100"
+  expect weighted_outcome(choose_weighted(course, syllabus, 1, goal: :lowest)) == "[3] 57/100"
 }
 
 test "a number of drops that would empty a category is refused" {
@@ -43,10 +20,10 @@ test "a number of drops that would empty a category is refused" {
 test "protected items and limits apply to a weighted choice" {
   var guarded = copy course
   guarded[2].is_protected = true
-  expect outcome(choose_weighted(guarded, syllabus, 1)) == "[0] 39/50"
+  expect weighted_outcome(choose_weighted(guarded, syllabus, 1)) == "[0] 39/50"
 
   no_exams = [Limit { category: "exam", at_most: 0 }]
-  expect outcome(choose_weighted(course, syllabus, 1, no_exams)) == "[0] 39/50"
+  expect weighted_outcome(choose_weighted(course, syllabus, 1, no_exams)) == "[0] 39/50"
 
   some_homework = [Limit { category: "homework", at_least: 1 }]
   expect choose_weighted(course, syllabus, 0, some_homework) fails :too_few_drops(1)
@@ -54,49 +31,49 @@ test "protected items and limits apply to a weighted choice" {
 
 test "the best two drops needn't be in the category of the best one" {
   items = [
-    item("a", 0, 10),
-    item("a", 0, 10),
-    item("a", 10, 10),
-    item("b", 5, 10),
-    item("b", 9, 10),
+    item(0, 10, "a"),
+    item(0, 10, "a"),
+    item(10, 10, "a"),
+    item(5, 10, "b"),
+    item(9, 10, "b"),
   ]
-  expect outcome(choose_weighted(items, even, 1)) == "[3] 37/60"
-  expect outcome(choose_weighted(items, even, 2)) == "[0, 1] 17/20"
+  expect weighted_outcome(choose_weighted(items, even, 1)) == "[3] 37/60"
+  expect weighted_outcome(choose_weighted(items, even, 2)) == "[0, 1] 17/20"
 }
 
 test "a category that has no items is left out of the grade and the list" {
-  items = [item("quiz", 6, 10), item("homework", 9, 10), item("quiz", 2, 10)]
+  items = [item(6, 10, "quiz"), item(9, 10, "homework"), item(2, 10, "quiz")]
   weights = [weight("homework", 20), weight("quiz", 30), weight("exam", 50)]
   choice = choose_weighted(items, weights, 1)
-  expect outcome(choice) == "[2] 18/25"
+  expect weighted_outcome(choice) == "[2] 18/25"
   expect listing(choice) == ["homework 20: 9 of 10, 9/10", "quiz 30: 6 of 10, 3/5"]
 }
 
 test "a tie goes by the order of the items, and not of the weights" {
-  items = [item("a", 9, 10), item("b", 5, 10), item("a", 5, 10), item("b", 9, 10)]
+  items = [item(9, 10, "a"), item(5, 10, "b"), item(5, 10, "a"), item(9, 10, "b")]
   weights = each(even, even.reversed())
-  expect outcome(choose_weighted(items, weights, 1)) == "[1] 4/5"
-  expect outcome(choose_weighted(items, weights, 1, goal: :lowest)) == "[0] 3/5"
+  expect weighted_outcome(choose_weighted(items, weights, 1)) == "[1] 4/5"
+  expect weighted_outcome(choose_weighted(items, weights, 1, goal: :lowest)) == "[0] 3/5"
 }
 
 test "a grade is exact even if it doesn't fit in Ints" {
-  items = [item("a", 0, 1), item("a", 1, 10000000001), item("b", 0, 1), item("b", 1, 10000000000)]
+  items = [item(0, 1, "a"), item(1, 10000000001, "a"), item(0, 1, "b"), item(1, 10000000000, "b")]
 
   best = choose_weighted(items, even, 1)
-  expect outcome(best) == "[2] 10000000001/100000000020000000000"
+  expect weighted_outcome(best) == "[2] 10000000001/100000000020000000000"
   expect "{best.grade.numerator} {best.grade.denominator}" == "10000000001 100000000020000000000"
 
   rival = choose_weighted(items, even, 1, [Limit { category: "b", at_most: 0 }])
-  expect outcome(rival) == "[0] 1/10000000001"
+  expect weighted_outcome(rival) == "[0] 1/10000000001"
   expect rival.grade.is_below(best.grade) and rival.grade != best.grade
 }
 
 test "the weights may add up to more than an Int holds" {
   huge = Int.max_value()
   weights = [weight("homework", huge), weight("exam", huge)]
-  expect outcome(choose_weighted(course, weights, 1)) == "[0] 33/40"
+  expect weighted_outcome(choose_weighted(course, weights, 1)) == "[0] 33/40"
 
-  items = [item("a", 1 - huge, 1), item("b", -1, huge - 1)]
+  items = [item(1 - huge, 1, "a"), item(-1, huge - 1, "b")]
   choice = choose_weighted(items, [weight("a", huge), weight("b", huge)], 0, goal: each(Goal.all))
   expect "{choice.grade}" == "-85070591730234615828950163710522949637/18446744073709551612"
 }
@@ -117,7 +94,7 @@ test "faulty weights and limits are refused" {
 }
 
 fn long_course() -> List<Item> {
-  List.filled_by(300, i => item("c{i % 10}", 7 * i % 11, 10 + i % 7))
+  List.filled_by(300, i => item(7 * i % 11, 10 + i % 7, "c{i % 10}"))
 }
 
 fn long_syllabus() -> List<Weight> { List.filled_by(10, i => weight("c{i}", i + 1)) }
@@ -132,15 +109,12 @@ test "sixty drops are shared among ten categories" {
   expect "{choice.grade}" == "6269288582547899197/10751495340724898760"
 }
 
-fn shown(rows: [WeightedRange]) -> List<Text> {
-  rows.map(row => "{row.drops}: {row.lowest} to {row.highest}")
-}
-
 test "the weighted table has both ends for each permitted number of drops" {
-  expect shown(ranges_weighted(course, syllabus))
+  expect weighted_shown(ranges_weighted(course, syllabus))
     == ["0: 69/100 to 69/100", "1: 57/100 to 81/100", "2: 12/25 to 9/10"]
-  expect shown(ranges_weighted(course, syllabus, [Limit { category: "homework", at_least: 1 }]))
-    == ["1: 3/5 to 39/50", "2: 12/25 to 9/10"]
+  expect weighted_shown(ranges_weighted(course, syllabus, [
+    Limit { category: "homework", at_least: 1 },
+  ])) == ["1: 3/5 to 39/50", "2: 12/25 to 9/10"]
 }
 
 test "the weighted table is refused when no number of drops would be accepted" {
