@@ -1,18 +1,9 @@
 // Runs the package on inputs that are far too long for the model, with totals near their limit.
 import bestratio { Choice, Goal, Item, Limit, Weight, WeightedRange }
 import random
+import ./confirming { confirm }
 
 const categories = 1000
-
-type Wrong { what: Text }
-
-Wrong is Shown {
-  fn text(self) -> Text { "got {@what} wrong" }
-}
-
-fn confirm(is_right: Bool, what: Str) {
-  if not is_right { fail Wrong { what } }
-}
 
 fn random_items(size: Size) -> List<Item> {
   largest = Int.max_value() / size

@@ -3,16 +3,7 @@
 import bestratio { Goal, Item, Limit, Range, Weight }
 import random
 import unix
-
-type Wrong { what: Text }
-
-Wrong is Shown {
-  fn text(self) -> Text { @what }
-}
-
-fn confirm(is_right: Bool, what: Str) {
-  if not is_right { fail Wrong { what: "got {what} wrong" } }
-}
+import ./confirming { Wrong, confirm }
 
 fn cpu_time() -> Duration {
   Duration.from_ms(unix.Process.read_clock(:thread) / 1_000_000)
@@ -23,7 +14,7 @@ fn within_time<T>(allowed: Duration, what: Str, call: fn() -> T fails bestratio.
   answer = call()
   took = cpu_time() - start
   if took > allowed {
-    fail Wrong { what: "{what} took {took}, and is allowed {allowed}" }
+    fail Wrong { message: "{what} took {took}, and is allowed {allowed}" }
   }
 
   answer
