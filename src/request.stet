@@ -87,7 +87,7 @@ pub fn check_items(items: [Item]) -> CheckedItems fails Refusal {
   CheckedItems { items }
 }
 
-const few_limits = 16
+pub const few_limits = 16
 
 // Refuses a limit that misses the items only by its capitals. Ignoring it could drop the very item
 // that it was meant to keep, and applying it would be a guess.

@@ -3,7 +3,11 @@
 import bestratio { Goal, Grade, Item, Limit, Refusal, Weight, choose_weighted, ranges_weighted }
 import big { Integer }
 import random
-import ./model { Bounds, Category, Few, Kind, Large, Small, item_of, respects, subsets }
+import ./generators {
+  Bounds, Category, Few, Kind, Large, Small, huge, item_of, limits_of, most_items, seldom_extreme,
+  spelled_request, spellings, with_misses, with_some_misses,
+}
+import ./model { respects, subsets }
 
 data Score { category: Text, weight: Int, numerator: Int, denominator: Int }
 
@@ -169,28 +173,28 @@ test "small items and weights get the model's answers" (
   drawn: Few<(Small, Kind)>,
   amounts: [Light; 3],
   bounds: Map<Category, Bounds>,
-  misses: [Bool; model.most_items],
+  misses: [Bool; most_items],
 ) {
   items = drawn.map(((score, kind)) => item_of(score.numerator, score.denominator, kind))
   weights = weights_of(amounts[0], amounts[1], amounts[2])
   expect_agreement(items, weights, [])
-  expect_agreement(items, weights.reversed(), model.limits_of(bounds))
-  expect_agreement(model.with_misses(items, misses), weights, [])
-  expect_agreement(model.with_misses(items, misses), weights.reversed(), model.limits_of(bounds))
+  expect_agreement(items, weights.reversed(), limits_of(bounds))
+  expect_agreement(with_misses(items, misses), weights, [])
+  expect_agreement(with_misses(items, misses), weights.reversed(), limits_of(bounds))
 }
 
 test "items and weights of any size get the model's answers" (
   drawn: Few<(Large, Kind)>,
   amounts: [Heavy; 3],
   bounds: Map<Category, Bounds>,
-  misses: [Bool; model.most_items],
+  misses: [Bool; most_items],
 ) {
   items = drawn.map(((score, kind)) => item_of(score.numerator, score.denominator, kind))
   weights = weights_of(amounts[0], amounts[1], amounts[2])
   expect_agreement(items, weights, [])
-  expect_agreement(items, weights.reversed(), model.limits_of(bounds))
-  expect_agreement(model.with_misses(items, misses), weights, [])
-  expect_agreement(model.with_misses(items, misses), weights.reversed(), model.limits_of(bounds))
+  expect_agreement(items, weights.reversed(), limits_of(bounds))
+  expect_agreement(with_misses(items, misses), weights, [])
+  expect_agreement(with_misses(items, misses), weights.reversed(), limits_of(bounds))
 }
 
 // These cases are all as long as the model allows, and their limits can always be met until items
@@ -198,9 +202,9 @@ test "items and weights of any size get the model's answers" (
 test "full weighted lists under tight limits get the model's answers" {
   var rng = random.new(1), misses = random.new(3)
   for _ in 0..300 {
-    largest = [2, 3, 100, model.huge][rng.below(4)]
+    largest = [2, 3, 100, huge][rng.below(4)]
     var items = List<Item>()
-    for _ in 0..model.most_items {
+    for _ in 0..most_items {
       kind = Kind { category: Category.all[rng.below(3)], is_protected: rng.below(8) == 0 }
       items.push(item_of(rng.below(largest), 1 + rng.below(largest - 1), kind))
     }
@@ -216,7 +220,7 @@ test "full weighted lists under tight limits get the model's answers" {
     }
 
     expect_agreement(items, weights, limits)
-    expect_agreement(model.with_some_misses(items, edit misses), weights, limits)
+    expect_agreement(with_some_misses(items, edit misses), weights, limits)
   }
 }
 
@@ -228,12 +232,12 @@ test "faulty weighted requests get the model's refusals" {
     var items = List<Item>()
     for _ in 0..rng.below(6) {
       kind = Kind { category: Category.all[rng.below(3)], is_protected: rng.below(6) == 0 }
-      items.push(item_of(model.seldom_extreme(edit rng), model.seldom_extreme(edit rng), kind))
+      items.push(item_of(seldom_extreme(edit rng), seldom_extreme(edit rng), kind))
     }
 
-    var weights = weights_of(1, 2, model.seldom_extreme(edit rng))[rng.below(5) / 4..].list()
+    var weights = weights_of(1, 2, seldom_extreme(edit rng))[rng.below(5) / 4..].list()
     for _ in 0..rng.below(3) {
-      weights.push(Weight { category: names[rng.below(5)], weight: model.seldom_extreme(edit rng) })
+      weights.push(Weight { category: names[rng.below(5)], weight: seldom_extreme(edit rng) })
     }
 
     rng.shuffle(edit weights)
@@ -245,15 +249,15 @@ test "faulty weighted requests get the model's refusals" {
     }
 
     expect_agreement(items, weights, limits)
-    expect_agreement(model.with_some_misses(items, edit misses), weights, limits)
+    expect_agreement(with_some_misses(items, edit misses), weights, limits)
   }
 }
 
 test "weighted categories that are spelled nearly alike get the model's answers" {
-  weights = model.spellings.map(category => Weight { category, weight: 1 })
+  weights = spellings.map(category => Weight { category, weight: 1 })
   var rng = random.new(5)
   for _ in 0..2000 {
-    (items, limits) = model.spelled_request(edit rng)
+    (items, limits) = spelled_request(edit rng)
     expect_agreement(items, weights, limits)
   }
 }

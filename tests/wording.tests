@@ -1,8 +1,9 @@
 // What a refusal says to the person who reads it.
 import bestratio { Item, Limit, Weight, choose, choose_weighted }
 import random
+import ./generators { seldom_extreme, spelled_request, spellings }
 import ./helpers { from_all, item, refusals_of }
-import ./model { respects, seldom_extreme, subsets }
+import ./model { respects, subsets }
 import ./weighted_model { empties }
 
 const too_large: Text =
@@ -94,14 +95,14 @@ fn true_of_drops(items: [Item], limits: [Limit], choices: [List<Size>]) -> List<
 test "whatever a refusal says is true of the request" {
   var rng = random.new(6)
   for _ in 0..3000 {
-    (drawn, limits) = model.spelled_request(edit rng)
+    (drawn, limits) = spelled_request(edit rng)
     var items = copy drawn
-    var weights = model.spellings.map(category => Weight { category, weight: 1 })
+    var weights = spellings.map(category => Weight { category, weight: 1 })
     if rng.below(2) == 0 {
       for edit it in items { it.numerator = seldom_extreme(edit rng) }
       if edit items.get(0) is some(first) { first.denominator = seldom_extreme(edit rng) }
       weights[rng.below(weights.size)] = Weight {
-        category: model.spellings[rng.below(4)],
+        category: spellings[rng.below(4)],
         weight: seldom_extreme(edit rng),
       }
     }
