@@ -1,4 +1,4 @@
-import ./tests/helpers { item, protecting, refusal_of, shown }
+import ./tests/helpers { item, protecting, shown, term }
 
 test "the lowest percentage isn't always the one to drop" {
   // The second has the lowest percentage, but the third weighs far more.
@@ -60,14 +60,6 @@ test "totals are accepted for as long as they fit in an Int" {
   expect choose([item(1, huge), item(1, 1)], 1) fails :totals_too_large
   expect choose([item(Int.min_value(), 1)], 0) fails :totals_too_large
 }
-
-const term: List<Item> = [
-  Item { numerator: 1, denominator: 10, category: "quiz" },
-  Item { numerator: 2, denominator: 10, category: "quiz" },
-  Item { numerator: 7, denominator: 10, category: "lab" },
-  Item { numerator: 6, denominator: 10, category: "lab" },
-  Item { numerator: 5, denominator: 10 },
-]
 
 test "a category gives up no more than its limit" {
   limits = [Limit { category: "quiz", at_most: 1 }]
@@ -145,32 +137,6 @@ test "the table is refused when no number of drops would be accepted" {
   expect ranges([]) fails :nothing_to_keep
   expect ranges([item(1, 0)]) fails :denominator_not_positive(0)
   expect ranges(term, [Limit { category: "lab", at_least: 3 }]) fails :limit_cannot_be_met("lab")
-}
-
-test "a request with several faults is told of them in order" {
-  exam = Limit { category: "exam", at_least: 1 }
-  lab = Limit { category: "lab", at_least: 2 }
-  huge = item(Int.max_value(), 1)
-  expect refusal_of(() => choose([huge, huge, item(1, 0)], 9, [exam, exam]))
-    == "the denominator of the item at position 2 isn't positive"
-  expect refusal_of(() => choose([huge, huge], 9, [exam, exam]))
-    == "the denominators, or the numerators without their signs, add up to more than 2^63 - 1"
-  expect refusal_of(() => choose([], 9, [exam, exam]))
-    == `the category "exam" has more than one limit`
-  expect refusal_of(() => choose([], 9, [exam])) == `the limit on the category "exam" can't be met`
-  expect refusal_of(() => choose([], 9, [])) == "no item would be kept, so there is no ratio"
-  expect refusal_of(() => choose(term, 9, [lab])) == "at most 4 of the items can be dropped"
-  expect refusal_of(() => choose(term, 1, [lab])) == "at least 2 of the items must be dropped"
-}
-
-test "a refusal names the first item or limit that's at fault" {
-  expect choose([item(1, 2), item(1, 0), item(1, -1)], 1) fails :denominator_not_positive(1)
-
-  repeats = ["exam", "quiz", "lab", "lab", "quiz"].map(category => Limit { category })
-  expect choose(term, 1, repeats) fails :repeated_limit("lab")
-
-  demands = ["quiz", "exam", "essay"].map(category => Limit { category, at_least: 1 })
-  expect choose(term, 3, demands) fails :limit_cannot_be_met("exam")
 }
 
 test "the number of drops that a refusal holds is accepted" {

@@ -20,6 +20,21 @@ pub fn missing(items: [Item], positions: [Int]) -> List<Item> {
   List.filled_by(items.size, at => Item { ..items[at], is_missed: positions.has(at) })
 }
 
+pub const term: List<Item> = [
+  item(1, 10, "quiz"),
+  item(2, 10, "quiz"),
+  item(7, 10, "lab"),
+  item(6, 10, "lab"),
+  item(5, 10),
+]
+
+pub const scores: List<Item> = [item(40, 100, "exam"), item(5, 10, "quiz"), item(9, 10, "quiz")]
+pub const scores_weights: List<Weight> = [weight("exam", 60), weight("quiz", 40)]
+
+// One of the weights is for a category that has no items.
+pub const halves: List<Item> = ["quiz", "lab", "quiz", "lab", "quiz"].map(name => item(1, 2, name))
+pub const halves_weights: List<Weight> = [weight("lab", 20), weight("exam", 50), weight("quiz", 30)]
+
 pub const course: List<Item> = [
   item(0, 100, "homework"),
   item(90, 100, "homework"),

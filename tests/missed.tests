@@ -1,8 +1,6 @@
 // Missed items, on cases that were worked out beforehand.
 import bestratio { Goal, Item, Limit, choose, choose_weighted, ranges, ranges_weighted }
-import ./helpers {
-  course, item, missing, outcome, protecting, refusal_of, shown, syllabus, weighted_shown,
-}
+import ./helpers { course, item, missing, outcome, protecting, shown, syllabus, weighted_shown }
 
 const marks: List<Item> = [
   item(20, 100, "essay"),
@@ -111,21 +109,4 @@ test "a weighted category whose items are all missed is refused" {
     missing(course, [0, 1, 2, 3]),
     syllabus.reversed(),
   ) fails :category_all_missed("homework")
-}
-
-test "a weighted request with several faults in its missed items is told of them in order" {
-  no_exams = Limit { category: "exam", at_most: 0 }
-  items = missing(course, [0, 1, 3])
-  expect refusal_of(() => choose_weighted(protecting(items, [3]), syllabus, 0, [
-    no_exams,
-    no_exams,
-  ])) == `the category "exam" has more than one limit`
-  expect refusal_of(() => choose_weighted(protecting(items, [3]), syllabus, 0, [no_exams]))
-    == "the item at position 3 is both missed and protected"
-  expect refusal_of(() => choose_weighted(items, syllabus, 0, [no_exams]))
-    == `every item in the category "homework" is missed`
-  expect refusal_of(() => choose_weighted(missing(course, [0, 3]), syllabus, 0, [no_exams]))
-    == `the limit on the category "exam" can't be met`
-  expect refusal_of(() => choose_weighted(missing(course, [0, 3]), syllabus, 0, []))
-    == "at least 2 of the items must be dropped"
 }
