@@ -1,6 +1,8 @@
 // Missed items, on cases that were worked out beforehand.
 import bestratio { Goal, Item, Limit, choose, choose_weighted, ranges, ranges_weighted }
-import ./helpers { course, item, missing, outcome, protecting, shown, syllabus, weighted_shown }
+import ./helpers {
+  course, item, missing, outcome, protecting, refusal_of, shown, syllabus, weighted_shown,
+}
 
 const marks: List<Item> = [
   item(20, 100, "essay"),
@@ -109,4 +111,27 @@ test "a weighted category whose items are all missed is refused" {
     missing(course, [0, 1, 2, 3]),
     syllabus.reversed(),
   ) fails :category_all_missed("homework")
+}
+
+test "the missed and protected items and the limits may leave nothing to choose" {
+  items = [
+    Item { ..item(0, 10, "quiz"), is_missed: true },
+    item(7, 10, "quiz"),
+    item(9, 10, "lab"),
+    item(8, 10, "lab"),
+    Item { ..item(30, 50, "exam"), is_protected: true },
+    item(1, 20, "essay"),
+  ]
+
+  limits = [
+    Limit { category: "quiz", at_most: 1 },
+    Limit { category: "lab", at_least: 2 },
+    Limit { category: "essay", at_most: 0 },
+  ]
+
+  expect shown(ranges(items, limits)) == ["3: 19/40 to 19/40"]
+  choice = choose(items, 3, limits, each(Goal.all))
+  expect choice.dropped == [0, 2, 3] and choice.numerator == 38 and choice.denominator == 80
+  expect refusal_of(() => choose(items, 2, limits)) == "at least 3 of the items must be dropped"
+  expect refusal_of(() => choose(items, 4, limits)) == "at most 3 of the items can be dropped"
 }

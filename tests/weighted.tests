@@ -131,3 +131,33 @@ test "the table for 300 items goes on until each category has one left" {
   expect "{rows[60].highest}" == "6269288582547899197/10751495340724898760"
   expect rows[0].lowest == rows[0].highest and "{rows[290].lowest}" == "0/1"
 }
+
+test "when every choice ties, the earliest items go, whichever categories they're in" {
+  items = ["a", "b", "a", "b", "a", "b"].map(category => item(1, 2, category))
+  (weights, goal) = (each(even, even.reversed()), each(Goal.all))
+  expect weighted_outcome(choose_weighted(items, weights, 3, [], goal)) == "[0, 1, 2] 1/2"
+  expect weighted_outcome(choose_weighted(items, weights, 4, [], goal)) == "[0, 1, 2, 3] 1/2"
+
+  limits = [Limit { category: "a", at_most: 1 }]
+  expect weighted_outcome(choose_weighted(items, weights, 3, limits, goal)) == "[0, 1, 3] 1/2"
+}
+
+test "the drops are shared among categories that each have to lose an item" {
+  items = [
+    item(-5, 10),
+    item(8, 10),
+    Item { ..item(3, 20), is_missed: true },
+    item(-2, 5, "lab"),
+    Item { ..item(4, 5, "lab"), is_protected: true },
+    item(1, 10, "lab"),
+  ]
+
+  (weights, limits) = ([weight("lab", 3), weight("", 1)], [Limit { category: "lab", at_least: 1 }])
+  expect weighted_shown(ranges_weighted(items, weights, limits))
+    == ["2: 3/16 to 23/80", "3: 1/40 to 51/80", "4: 19/40 to 4/5"]
+
+  choice = choose_weighted(items, weights, 3, limits)
+  expect choice.dropped == [2, 3, 5]
+  expect listing(choice) == ["lab 3: 4 of 5, 4/5", " 1: 3 of 20, 3/20"]
+  expect choose_weighted(items, weights, 3, limits, :lowest).dropped == [1, 2, 5]
+}
