@@ -11,7 +11,7 @@ import ./src/grade
 import ./src/quotas { Quotas }
 import ./src/ratio
 import ./src/request
-import ./src/rules { are_ascending, count_marked, is_extreme, is_permitted, is_preferred }
+import ./src/rules { are_ascending, count_dropped, is_extreme, is_permitted, is_preferred }
 import ./src/search { Search }
 import ./src/sharing
 import ./src/weighted_rules as weighted
@@ -68,7 +68,7 @@ pub fn choose(items: [Item], drops: Int, limits: [Limit] = [], goal: Goal = :hig
   claim if succeeds { rules.is_valid_input(items, limits) }
   claim if fails and rules.is_valid_input(items, limits) {
     every other: List<Bool> {
-      if is_permitted(items, limits, other) { count_marked(other) != drops }
+      if is_permitted(items, limits, other) { count_dropped(other) != drops }
     }
   }
 
@@ -88,7 +88,7 @@ pub fn choose(items: [Item], drops: Int, limits: [Limit] = [], goal: Goal = :hig
       and drops < fewest
       and rules.can_drop(items, limits, fewest)
       and every other: List<Bool> {
-        if is_permitted(items, limits, other) { count_marked(other) >= fewest }
+        if is_permitted(items, limits, other) { count_dropped(other) >= fewest }
       }
   }
 
@@ -97,16 +97,16 @@ pub fn choose(items: [Item], drops: Int, limits: [Limit] = [], goal: Goal = :hig
       and drops > most
       and rules.can_drop(items, limits, most)
       and every other: List<Bool> {
-        if is_permitted(items, limits, other) { count_marked(other) <= most }
+        if is_permitted(items, limits, other) { count_dropped(other) <= most }
       }
   }
 
   // The choice is permitted. No other that's permitted has a better ratio, or wins a tie with it.
   claim if succeeds {
-    marks = rules.marks_at(result.dropped, items.size)
-    is_permitted(items, limits, marks) and every other: List<Bool> {
-      if is_permitted(items, limits, other) and count_marked(other) == drops {
-        is_preferred(items, goal, marks, other)
+    is_dropped = rules.flags_at(result.dropped, items.size)
+    is_permitted(items, limits, is_dropped) and every other: List<Bool> {
+      if is_permitted(items, limits, other) and count_dropped(other) == drops {
+        is_preferred(items, goal, is_dropped, other)
       }
     }
   }
@@ -142,9 +142,9 @@ pub fn choose(items: [Item], drops: Int, limits: [Limit] = [], goal: Goal = :hig
   if drops > quotas.most { fail :too_many_drops(quotas.most) }
 
   best = Search(checked, quotas).best(drops, goal, search.no_guess)
-  (is_dropped, totals) = (quotas.marks(best.picks), best.totals)
+  (is_dropped, totals) = (quotas.flags(best.picks), best.totals)
   (kept, dropped) = (positions_of(is_dropped, false), positions_of(is_dropped, true))
-  prove rules.marks_at(dropped, items.size) == is_dropped
+  prove rules.flags_at(dropped, items.size) == is_dropped
   proof search.kept_positions_add_up(items, is_dropped, kept)
   Choice {
     kept,
@@ -178,7 +178,7 @@ pub fn ranges(items: [Item], limits: [Limit] = []) -> List<Range> fails Refusal 
       and (every at, row in result { row.drops == result[0].drops + at })
       and every other: List<Bool> {
         if is_permitted(items, limits, other) {
-          0 <= count_marked(other) - result[0].drops < result.size
+          0 <= count_dropped(other) - result[0].drops < result.size
         }
       }
   }
@@ -216,14 +216,14 @@ pub fn ranges(items: [Item], limits: [Limit] = []) -> List<Range> fails Refusal 
       items,
       limits,
       :lowest,
-      quotas.marks_for(for_lowest.picks),
+      quotas.flags_for(for_lowest.picks),
       row.lowest,
     )
     proof search.best_choice_has_extreme_ratio(
       items,
       limits,
       :highest,
-      quotas.marks_for(for_highest.picks),
+      quotas.flags_for(for_highest.picks),
       row.highest,
     )
     rows.push(row)
@@ -248,7 +248,7 @@ pub fn choose_weighted(
   claim if succeeds { weighted.is_valid_input(items, weights, limits) }
   claim if fails and weighted.is_valid_input(items, weights, limits) {
     every other: List<Bool> {
-      if weighted.is_permitted(items, limits, other) { count_marked(other) != drops }
+      if weighted.is_permitted(items, limits, other) { count_dropped(other) != drops }
     }
   }
 
@@ -267,7 +267,7 @@ pub fn choose_weighted(
       and drops < fewest
       and weighted.can_drop(items, limits, fewest)
       and every other: List<Bool> {
-        if weighted.is_permitted(items, limits, other) { count_marked(other) >= fewest }
+        if weighted.is_permitted(items, limits, other) { count_dropped(other) >= fewest }
       }
   }
 
@@ -276,19 +276,19 @@ pub fn choose_weighted(
       and drops > most
       and weighted.can_drop(items, limits, most)
       and every other: List<Bool> {
-        if weighted.is_permitted(items, limits, other) { count_marked(other) <= most }
+        if weighted.is_permitted(items, limits, other) { count_dropped(other) <= most }
       }
   }
 
   // The choice is permitted, and has exactly the grade that's told. No other that's permitted has a
   // better grade, or wins a tie with it.
   claim if succeeds {
-    marks = rules.marks_at(result.dropped, items.size)
-    weighted.is_permitted(items, limits, marks)
-      and weighted.has_grade(items, weights, marks, result.grade)
+    is_dropped = rules.flags_at(result.dropped, items.size)
+    weighted.is_permitted(items, limits, is_dropped)
+      and weighted.has_grade(items, weights, is_dropped, result.grade)
       and every other: List<Bool> {
-        if weighted.is_permitted(items, limits, other) and count_marked(other) == drops {
-          weighted.is_preferred(items, weights, goal, marks, other)
+        if weighted.is_permitted(items, limits, other) and count_dropped(other) == drops {
+          weighted.is_preferred(items, weights, goal, is_dropped, other)
         }
       }
   }
@@ -314,9 +314,9 @@ pub fn choose_weighted(
   // Each category that has items is listed, in the order of the weights, with what it keeps.
   claim if succeeds {
     present = weighted.counted(items, weights)
-    marks = rules.marks_at(result.dropped, items.size)
+    is_dropped = rules.flags_at(result.dropped, items.size)
     result.categories.size == present.size and every index, score in result.categories {
-      is_score(items, marks, present[index].category, present[index].weight, score)
+      is_score(items, is_dropped, present[index].category, present[index].weight, score)
     }
   }
 
@@ -331,7 +331,7 @@ pub fn choose_weighted(
   proof course.keeps_every_category(plan.is_dropped)
 
   (kept, dropped) = (positions_of(plan.is_dropped, false), positions_of(plan.is_dropped, true))
-  prove rules.marks_at(dropped, items.size) == plan.is_dropped
+  prove rules.flags_at(dropped, items.size) == plan.is_dropped
   WeightedChoice { kept, dropped, grade, categories: scores_of(course, plan.is_dropped) }
 }
 
@@ -362,7 +362,7 @@ pub fn ranges_weighted(
       and (every at, row in result { row.drops == result[0].drops + at })
       and every other: List<Bool> {
         if weighted.is_permitted(items, limits, other) {
-          0 <= count_marked(other) - result[0].drops < result.size
+          0 <= count_dropped(other) - result[0].drops < result.size
         }
       }
   }
@@ -416,10 +416,10 @@ fn scores_of(course: Course, is_dropped: [Bool]) -> List<CategoryScore> {
   for index, category in course.categories {
     invariant scores.size == index
 
-    marks = category.positions.map(at => is_dropped[at])
-    prove marks == category.view(is_dropped)
+    own = category.positions.map(at => is_dropped[at])
+    prove own == category.view(is_dropped)
     proof category.view_adds_up(course.items, is_dropped)
-    totals = search.kept_totals(category.checked(), marks)
+    totals = search.kept_totals(category.checked(), own)
     scores.push(CategoryScore {
       category: category.name,
       weight: category.weight,
@@ -435,28 +435,29 @@ fn scores_of(course: Course, is_dropped: [Bool]) -> List<CategoryScore> {
 // Whether the score has this category's weight, and exactly the totals and ratio of its kept items.
 spec fn is_score(
   items: [Item],
-  marks: [Bool],
+  is_dropped: [Bool],
   category: Str,
   weight: Int,
   score: CategoryScore,
 ) -> Bool {
   score.category == category
     and score.weight == weight
-    and score.numerator == weighted.numerator_in(items, marks, category)
-    and score.denominator == weighted.denominator_in(items, marks, category)
+    and score.numerator == weighted.numerator_in(items, is_dropped, category)
+    and score.denominator == weighted.denominator_in(items, is_dropped, category)
     and score.ratio.numerator * score.denominator == score.numerator * score.ratio.denominator
 }
 
-fn positions_of(marks: [Bool], wanted: Bool) -> List<Size> {
-  claim result == range_list(0, marks.size).filter(at => marks[at] == wanted)
-  claim are_ascending(result, marks.size)
-  claim every at, mark in marks { result.has(at) == (mark == wanted) }
-  claim result.size == if wanted { count_marked(marks) } else { marks.size - count_marked(marks) }
+fn positions_of(is_dropped: [Bool], wanted: Bool) -> List<Size> {
+  claim result == range_list(0, is_dropped.size).filter(at => is_dropped[at] == wanted)
+  claim are_ascending(result, is_dropped.size)
+  claim every at, flag in is_dropped { result.has(at) == (flag == wanted) }
+  claim result.size
+    == if wanted { count_dropped(is_dropped) } else { is_dropped.size - count_dropped(is_dropped) }
 
   var positions = List<Size>()
-  positions.reserve(marks.count(mark => mark == wanted))
-  for at, mark in marks {
-    if mark == wanted { positions.push(at) }
+  positions.reserve(is_dropped.count(flag => flag == wanted))
+  for at, flag in is_dropped {
+    if flag == wanted { positions.push(at) }
   }
 
   positions

@@ -6,8 +6,8 @@ import ./quotas { Quotas }
 import ./quotient { Quotient }
 import ./request { CheckedItems, Item, Limit, Refusal, Weight }
 import ./rules {
-  are_valid, are_valid_limits, count_marked, dropped_from, has_repeats, is_first_invalid_limit,
-  is_marked, is_within, kept_denominator, kept_numerator, missed_in, unprotected_in,
+  are_valid, are_valid_limits, count_dropped, dropped_from, has_repeats, is_first_invalid_limit,
+  drops_item, is_within, kept_denominator, kept_numerator, missed_in, unprotected_in,
 }
 import ./weighted_rules {
   are_sound, can_be_met, can_drop_missed, counted, denominator_in, grade_of, has_weight,
@@ -54,7 +54,7 @@ pub type Course {
 pub fn Course.new(items: [Item], weights: [Weight], limits: [Limit]) -> Course fails Refusal {
   claim if fails refusal { is_first_fault(items, weights, limits, refusal) }
   claim if fails and is_valid_input(items, weights, limits) {
-    every marks: List<Bool> { not is_permitted(items, limits, marks) }
+    every is_dropped: List<Bool> { not is_permitted(items, limits, is_dropped) }
   }
 
   claim if succeeds {
@@ -97,13 +97,17 @@ pub fn Course.new(items: [Item], weights: [Weight], limits: [Limit]) -> Course f
     most: categories.sum(category => category.quotas.most),
   }
 
-  prove every marks: List<Bool> { is_permitted(items, limits, marks) == course.allows(marks) } by {
-    course.allows_the_permitted(items, limits, present, marks)
+  prove every is_dropped: List<Bool> {
+    is_permitted(items, limits, is_dropped) == course.allows(is_dropped)
+  } by {
+    course.allows_the_permitted(items, limits, present, is_dropped)
   }
 
   prove course.total_weight() == present.sum(each => each.weight)
-  prove every marks: List<Bool> { grade_of(items, weights, marks) == course.grade_for(marks) } by {
-    course.has_the_weighted_sum(items, limits, present, marks, present.size)
+  prove every is_dropped: List<Bool> {
+    grade_of(items, weights, is_dropped) == course.grade_for(is_dropped)
+  } by {
+    course.has_the_weighted_sum(items, limits, present, is_dropped, present.size)
   }
 
   course
@@ -123,7 +127,7 @@ pub fn Category.checked(self) -> CheckedItems {
   request.check_items(@items) catch _ { never }
 }
 
-// Whether a choice, with marks on all of the course's items, keeps one of this category's.
+// Whether a choice, with a flag for each of the course's items, keeps one of this category's.
 pub fn Category.keeps_any(self, is_dropped: [Bool]) -> Bool {
   claim result == any at in @positions { at < is_dropped.size and not is_dropped[at] }
 
@@ -193,15 +197,15 @@ fn check_limits(items: [Item], limits: [Limit]) fails Refusal {
   }
 
   claim if fails and are_valid_limits(items, limits) {
-    every marks: List<Bool> { not is_permitted(items, limits, marks) }
+    every is_dropped: List<Bool> { not is_permitted(items, limits, is_dropped) }
   }
 
   _ = quotas.index_limits(limits)
   request.check_capitals(items, limits)
-  prove every marks: List<Bool> {
-    if is_permitted(items, limits, marks) { can_drop_missed(items) }
+  prove every is_dropped: List<Bool> {
+    if is_permitted(items, limits, is_dropped) { can_drop_missed(items) }
   } by {
-    permitted_choice_drops_missed(items, limits, marks)
+    permitted_choice_drops_missed(items, limits, is_dropped)
   }
 
   missed_counts = check_missed(items)
@@ -209,10 +213,10 @@ fn check_limits(items: [Item], limits: [Limit]) fails Refusal {
     invariant every earlier in 0..at { can_be_met(items, limits[earlier]) }
 
     proof fewest_drops_decide(items, limit)
-    prove every marks: List<Bool> {
-      if is_permitted(items, limits, marks) { can_be_met(items, limit) }
+    prove every is_dropped: List<Bool> {
+      if is_permitted(items, limits, is_dropped) { can_be_met(items, limit) }
     } by {
-      permitted_choice_meets_limit(items, limits, marks, at)
+      permitted_choice_meets_limit(items, limits, is_dropped, at)
     }
 
     missed = missed_counts.get(limit.category) else 0
@@ -265,12 +269,12 @@ fn category_of(items: [Item], limits: [Limit], weight: Weight) -> Category fails
   _ = request.check_items(members)
   quotas = Quotas.new(members, [limit])
   category = Category { name, weight: weight.weight, positions, items: members, quotas }
-  prove every marks: List<Bool> {
+  prove every is_dropped: List<Bool> {
     if is_checked {
-      category.allows(marks) == respects(items, limits, marks, name)
+      category.allows(is_dropped) == respects(items, limits, is_dropped, name)
     }
   } by {
-    view_is_permitted(items, limits, marks, category, limit)
+    view_is_permitted(items, limits, is_dropped, category, limit)
   }
 
   category
@@ -290,8 +294,12 @@ fn positions_in(items: [Item], category: Str) -> List<Size> {
 
 // Whether the course permits the same choices as the request, and gives each the same grade.
 pub spec fn Course.is_for(self, items: [Item], weights: [Weight], limits: [Limit]) -> Bool {
-  (every marks: List<Bool> { is_permitted(items, limits, marks) == @allows(marks) })
-    and every marks: List<Bool> { grade_of(items, weights, marks) == @grade_for(marks) }
+  (every is_dropped: List<Bool> {
+    is_permitted(items, limits, is_dropped) == @allows(is_dropped)
+  })
+    and every is_dropped: List<Bool> {
+      grade_of(items, weights, is_dropped) == @grade_for(is_dropped)
+    }
 }
 
 // Whether these are the positions of just the items in this category, in order.
@@ -310,21 +318,21 @@ pub spec fn are_members(items: [Item], name: Str, positions: [Size], members: [I
     and every index, at in positions { members[index] == items[at] }
 }
 
-// The marks that a choice has on this category's items.
-pub spec fn Category.view(self, marks: [Bool]) -> [Bool] {
-  @positions.map(at => is_marked(marks, at))
+// The flags that a choice has for this category's items.
+pub spec fn Category.view(self, is_dropped: [Bool]) -> [Bool] {
+  @positions.map(at => drops_item(is_dropped, at))
 }
 
-pub spec fn Category.allows(self, marks: [Bool]) -> Bool {
-  count = count_marked(@view(marks))
-  @quotas.allows(count, @view(marks)) and @quotas.fewest <= count <= @quotas.most
+pub spec fn Category.allows(self, is_dropped: [Bool]) -> Bool {
+  count = count_dropped(@view(is_dropped))
+  @quotas.allows(count, @view(is_dropped)) and @quotas.fewest <= count <= @quotas.most
 }
 
 // The category's weight times its ratio.
-pub spec fn Category.term(self, marks: [Bool]) -> Quotient {
+pub spec fn Category.term(self, is_dropped: [Bool]) -> Quotient {
   Quotient {
-    numerator: @weight * kept_numerator(@items, @view(marks)),
-    denominator: kept_denominator(@items, @view(marks)),
+    numerator: @weight * kept_numerator(@items, @view(is_dropped)),
+    denominator: kept_denominator(@items, @view(is_dropped)),
   }
 }
 
@@ -341,17 +349,17 @@ pub spec fn Course.group_of(self, at: Int) -> Int {
   @categories.find_where(category => category.name == @items[at].category) else 0
 }
 
-pub spec fn Course.allows(self, marks: [Bool]) -> Bool {
-  marks.size == @items.size and every category in @categories { category.allows(marks) }
+pub spec fn Course.allows(self, is_dropped: [Bool]) -> Bool {
+  is_dropped.size == @items.size and every category in @categories { category.allows(is_dropped) }
 }
 
 // The sum of the terms of the categories in `from..to`.
-pub spec fn Course.sum(self, from: Int, to: Int, marks: [Bool]) -> Quotient {
+pub spec fn Course.sum(self, from: Int, to: Int, is_dropped: [Bool]) -> Quotient {
   require 0 <= from <= to <= @categories.size
   decreases to
 
   if to == from { return Quotient { numerator: 0, denominator: 1 } }
-  @sum(from, to - 1, marks).plus(@categories[to - 1].term(marks))
+  @sum(from, to - 1, is_dropped).plus(@categories[to - 1].term(is_dropped))
 }
 
 pub spec fn Course.total_weight(self) -> Int {
@@ -360,6 +368,6 @@ pub spec fn Course.total_weight(self) -> Int {
   @categories.sum(category => category.weight)
 }
 
-pub spec fn Course.grade_for(self, marks: [Bool]) -> Quotient {
-  @sum(0, @categories.size, marks).divided_by(@total_weight())
+pub spec fn Course.grade_for(self, is_dropped: [Bool]) -> Quotient {
+  @sum(0, @categories.size, is_dropped).divided_by(@total_weight())
 }

@@ -3,9 +3,9 @@ part proofs/counting, proofs/exchange, proofs/filling, proofs/groups, proofs/set
 
 import ./request { Item, Limit, Refusal }
 import ./rules {
-  are_valid, are_valid_limits, can_be_met, count_marked, dropped_from, drops_earlier, drops_missed,
-  has_repeats, is_first_fault, is_first_repeat, is_marked, is_permitted, is_within, keeps_protected,
-  meets_limits, missed_in, missed_total, misses_protected, unprotected_in,
+  are_valid, are_valid_limits, can_be_met, count_dropped, dropped_from, drops_earlier, drops_missed,
+  has_repeats, is_first_fault, is_first_repeat, drops_item, is_permitted, is_within,
+  keeps_protected, meets_limits, missed_in, missed_total, misses_protected, unprotected_in,
 }
 
 // How many of one group's items can be dropped.
@@ -17,7 +17,7 @@ pub data Quota { least: Size, most: Size }
 pub type Quotas {
   group_of: List<Size>,
   quotas: List<Quota>,
-  // An item is settled if its group's quota is none or all of it. `forced` marks those that have to
+  // An item is settled if its group's quota is none or all of it. `forced` flags those that have to
   // go, and `open` has the positions of the items that aren't settled.
   pub readonly forced: List<Bool>,
   open: List<Size>,
@@ -40,16 +40,16 @@ pub fn Quotas.new(items: [Item], limits: [Limit]) -> Quotas fails Refusal {
   }
 
   claim if succeeds {
-    every marks: List<Bool> {
-      count = count_marked(marks)
-      is_permitted(items, limits, marks)
-        == (result.allows(count, marks) and result.fewest <= count <= result.most)
+    every is_dropped: List<Bool> {
+      count = count_dropped(is_dropped)
+      is_permitted(items, limits, is_dropped)
+        == (result.allows(count, is_dropped) and result.fewest <= count <= result.most)
     }
   }
 
   claim if fails {
     not are_valid_limits(items, limits)
-      or every marks: List<Bool> { not is_permitted(items, limits, marks) }
+      or every is_dropped: List<Bool> { not is_permitted(items, limits, is_dropped) }
   }
 
   claim if fails refusal and are_valid(items) { is_first_fault(items, limits, refusal) }
@@ -88,13 +88,15 @@ pub fn Quotas.new(items: [Item], limits: [Limit]) -> Quotas fails Refusal {
     proof group_has_the_unprotected(items, limits, group_of, group)
 
     // A permitted choice would show that this limit can be met, so refusing it loses none.
-    prove every marks: List<Bool> {
-      if is_permitted(items, limits, marks) {
-        is_within(limit, missed_in(items, limit.category) + marked_in(group_of, marks, group))
-          and 0 <= marked_in(group_of, marks, group) <= sizes[group]
+    prove every is_dropped: List<Bool> {
+      if is_permitted(items, limits, is_dropped) {
+        is_within(
+          limit,
+          missed_in(items, limit.category) + dropped_in_group(group_of, is_dropped, group),
+        ) and 0 <= dropped_in_group(group_of, is_dropped, group) <= sizes[group]
       }
     } by {
-      group_is_category(items, limits, group_of, marks, group)
+      group_is_category(items, limits, group_of, is_dropped, group)
     }
 
     quota = quota_for(limit, missed_counts.get(limit.category) else 0, sizes[group])
@@ -110,23 +112,25 @@ pub fn Quotas.new(items: [Item], limits: [Limit]) -> Quotas fails Refusal {
   quotas.push(Quota { least: 0, most: 0 })
   quotas.push(Quota { least: sizes[missed], most: sizes[missed] })
 
-  prove every marks: List<Bool> {
-    if marks.size == items.size {
-      meets_quotas(quotas, group_of, marks)
-        == (keeps_protected(items, marks)
-          and drops_missed(items, marks)
-          and meets_limits(items, limits, marks))
+  prove every is_dropped: List<Bool> {
+    if is_dropped.size == items.size {
+      meets_quotas(quotas, group_of, is_dropped)
+        == (keeps_protected(items, is_dropped)
+          and drops_missed(items, is_dropped)
+          and meets_limits(items, limits, is_dropped))
     }
   } by {
-    quotas_match_limits(items, limits, group_of, quotas, marks)
+    quotas_match_limits(items, limits, group_of, quotas, is_dropped)
   }
 
-  prove every marks: List<Bool> {
-    if is_permitted(items, limits, marks) {
-      quotas.sum(quota => quota.least) <= count_marked(marks) <= quotas.sum(quota => quota.most)
+  prove every is_dropped: List<Bool> {
+    if is_permitted(items, limits, is_dropped) {
+      quotas.sum(quota => quota.least)
+        <= count_dropped(is_dropped)
+        <= quotas.sum(quota => quota.most)
     }
   } by {
-    quotas_bound_the_count(quotas, group_of, marks)
+    quotas_bound_the_count(quotas, group_of, is_dropped)
   }
 
   Quotas.of(group_of, quotas, sizes)
@@ -154,8 +158,8 @@ fn Quotas.of(take group_of: List<Size>, take quotas: List<Quota>, sizes: [Size])
   var forced = List.filled(group_of.size, false), open = List<Size>()
   open.reserve(group_of.size)
   for at, group in group_of {
-    invariant forced.size == group_of.size and every each, mark in forced {
-      mark == (each < at and is_forced(group_of, quotas, group_of[each]))
+    invariant forced.size == group_of.size and every each, flag in forced {
+      flag == (each < at and is_forced(group_of, quotas, group_of[each]))
     }
 
     invariant every earlier in open {
@@ -246,9 +250,9 @@ pub fn quota_for(limit: Limit, missed: Size, size: Size) -> Quota? {
 
 // Returns whether each item is dropped, if these are the open items that are.
 // allow(slow-guard): It goes through the same list anyway.
-pub fn Quotas.marks(self, picks: [Size]) -> List<Bool> {
+pub fn Quotas.flags(self, picks: [Size]) -> List<Bool> {
   require picks.all(at => at < @group_of.size)
-  claim result == @marks_for(picks)
+  claim result == @flags_for(picks)
 
   var is_dropped = copy @forced
   for at in picks { is_dropped[at] = true }
@@ -263,9 +267,9 @@ pub fn Quotas.cheapest(self, items: [Item], count: Int, cost: pure fn(Item) -> i
   require items.size == @group_of.size and @fewest <= count <= @most
 
   spec costs = items.map(item => cost(item))
-  claim @are_picks(result) and @allows(count, @marks_for(result))
+  claim @are_picks(result) and @allows(count, @flags_for(result))
   claim every other: List<Bool> {
-    if @allows(count, other) { is_as_cheap(costs, @marks_for(result), other) }
+    if @allows(count, other) { is_as_cheap(costs, @flags_for(result), other) }
   }
 
   var picks = List<Size>()
@@ -285,12 +289,12 @@ pub fn Quotas.cheapest(self, items: [Item], count: Int, cost: pure fn(Item) -> i
   spec var is_dropped = @forced
   proof @forced_are_counted()
   for step, item in order {
-    invariant is_dropped == @marks_for(picks) and @are_picks(picks)
-    invariant every at, mark in @forced { not mark or is_dropped[at] }
+    invariant is_dropped == @flags_for(picks) and @are_picks(picks)
+    invariant every at, flag in @forced { not flag or is_dropped[at] }
     invariant every later in step..order.size { not is_dropped[order[later].at] }
     invariant every group, quota in @quotas {
       0 <= taken[group] <= quota.most
-        and marked_in(@group_of, is_dropped, group)
+        and dropped_in_group(@group_of, is_dropped, group)
           == if is_forced(@group_of, @quotas, group) { quota.least } else { taken[group] }
     }
 
@@ -326,10 +330,10 @@ pub fn Quotas.cheapest(self, items: [Item], count: Int, cost: pure fn(Item) -> i
     }
 
     prove every other in 0..@quotas.size {
-      marked_in(@group_of, is_dropped.with_item_at(at, true), other)
-        == marked_in(@group_of, is_dropped, other) + Int(other == group)
+      dropped_in_group(@group_of, is_dropped.with_item_at(at, true), other)
+        == dropped_in_group(@group_of, is_dropped, other) + Int(other == group)
     } by {
-      one_mark_changes(@group_of, is_dropped, at, true, other)
+      one_flag_changes(@group_of, is_dropped, at, true, other)
     }
 
     proof @one_more_pick(picks, at)
@@ -339,10 +343,10 @@ pub fn Quotas.cheapest(self, items: [Item], count: Int, cost: pure fn(Item) -> i
   }
 
   prove every group, quota in @quotas {
-    marked = marked_in(@group_of, is_dropped, group)
-    marked == max(taken[group], quota.least) and (marked == quota.most or spare == 0)
+    dropped = dropped_in_group(@group_of, is_dropped, group)
+    dropped == max(taken[group], quota.least) and (dropped == quota.most or spare == 0)
   } by {
-    marks_fit_group(@group_of, is_dropped, group)
+    drops_fit_group(@group_of, is_dropped, group)
   }
 
   prove spare == 0
@@ -391,34 +395,36 @@ fn cheapest_first(take items: List<Priced>) -> List<Priced> {
 }
 
 // The choice that drops these items, and every group that has to go as a whole.
-pub spec fn Quotas.marks_for(self, picks: [Size]) -> [Bool] {
+pub spec fn Quotas.flags_for(self, picks: [Size]) -> [Bool] {
   claim result.size == @size()
 
   last = picks.last() else return @forced
-  before = @marks_for(picks[..picks.size - 1])
+  before = @flags_for(picks[..picks.size - 1])
   if last < before.size { before.with_item_at(last, true) } else { before }
 }
 
 // Whether each of these items would be kept, but for being picked once.
 pub spec fn Quotas.are_picks(self, picks: [Size]) -> Bool {
-  every index, at in picks { at < @size() and not @marks_for(picks[..index])[at] }
+  every index, at in picks { at < @size() and not @flags_for(picks[..index])[at] }
 }
 
 pub spec fn Quotas.size(self) -> Int { @group_of.size }
 
 // Whether a choice has this many drops, and meets every group's quota.
-pub spec fn Quotas.allows(self, count: Int, marks: [Bool]) -> Bool {
-  marks.size == @size() and count_marked(marks) == count and meets_quotas(@quotas, @group_of, marks)
+pub spec fn Quotas.allows(self, count: Int, is_dropped: [Bool]) -> Bool {
+  is_dropped.size == @size()
+    and count_dropped(is_dropped) == count
+    and meets_quotas(@quotas, @group_of, is_dropped)
 }
 
-spec fn meets_quotas(quotas: [Quota], group_of: [Size], marks: [Bool]) -> Bool {
+spec fn meets_quotas(quotas: [Quota], group_of: [Size], is_dropped: [Bool]) -> Bool {
   every group, quota in quotas {
-    quota.least <= marked_in(group_of, marks, group) <= quota.most
+    quota.least <= dropped_in_group(group_of, is_dropped, group) <= quota.most
   }
 }
 
-pub spec fn total_cost(costs: [i128], marks: [Bool]) -> Int {
-  range_list(0, costs.size).sum(at => if is_marked(marks, at) { costs[at] } else { 0 })
+pub spec fn total_cost(costs: [i128], is_dropped: [Bool]) -> Int {
+  range_list(0, costs.size).sum(at => if drops_item(is_dropped, at) { costs[at] } else { 0 })
 }
 
 // Whether `a` costs less than `b`, or costs the same and wins the tie.
@@ -428,23 +434,23 @@ pub spec fn is_as_cheap(costs: [i128], a: [Bool], b: [Bool]) -> Bool {
 }
 
 // Whether the quotas let a choice keep one item that it drops, and drop another in its place.
-spec fn Quotas.can_swap(self, marks: [Bool], dropped: Int, kept: Int) -> Bool {
+spec fn Quotas.can_swap(self, is_dropped: [Bool], dropped: Int, kept: Int) -> Bool {
   require 0 <= dropped < @size(), 0 <= kept < @size()
 
   (from, to) = (@group_of[dropped], @group_of[kept])
   from == to
-    or (marked_in(@group_of, marks, from) > @quotas[from].least
-      and marked_in(@group_of, marks, to) < @quotas[to].most)
+    or (dropped_in_group(@group_of, is_dropped, from) > @quotas[from].least
+      and dropped_in_group(@group_of, is_dropped, to) < @quotas[to].most)
 }
 
-spec fn Quotas.no_swap_helps(self, costs: [i128], marks: [Bool]) -> Bool {
+spec fn Quotas.no_swap_helps(self, costs: [i128], is_dropped: [Bool]) -> Bool {
   require costs.size == @size()
 
   every dropped in 0..@size() {
     every kept in 0..@size() {
-      if is_marked(marks, dropped)
-          and not is_marked(marks, kept)
-          and @can_swap(marks, dropped, kept) {
+      if drops_item(is_dropped, dropped)
+          and not drops_item(is_dropped, kept)
+          and @can_swap(is_dropped, dropped, kept) {
         goes_first(costs, dropped, kept)
       }
     }
@@ -461,6 +467,6 @@ spec fn group_size(group_of: [Size], group: Int) -> Int {
   range_list(0, group_of.size).count(at => group_of[at] == group)
 }
 
-spec fn marked_in(group_of: [Size], marks: [Bool], group: Int) -> Int {
-  range_list(0, group_of.size).count(at => is_marked(marks, at) and group_of[at] == group)
+spec fn dropped_in_group(group_of: [Size], is_dropped: [Bool], group: Int) -> Int {
+  range_list(0, group_of.size).count(at => drops_item(is_dropped, at) and group_of[at] == group)
 }

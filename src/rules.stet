@@ -1,15 +1,19 @@
 // The terms that the package's claims are written in. They follow the spec, and are never compiled.
 //
-// A choice is a list of marks, one for each item, which is true if that item is dropped.
+// A choice is a list with a flag for each item, which is true if that item is dropped.
 import ./ratio { Ratio }
 import ./request { Goal, Item, Limit, Refusal }
 
-pub spec fn is_marked(marks: [Bool], at: Int) -> Bool { 0 <= at < marks.size and marks[at] }
+pub spec fn drops_item(is_dropped: [Bool], at: Int) -> Bool {
+  0 <= at < is_dropped.size and is_dropped[at]
+}
 
-pub spec fn count_marked(marks: [Bool]) -> Int { range_list(0, marks.size).count(at => marks[at]) }
+pub spec fn count_dropped(is_dropped: [Bool]) -> Int {
+  range_list(0, is_dropped.size).count(at => is_dropped[at])
+}
 
 // The choice that drops the items at these positions.
-pub spec fn marks_at(positions: [Size], size: Int) -> [Bool] {
+pub spec fn flags_at(positions: [Size], size: Int) -> [Bool] {
   range_list(0, size).map(at => any position in positions { position == at })
 }
 
@@ -19,12 +23,14 @@ pub spec fn are_ascending(positions: [Size], size: Int) -> Bool {
     and every i in 1..positions.size { positions[i - 1] < positions[i] }
 }
 
-pub spec fn kept_numerator(items: [Item], marks: [Bool]) -> Int {
-  range_list(0, items.size).sum(at => if is_marked(marks, at) { 0 } else { items[at].numerator })
+pub spec fn kept_numerator(items: [Item], is_dropped: [Bool]) -> Int {
+  range_list(0, items.size)
+    .sum(at => if drops_item(is_dropped, at) { 0 } else { items[at].numerator })
 }
 
-pub spec fn kept_denominator(items: [Item], marks: [Bool]) -> Int {
-  range_list(0, items.size).sum(at => if is_marked(marks, at) { 0 } else { items[at].denominator })
+pub spec fn kept_denominator(items: [Item], is_dropped: [Bool]) -> Int {
+  range_list(0, items.size)
+    .sum(at => if drops_item(is_dropped, at) { 0 } else { items[at].denominator })
 }
 
 // The denominators are positive, and neither total is too large for an Int.
@@ -78,39 +84,42 @@ pub spec fn find_their_items(items: [Item], limits: [Limit]) -> Bool {
 }
 
 // A choice has to keep something, or it would have no ratio.
-pub spec fn is_permitted(items: [Item], limits: [Limit], marks: [Bool]) -> Bool {
-  marks.size == items.size
-    and count_marked(marks) < items.size
-    and keeps_protected(items, marks)
-    and drops_missed(items, marks)
-    and meets_limits(items, limits, marks)
+pub spec fn is_permitted(items: [Item], limits: [Limit], is_dropped: [Bool]) -> Bool {
+  is_dropped.size == items.size
+    and count_dropped(is_dropped) < items.size
+    and keeps_protected(items, is_dropped)
+    and drops_missed(items, is_dropped)
+    and meets_limits(items, limits, is_dropped)
 }
 
 // Whether some permitted choice has this many drops.
 pub spec fn can_drop(items: [Item], limits: [Limit], drops: Int) -> Bool {
-  any marks: List<Bool> {
-    is_permitted(items, limits, marks) and count_marked(marks) == drops
+  any is_dropped: List<Bool> {
+    is_permitted(items, limits, is_dropped) and count_dropped(is_dropped) == drops
   }
 }
 
-pub spec fn keeps_protected(items: [Item], marks: [Bool]) -> Bool {
-  every at, item in items { not (item.is_protected and is_marked(marks, at)) }
+pub spec fn keeps_protected(items: [Item], is_dropped: [Bool]) -> Bool {
+  every at, item in items { not (item.is_protected and drops_item(is_dropped, at)) }
 }
 
-pub spec fn drops_missed(items: [Item], marks: [Bool]) -> Bool {
-  every at, item in items { not item.is_missed or is_marked(marks, at) }
+pub spec fn drops_missed(items: [Item], is_dropped: [Bool]) -> Bool {
+  every at, item in items { not item.is_missed or drops_item(is_dropped, at) }
 }
 
-pub spec fn meets_limits(items: [Item], limits: [Limit], marks: [Bool]) -> Bool {
-  every limit in limits { is_within(limit, dropped_from(items, marks, limit.category)) }
+pub spec fn meets_limits(items: [Item], limits: [Limit], is_dropped: [Bool]) -> Bool {
+  every limit in limits {
+    is_within(limit, dropped_from(items, is_dropped, limit.category))
+  }
 }
 
 pub spec fn is_within(limit: Limit, count: Int) -> Bool {
   count >= limit.at_least and if limit.at_most is some(most) { count <= most } else { true }
 }
 
-pub spec fn dropped_from(items: [Item], marks: [Bool], category: Str) -> Int {
-  range_list(0, items.size).count(at => is_marked(marks, at) and items[at].category == category)
+pub spec fn dropped_from(items: [Item], is_dropped: [Bool], category: Str) -> Int {
+  range_list(0, items.size)
+    .count(at => drops_item(is_dropped, at) and items[at].category == category)
 }
 
 // Whether the refusal is for the first thing that's wrong with the items and limits, whatever the
@@ -131,7 +140,7 @@ pub spec fn is_first_fault(items: [Item], limits: [Limit], refusal: Refusal) -> 
     :nothing_to_keep => is_valid_input(items, limits)
       and not misses_protected(items)
       and (every limit in limits { can_be_met(items, limit) })
-      and every marks: List<Bool> { not is_permitted(items, limits, marks) }
+      and every is_dropped: List<Bool> { not is_permitted(items, limits, is_dropped) }
     :too_few_drops(_) | :too_many_drops(_) => false
     :weight_not_positive(_) | :repeated_weight(_) | :no_weight(_) | :category_all_missed(_) => false
   }
@@ -221,8 +230,8 @@ pub spec fn is_preferred(items: [Item], goal: Goal, a: [Bool], b: [Bool]) -> Boo
 // The rule for ties: if the choices differ, then `a` drops the first item on which they do.
 pub spec fn drops_earlier(a: [Bool], b: [Bool]) -> Bool {
   every at in 0..b.size {
-    if b[at] and not is_marked(a, at) {
-      any earlier in 0..at { is_marked(a, earlier) and not b[earlier] }
+    if b[at] and not drops_item(a, at) {
+      any earlier in 0..at { drops_item(a, earlier) and not b[earlier] }
     }
   }
 }
@@ -235,23 +244,23 @@ pub spec fn is_extreme(
   goal: Goal,
   ratio: Ratio,
 ) -> Bool {
-  (any marks: List<Bool> {
-    is_permitted(items, limits, marks)
-      and count_marked(marks) == drops
-      and excess(items, marks, ratio) == 0
+  (any is_dropped: List<Bool> {
+    is_permitted(items, limits, is_dropped)
+      and count_dropped(is_dropped) == drops
+      and excess(items, is_dropped, ratio) == 0
   })
-    and every marks: List<Bool> {
-      if is_permitted(items, limits, marks) and count_marked(marks) == drops {
+    and every is_dropped: List<Bool> {
+      if is_permitted(items, limits, is_dropped) and count_dropped(is_dropped) == drops {
         match goal {
-          :highest => excess(items, marks, ratio) <= 0
-          :lowest => excess(items, marks, ratio) >= 0
+          :highest => excess(items, is_dropped, ratio) <= 0
+          :lowest => excess(items, is_dropped, ratio) >= 0
         }
       }
     }
 }
 
 // This is positive if the choice's ratio is above the given one, and zero if they're equal.
-pub spec fn excess(items: [Item], marks: [Bool], ratio: Ratio) -> Int {
-  kept_numerator(items, marks) * ratio.denominator
-    - ratio.numerator * kept_denominator(items, marks)
+pub spec fn excess(items: [Item], is_dropped: [Bool], ratio: Ratio) -> Int {
+  kept_numerator(items, is_dropped) * ratio.denominator
+    - ratio.numerator * kept_denominator(items, is_dropped)
 }

@@ -9,8 +9,8 @@ import ./quotas { Quotas, total_cost }
 import ./ratio { Ratio, Totals }
 import ./request { CheckedItems, Goal, Item, Limit }
 import ./rules {
-  are_valid, count_marked, drops_earlier, excess, is_extreme, is_marked, is_permitted, is_preferred,
-  kept_denominator, kept_numerator,
+  are_valid, count_dropped, drops_earlier, excess, is_extreme, drops_item, is_permitted,
+  is_preferred, kept_denominator, kept_numerator,
 }
 
 pub const no_guess = Totals { numerator: 0, denominator: 1 }
@@ -43,7 +43,7 @@ pub fn Search.best(self, count: Int, goal: Goal, guess: Totals) -> Selection {
   claim @is_selection(count, result)
   claim every other: List<Bool> {
     if @quotas.allows(count, other) {
-      is_preferred(@items, goal, @quotas.marks_for(result.picks), other)
+      is_preferred(@items, goal, @quotas.flags_for(result.picks), other)
     }
   }
 
@@ -51,7 +51,7 @@ pub fn Search.best(self, count: Int, goal: Goal, guess: Totals) -> Selection {
   spec quotas = @quotas
   first = @select(count, goal, guess)
   var trial = first.totals
-  spec var previous = quotas.marks_for(first.picks)
+  spec var previous = quotas.flags_for(first.picks)
 
   // A choice that beats the trial keeps a denominator of at most this, and it falls in every round.
   // Testing it changes no answer. It lets a caller's compiler see that the loop ends, since that
@@ -67,7 +67,7 @@ pub fn Search.best(self, count: Int, goal: Goal, guess: Totals) -> Selection {
 
     selection = @select(count, goal, trial)
     reached = selection.totals
-    spec is_dropped = quotas.marks_for(selection.picks)
+    spec is_dropped = quotas.flags_for(selection.picks)
 
     // The last round's choice has this ratio too, but only a selection against the best ratio sees
     // all of the ties, so this is the one to return.
@@ -110,7 +110,7 @@ pub fn kept_totals(checked: CheckedItems, is_dropped: [Bool]) -> Totals {
     invariant denominator == kept_denominator(items[..at], is_dropped)
     invariant max(numerator, -numerator)
       <= items[..at].sum(each => max(each.numerator, -each.numerator))
-    invariant at - count_marked(is_dropped[..at])
+    invariant at - count_dropped(is_dropped[..at])
       <= denominator
       <= items[..at].sum(each => each.denominator)
 
@@ -129,14 +129,14 @@ fn Search.select(self, count: Int, goal: Goal, trial: Totals) -> Selection {
   claim @is_selection(count, result)
   claim every other: List<Bool> {
     if @quotas.allows(count, other) {
-      keeps_as_much(@items, goal, trial, @quotas.marks_for(result.picks), other)
+      keeps_as_much(@items, goal, trial, @quotas.flags_for(result.picks), other)
     }
   }
 
   picks =
     @quotas.cheapest(@items, count, item => surplus(item.numerator, item.denominator, goal, trial))
   spec costs = @items.map(item => surplus(item.numerator, item.denominator, goal, trial))
-  spec is_dropped = @quotas.marks_for(picks)
+  spec is_dropped = @quotas.flags_for(picks)
   prove every other: List<Bool> {
     if @quotas.allows(count, other) { keeps_as_much(@items, goal, trial, is_dropped, other) }
   } by {
@@ -146,11 +146,11 @@ fn Search.select(self, count: Int, goal: Goal, trial: Totals) -> Selection {
 
   var numerator = @start.numerator, denominator = @start.denominator
   for index, at in picks {
-    invariant numerator == kept_numerator(@items, @quotas.marks_for(picks[..index]))
-    invariant denominator == kept_denominator(@items, @quotas.marks_for(picks[..index]))
+    invariant numerator == kept_numerator(@items, @quotas.flags_for(picks[..index]))
+    invariant denominator == kept_denominator(@items, @quotas.flags_for(picks[..index]))
 
-    proof dropping_lowers_totals(@items, @quotas.marks_for(picks[..index]), at)
-    proof kept_totals_fit(@items, @quotas.marks_for(picks[..index + 1]))
+    proof dropping_lowers_totals(@items, @quotas.flags_for(picks[..index]), at)
+    proof kept_totals_fit(@items, @quotas.flags_for(picks[..index + 1]))
     numerator -= @items[at].numerator
     denominator -= @items[at].denominator
   }
@@ -167,15 +167,15 @@ fn surplus(numerator: Int, denominator: Int, goal: Goal, trial: Totals) -> i128 
   goal.sign * (i128(numerator) * trial.denominator - i128(denominator) * trial.numerator)
 }
 
-pub spec fn are_totals(items: [Item], marks: [Bool], totals: Totals) -> Bool {
-  totals.numerator == kept_numerator(items, marks)
-    and totals.denominator == kept_denominator(items, marks)
+pub spec fn are_totals(items: [Item], is_dropped: [Bool], totals: Totals) -> Bool {
+  totals.numerator == kept_numerator(items, is_dropped)
+    and totals.denominator == kept_denominator(items, is_dropped)
 }
 
 // Whether the quotas allow a selection with this many drops in all, and it has its true totals.
 pub spec fn Search.is_selection(self, count: Int, selection: Selection) -> Bool {
-  marks = @quotas.marks_for(selection.picks)
+  is_dropped = @quotas.flags_for(selection.picks)
   (every at in selection.picks { at < @items.size })
-    and @quotas.allows(count, marks)
-    and are_totals(@items, marks, selection.totals)
+    and @quotas.allows(count, is_dropped)
+    and are_totals(@items, is_dropped, selection.totals)
 }

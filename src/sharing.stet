@@ -11,12 +11,12 @@ import ./grade { Fraction, Grade, value_of }
 import ./quotient { Quotient }
 import ./request { Goal, Item, Limit, Weight }
 import ./rules {
-  count_marked, drops_earlier, is_marked, is_preferred, kept_denominator, kept_numerator,
+  count_dropped, drops_earlier, drops_item, is_preferred, kept_denominator, kept_numerator,
 }
 import ./search { Search }
 import ./weighted_rules { can_drop, grade_of, has_grade, is_extreme, is_permitted }
 
-// The drops from some of the categories. `is_dropped` has a mark for every item of the course, and
+// The drops from some of the categories. `is_dropped` has a flag for every item of the course, and
 // `sum` adds up those categories' weights times their ratios.
 pub data Plan { is_dropped: List<Bool>, sum: Fraction }
 
@@ -85,32 +85,32 @@ fn options_in(course: Course, index: Size, leeway: Leeway, goal: Goal) -> List<P
   first = max(quotas.fewest, quotas.most - leeway.slack)
   for drops in first..min(quotas.most, quotas.fewest + leeway.spare) + 1 {
     best = prepared.best(drops, goal, totals)
-    marks = quotas.marks(best.picks)
+    own = quotas.flags(best.picks)
     totals = best.totals
     option = Plan {
-      is_dropped: spread(marks, category.positions, course.items.size),
+      is_dropped: spread(own, category.positions, course.items.size),
       sum: Fraction(i128(category.weight) * totals.numerator, totals.denominator),
     }
 
-    proof option_is_best(course, index, goal, drops, marks, option)
+    proof option_is_best(course, index, goal, drops, own, option)
     options.push(option)
   }
 
   options
 }
 
-// Turns the marks on one category's items into marks on all of the items.
+// Turns the flags of one category's items into flags for all of the items.
 // allow(slow-guard): It goes through the same list anyway.
-fn spread(marks: [Bool], positions: [Size], size: Size) -> List<Bool> {
-  require marks.size == positions.size and positions.all(at => at < size)
+fn spread(own: [Bool], positions: [Size], size: Size) -> List<Bool> {
+  require own.size == positions.size and positions.all(at => at < size)
   proved require every later, at in positions {
     every earlier in 0..later { positions[earlier] < at }
   }
 
-  claim result.size == size and is_spread(marks, positions, result)
+  claim result.size == size and is_spread(own, positions, result)
 
   var is_dropped = List.filled(size, false)
-  for index, at in positions { is_dropped[at] = marks[index] }
+  for index, at in positions { is_dropped[at] = own[index] }
 
   is_dropped
 }
@@ -150,18 +150,18 @@ fn best_split(plans: [Plan], options: [Plan], size: Size, extra: Size, goal: Goa
   require extra < plans.size + options.size - 1
   claim result.is_dropped.size == size and is_best_split(plans, options, extra, goal, result)
 
-  // A split's marks take a pass over all of the items, so they're only made to settle a tie, and
+  // A split's flags take a pass over all of the items, so they're only made to settle a tie, and
   // for the split that wins.
   least = max(extra - (plans.size - 1), 0)
   var chosen = least, sum = plans[extra - least].sum.plus(options[least].sum)
-  var marks: List<Bool>? = none
+  var is_dropped: List<Bool>? = none
   proof quotient.compare_is_symmetric(sum.value(), sum.value())
   for share in least + 1..min(extra + 1, options.size) {
     invariant least <= chosen < share
 
     invariant sum.value() == split_of(plans, options, extra, chosen).sum
-    invariant if marks is some(made) {
-      made.size == size and made == split_of(plans, options, extra, chosen).marks
+    invariant if is_dropped is some(made) {
+      made.size == size and made == split_of(plans, options, extra, chosen).is_dropped
     }
 
     // The best so far is as good as all of the splits that were tried.
@@ -178,29 +178,29 @@ fn best_split(plans: [Plan], options: [Plan], size: Size, extra: Size, goal: Goa
     if lead > 0 {
       chosen = share
       sum = rival
-      marks = none
+      is_dropped = none
     } else if lead == 0 {
       // Of two splits with the same sum, the better one drops the first item on which they differ.
-      held = marks.take() else plans[extra - chosen].drops_with(options[chosen])
-      rival_marks = plans[extra - share].drops_with(options[share])
-      if rival_marks > held {
+      held = is_dropped.take() else plans[extra - chosen].drops_with(options[chosen])
+      rival_is_dropped = plans[extra - share].drops_with(options[share])
+      if rival_is_dropped > held {
         chosen = share
         sum = rival
-        marks = rival_marks
+        is_dropped = rival_is_dropped
       } else {
-        marks = held
+        is_dropped = held
       }
     }
   }
 
-  Plan { is_dropped: marks else plans[extra - chosen].drops_with(options[chosen]), sum }
+  Plan { is_dropped: is_dropped else plans[extra - chosen].drops_with(options[chosen]), sum }
 }
 
 fn have_size(plans: [Plan], size: Size) -> Bool { plans.all(plan => plan.is_dropped.size == size) }
 
 fn Plan.drops_with(self, other: Plan) -> List<Bool> {
   require @is_dropped.size == other.is_dropped.size
-  claim result.size == @is_dropped.size and result == @standing().plus(other.standing()).marks
+  claim result.size == @is_dropped.size and result == @standing().plus(other.standing()).is_dropped
 
   List.filled_by(@is_dropped.size, at => @is_dropped[at] or other.is_dropped[at])
 }
@@ -209,22 +209,31 @@ fn Plan.drops_with(self, other: Plan) -> List<Bool> {
 pub spec fn is_best(course: Course, goal: Goal, drops: Int, plan: Plan) -> Bool {
   all = course.categories.size
   course.allows(plan.is_dropped)
-    and count_marked(plan.is_dropped) == drops
+    and count_dropped(plan.is_dropped) == drops
     and plan.sum.value() == course.sum(0, all, plan.is_dropped)
     and every other: List<Bool> {
-      if course.allows(other) and count_marked(other) == drops {
-        is_as_good(goal, plan.standing(), Standing { marks: other, sum: course.sum(0, all, other) })
+      if course.allows(other) and count_dropped(other) == drops {
+        is_as_good(goal, plan.standing(), Standing {
+          is_dropped: other,
+          sum: course.sum(0, all, other),
+        })
       }
     }
 }
 
 // A plan as claims see it.
-pub spec data Standing { marks: List<Bool>, sum: Quotient }
+pub spec data Standing { is_dropped: List<Bool>, sum: Quotient }
 
-pub spec fn Plan.standing(self) -> Standing { Standing { marks: @is_dropped, sum: @sum.value() } }
+pub spec fn Plan.standing(self) -> Standing {
+  Standing { is_dropped: @is_dropped, sum: @sum.value() }
+}
 
 // Whether `a` has a better sum than `b`, or has the same and wins the tie.
 pub spec fn is_as_good(goal: Goal, a: Standing, b: Standing) -> Bool {
   order = a.sum.compare(b.sum)
-  if order == 0 { drops_earlier(a.marks, b.marks) } else { (order > 0) == (goal == :highest) }
+  if order == 0 {
+    drops_earlier(a.is_dropped, b.is_dropped)
+  } else {
+    (order > 0) == (goal == :highest)
+  }
 }

@@ -1,20 +1,20 @@
 // The terms that the weighted calls' claims are written in. They follow the ticket that asked for
-// those calls, and are never compiled. A choice is a list of marks, as in rules.stet.
+// those calls, and are never compiled. A choice is a list of flags, as in rules.stet.
 import ./grade { Grade, value_of }
 import ./quotient { Quotient }
 import ./request { Goal, Item, Limit, Refusal, Weight }
 import ./rules {
-  are_valid, are_valid_limits, count_marked, dropped_from, drops_earlier, is_first_invalid_limit,
-  is_first_protected_miss, is_marked, is_within, missed_in, misses_protected, unprotected_in,
+  are_valid, are_valid_limits, count_dropped, dropped_from, drops_earlier, is_first_invalid_limit,
+  is_first_protected_miss, drops_item, is_within, missed_in, misses_protected, unprotected_in,
 }
 
 pub spec fn size_of(items: [Item], category: Str) -> Int {
   range_list(0, items.size).count(at => items[at].category == category)
 }
 
-pub spec fn numerator_in(items: [Item], marks: [Bool], category: Str) -> Int {
+pub spec fn numerator_in(items: [Item], is_dropped: [Bool], category: Str) -> Int {
   range_list(0, items.size).sum(at => {
-    if items[at].category == category and not is_marked(marks, at) {
+    if items[at].category == category and not drops_item(is_dropped, at) {
       items[at].numerator
     } else {
       0
@@ -22,9 +22,9 @@ pub spec fn numerator_in(items: [Item], marks: [Bool], category: Str) -> Int {
   })
 }
 
-pub spec fn denominator_in(items: [Item], marks: [Bool], category: Str) -> Int {
+pub spec fn denominator_in(items: [Item], is_dropped: [Bool], category: Str) -> Int {
   range_list(0, items.size).sum(at => {
-    if items[at].category == category and not is_marked(marks, at) {
+    if items[at].category == category and not drops_item(is_dropped, at) {
       items[at].denominator
     } else {
       0
@@ -38,29 +38,29 @@ pub spec fn counted(items: [Item], weights: [Weight]) -> [Weight] {
 }
 
 // The sum of each of these weights times its category's ratio.
-pub spec fn weighted_sum(items: [Item], weights: [Weight], marks: [Bool]) -> Quotient {
+pub spec fn weighted_sum(items: [Item], weights: [Weight], is_dropped: [Bool]) -> Quotient {
   last = weights.last() else return Quotient { numerator: 0, denominator: 1 }
-  weighted_sum(items, weights[..weights.size - 1], marks).plus(Quotient {
-    numerator: last.weight * numerator_in(items, marks, last.category),
-    denominator: denominator_in(items, marks, last.category),
+  weighted_sum(items, weights[..weights.size - 1], is_dropped).plus(Quotient {
+    numerator: last.weight * numerator_in(items, is_dropped, last.category),
+    denominator: denominator_in(items, is_dropped, last.category),
   })
 }
 
-pub spec fn grade_of(items: [Item], weights: [Weight], marks: [Bool]) -> Quotient {
+pub spec fn grade_of(items: [Item], weights: [Weight], is_dropped: [Bool]) -> Quotient {
   present = counted(items, weights)
-  weighted_sum(items, present, marks).divided_by(present.sum(each => each.weight))
+  weighted_sum(items, present, is_dropped).divided_by(present.sum(each => each.weight))
 }
 
-pub spec fn is_permitted(items: [Item], limits: [Limit], marks: [Bool]) -> Bool {
-  rules.is_permitted(items, limits, marks) and every item in items {
-    dropped_from(items, marks, item.category) < size_of(items, item.category)
+pub spec fn is_permitted(items: [Item], limits: [Limit], is_dropped: [Bool]) -> Bool {
+  rules.is_permitted(items, limits, is_dropped) and every item in items {
+    dropped_from(items, is_dropped, item.category) < size_of(items, item.category)
   }
 }
 
 // Whether some permitted choice has this many drops.
 pub spec fn can_drop(items: [Item], limits: [Limit], drops: Int) -> Bool {
-  any marks: List<Bool> {
-    is_permitted(items, limits, marks) and count_marked(marks) == drops
+  any is_dropped: List<Bool> {
+    is_permitted(items, limits, is_dropped) and count_dropped(is_dropped) == drops
   }
 }
 
@@ -169,8 +169,8 @@ pub spec fn can_be_met(items: [Item], limit: Limit) -> Bool {
 }
 
 // Whether this is exactly the grade of the items that a choice keeps.
-pub spec fn has_grade(items: [Item], weights: [Weight], marks: [Bool], grade: Grade) -> Bool {
-  exact = grade_of(items, weights, marks)
+pub spec fn has_grade(items: [Item], weights: [Weight], is_dropped: [Bool], grade: Grade) -> Bool {
+  exact = grade_of(items, weights, is_dropped)
   exact.denominator > 0 and exact.compare(value_of(grade)) == 0
 }
 
@@ -199,16 +199,16 @@ pub spec fn is_extreme(
   goal: Goal,
   grade: Grade,
 ) -> Bool {
-  (any marks: List<Bool> {
-    is_permitted(items, limits, marks)
-      and count_marked(marks) == drops
-      and has_grade(items, weights, marks, grade)
+  (any is_dropped: List<Bool> {
+    is_permitted(items, limits, is_dropped)
+      and count_dropped(is_dropped) == drops
+      and has_grade(items, weights, is_dropped, grade)
   })
-    and every marks: List<Bool> {
-      if is_permitted(items, limits, marks) and count_marked(marks) == drops {
+    and every is_dropped: List<Bool> {
+      if is_permitted(items, limits, is_dropped) and count_dropped(is_dropped) == drops {
         match goal {
-          :highest => grade_of(items, weights, marks).compare(value_of(grade)) <= 0
-          :lowest => grade_of(items, weights, marks).compare(value_of(grade)) >= 0
+          :highest => grade_of(items, weights, is_dropped).compare(value_of(grade)) <= 0
+          :lowest => grade_of(items, weights, is_dropped).compare(value_of(grade)) >= 0
         }
       }
     }

@@ -9,23 +9,27 @@ pub proof fn permits_just_the_range(
 ) {
   require course.is_for(items, weights, limits)
   claim can_drop(items, limits, course.fewest) and can_drop(items, limits, course.most)
-  claim every marks: List<Bool> {
-    if is_permitted(items, limits, marks) { course.fewest <= count_marked(marks) <= course.most }
+  claim every is_dropped: List<Bool> {
+    if is_permitted(items, limits, is_dropped) {
+      course.fewest <= count_dropped(is_dropped) <= course.most
+    }
   }
 
   all = course.categories.size
   has_a_part(course, all, course.fewest)
   has_a_part(course, all, course.most)
-  prove every marks: List<Bool> {
-    if is_permitted(items, limits, marks) { course.fewest <= count_marked(marks) <= course.most }
+  prove every is_dropped: List<Bool> {
+    if is_permitted(items, limits, is_dropped) {
+      course.fewest <= count_dropped(is_dropped) <= course.most
+    }
   } by {
-    count_is_bounded(course, all, marks)
+    count_is_bounded(course, all, is_dropped)
   }
 }
 
 spec fn can_take(course: Course, from: Int, to: Int, drops: Int) -> Bool {
-  any marks: List<Bool> {
-    is_part(course, from, to, marks) and count_marked(marks) == drops
+  any is_dropped: List<Bool> {
+    is_part(course, from, to, is_dropped) and count_dropped(is_dropped) == drops
   }
 }
 
@@ -37,7 +41,7 @@ proof fn has_a_part(course: Course, to: Int, drops: Int) {
 
   if to == 0 {
     nothing = range_list(0, course.items.size).map(_ => false)
-    prove is_part(course, 0, 0, nothing) and count_marked(nothing) == 0
+    prove is_part(course, 0, 0, nothing) and count_dropped(nothing) == 0
     return
   }
 
@@ -47,12 +51,12 @@ proof fn has_a_part(course: Course, to: Int, drops: Int) {
   has_a_part(course, last, drops - share)
   has_an_option(course, last, share)
   prove every rest: List<Bool> {
-    if is_part(course, 0, last, rest) and count_marked(rest) == drops - share {
+    if is_part(course, 0, last, rest) and count_dropped(rest) == drops - share {
       can_take(course, 0, to, drops)
     }
   } by {
     prove every own: List<Bool> {
-      if is_part(course, last, to, own) and count_marked(own) == share {
+      if is_part(course, last, to, own) and count_dropped(own) == share {
         can_take(course, 0, to, drops)
       }
     } by {
@@ -71,11 +75,11 @@ proof fn has_an_option(course: Course, index: Int, drops: Int) {
   claim can_take(course, index, index + 1, drops)
 
   category.quotas.has_a_choice(drops)
-  prove every marks: List<Bool> {
-    if category.quotas.allows(drops, marks) { can_take(course, index, index + 1, drops) }
+  prove every is_dropped: List<Bool> {
+    if category.quotas.allows(drops, is_dropped) { can_take(course, index, index + 1, drops) }
   } by {
-    whole = spread_of(marks, category.positions, course.items.size)
-    spread_is_a_part(course, index, marks, whole)
+    whole = spread_of(is_dropped, category.positions, course.items.size)
+    spread_is_a_part(course, index, is_dropped, whole)
   }
 }
 
@@ -94,13 +98,13 @@ pub proof fn best_plan_is_preferred(
   claim is_permitted(items, limits, plan.is_dropped)
     and has_grade(items, weights, plan.is_dropped, told)
   claim every other: List<Bool> {
-    if is_permitted(items, limits, other) and count_marked(other) == drops {
+    if is_permitted(items, limits, other) and count_dropped(other) == drops {
       weighted_rules.is_preferred(items, weights, goal, plan.is_dropped, other)
     }
   }
 
   prove every other: List<Bool> {
-    if is_permitted(items, limits, other) and count_marked(other) == drops {
+    if is_permitted(items, limits, other) and count_dropped(other) == drops {
       weighted_rules.is_preferred(items, weights, goal, plan.is_dropped, other)
     }
   } by {
@@ -126,7 +130,7 @@ pub proof fn grade_is_extreme(
 
   best_plan_is_preferred(course, items, weights, limits, goal, drops, plan, told)
   prove every other: List<Bool> {
-    if is_permitted(items, limits, other) and count_marked(other) == drops {
+    if is_permitted(items, limits, other) and count_dropped(other) == drops {
       order = grade_of(items, weights, other).compare(value_of(told))
       if goal == :highest { order <= 0 } else { order >= 0 }
     }

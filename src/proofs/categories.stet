@@ -3,14 +3,14 @@ part of course
 
 // Whether a choice keeps this category's protected items, drops its missed ones, meets its limit
 // and leaves it an item.
-spec fn respects(items: [Item], limits: [Limit], marks: [Bool], name: Str) -> Bool {
-  count = dropped_from(items, marks, name)
+spec fn respects(items: [Item], limits: [Limit], is_dropped: [Bool], name: Str) -> Bool {
+  count = dropped_from(items, is_dropped, name)
   count < size_of(items, name)
     and (every at, item in items {
-      not (item.category == name and item.is_protected and is_marked(marks, at))
+      not (item.category == name and item.is_protected and drops_item(is_dropped, at))
     })
     and (every at, item in items {
-      not (item.category == name and item.is_missed and not is_marked(marks, at))
+      not (item.category == name and item.is_missed and not drops_item(is_dropped, at))
     })
     and every limit in limits { limit.category != name or is_within(limit, count) }
 }
@@ -24,18 +24,18 @@ proof fn fewest_drops_decide(items: [Item], limit: Limit) {
       and (least == 0 or least < size_of(items, limit.category)))
 }
 
-proof fn permitted_choice_meets_limit(items: [Item], limits: [Limit], marks: [Bool], at: Int) {
-  require is_permitted(items, limits, marks), 0 <= at < limits.size
+proof fn permitted_choice_meets_limit(items: [Item], limits: [Limit], is_dropped: [Bool], at: Int) {
+  require is_permitted(items, limits, is_dropped), 0 <= at < limits.size
   claim can_be_met(items, limits[at])
 
   category = limits[at].category
   prove missed_in(items, category)
-    <= dropped_from(items, marks, category)
+    <= dropped_from(items, is_dropped, category)
     <= unprotected_in(items, category)
 }
 
-proof fn permitted_choice_drops_missed(items: [Item], limits: [Limit], marks: [Bool]) {
-  require is_permitted(items, limits, marks)
+proof fn permitted_choice_drops_missed(items: [Item], limits: [Limit], is_dropped: [Bool]) {
+  require is_permitted(items, limits, is_dropped)
   claim can_drop_missed(items)
 }
 
@@ -115,90 +115,92 @@ proof fn first_members_match(items: [Item], name: Str, size: Int) {
   if size > 0 { first_members_match(items, name, size - 1) }
 }
 
-pub proof fn Category.view_adds_up(self, items: [Item], marks: [Bool]) {
+pub proof fn Category.view_adds_up(self, items: [Item], is_dropped: [Bool]) {
   require are_members(items, @name, @positions, @items)
-  claim count_marked(@view(marks)) == dropped_from(items, marks, @name)
-  claim kept_numerator(@items, @view(marks)) == numerator_in(items, marks, @name)
-  claim kept_denominator(@items, @view(marks)) == denominator_in(items, marks, @name)
+  claim count_dropped(@view(is_dropped)) == dropped_from(items, is_dropped, @name)
+  claim kept_numerator(@items, @view(is_dropped)) == numerator_in(items, is_dropped, @name)
+  claim kept_denominator(@items, @view(is_dropped)) == denominator_in(items, is_dropped, @name)
 
-  first_in_view_add_up(items, marks, @name, items.size)
-  prove count_marked(@view(marks)) == @positions.count(at => is_marked(marks, at))
-  prove kept_numerator(@items, @view(marks))
-    == @positions.sum(at => if is_marked(marks, at) { 0 } else { items[at].numerator })
-  prove kept_denominator(@items, @view(marks))
-    == @positions.sum(at => if is_marked(marks, at) { 0 } else { items[at].denominator })
+  first_in_view_add_up(items, is_dropped, @name, items.size)
+  prove count_dropped(@view(is_dropped)) == @positions.count(at => drops_item(is_dropped, at))
+  prove kept_numerator(@items, @view(is_dropped))
+    == @positions.sum(at => if drops_item(is_dropped, at) { 0 } else { items[at].numerator })
+  prove kept_denominator(@items, @view(is_dropped))
+    == @positions.sum(at => if drops_item(is_dropped, at) { 0 } else { items[at].denominator })
 }
 
-proof fn first_in_view_add_up(items: [Item], marks: [Bool], name: Str, size: Int) {
+proof fn first_in_view_add_up(items: [Item], is_dropped: [Bool], name: Str, size: Int) {
   require 0 <= size <= items.size
 
   spec positions = range_list(0, size).filter(at => items[at].category == name)
-  claim positions.count(at => is_marked(marks, at))
-    == range_list(0, size).count(at => is_marked(marks, at) and items[at].category == name)
-  claim positions.sum(at => if is_marked(marks, at) { 0 } else { items[at].numerator })
-    == range_list(0, size).sum(at => if items[at].category == name and not is_marked(marks, at) {
-      items[at].numerator
-    } else {
-      0
-    })
+  claim positions.count(at => drops_item(is_dropped, at))
+    == range_list(0, size).count(at => drops_item(is_dropped, at) and items[at].category == name)
+  claim positions.sum(at => if drops_item(is_dropped, at) { 0 } else { items[at].numerator })
+    == range_list(0, size)
+      .sum(at => if items[at].category == name and not drops_item(is_dropped, at) {
+        items[at].numerator
+      } else {
+        0
+      })
 
-  claim positions.sum(at => if is_marked(marks, at) { 0 } else { items[at].denominator })
-    == range_list(0, size).sum(at => if items[at].category == name and not is_marked(marks, at) {
-      items[at].denominator
-    } else {
-      0
-    })
+  claim positions.sum(at => if drops_item(is_dropped, at) { 0 } else { items[at].denominator })
+    == range_list(0, size)
+      .sum(at => if items[at].category == name and not drops_item(is_dropped, at) {
+        items[at].denominator
+      } else {
+        0
+      })
 
-  if size > 0 { first_in_view_add_up(items, marks, name, size - 1) }
+  if size > 0 { first_in_view_add_up(items, is_dropped, name, size - 1) }
 }
 
-pub proof fn Category.keeps_an_item(self, marks: [Bool]) {
-  require @allows(marks)
-  claim any at in @positions { not is_marked(marks, at) }
-  claim kept_denominator(@items, @view(marks)) > 0
+pub proof fn Category.keeps_an_item(self, is_dropped: [Bool]) {
+  require @allows(is_dropped)
+  claim any at in @positions { not drops_item(is_dropped, at) }
+  claim kept_denominator(@items, @view(is_dropped)) > 0
 
-  prove any index in 0..@items.size { not @view(marks)[index] }
+  prove any index in 0..@items.size { not @view(is_dropped)[index] }
 }
 
-pub proof fn Course.keeps_every_category(self, marks: [Bool]) {
-  require @allows(marks)
+pub proof fn Course.keeps_every_category(self, is_dropped: [Bool]) {
+  require @allows(is_dropped)
   claim every category in @categories {
-    any at in category.positions { at < marks.size and not marks[at] }
+    any at in category.positions { at < is_dropped.size and not is_dropped[at] }
   }
 
   claim every item in @items {
-    any at, other in @items { other.category == item.category and not marks[at] }
+    any at, other in @items { other.category == item.category and not is_dropped[at] }
   }
 
   prove every category in @categories {
-    any at in category.positions { not is_marked(marks, at) }
+    any at in category.positions { not drops_item(is_dropped, at) }
   } by {
-    category.keeps_an_item(marks)
+    category.keeps_an_item(is_dropped)
   }
 }
 
 proof fn view_is_permitted(
   items: [Item],
   limits: [Limit],
-  marks: [Bool],
+  is_dropped: [Bool],
   category: Category,
   limit: Limit,
 ) {
   require are_members(items, category.name, category.positions, category.items)
   require is_limit_on(limits, category.name, limit)
-  claim rules.is_permitted(category.items, [limit], category.view(marks))
-    == respects(items, limits, marks, category.name)
+  claim rules.is_permitted(category.items, [limit], category.view(is_dropped))
+    == respects(items, limits, is_dropped, category.name)
 
-  view = category.view(marks)
-  category.view_adds_up(items, marks)
+  view = category.view(is_dropped)
+  category.view_adds_up(items, is_dropped)
   members_add_up(items, category.name, category.positions, category.items)
-  prove dropped_from(category.items, view, category.name) == count_marked(view)
+  prove dropped_from(category.items, view, category.name) == count_dropped(view)
   prove rules.keeps_protected(category.items, view) == every at, item in items {
-    not (item.category == category.name and item.is_protected and is_marked(marks, at))
+    not (item.category == category.name and item.is_protected and drops_item(is_dropped, at))
   }
 
   prove rules.drops_missed(category.items, view) == every at, item in items {
-    not (item.category == category.name and item.is_missed and not is_marked(marks, at))
+    not (item.category == category.name and item.is_missed and not drops_item(is_dropped, at))
   }
 }
 
@@ -246,8 +248,8 @@ spec fn is_category(items: [Item], limits: [Limit], weight: Weight, category: Ca
 spec fn follows_limits(items: [Item], limits: [Limit], category: Category) -> Bool {
   opaque
 
-  every marks: List<Bool> {
-    category.allows(marks) == respects(items, limits, marks, category.name)
+  every is_dropped: List<Bool> {
+    category.allows(is_dropped) == respects(items, limits, is_dropped, category.name)
   }
 }
 
@@ -281,42 +283,42 @@ proof fn Course.allows_the_permitted(
   items: [Item],
   limits: [Limit],
   weights: [Weight],
-  marks: List<Bool>,
+  is_dropped: List<Bool>,
 ) {
   require @items == items, are_categories(items, limits, weights, @categories)
   require every limit in limits { can_be_met(items, limit) }
-  claim is_permitted(items, limits, marks) == @allows(marks)
+  claim is_permitted(items, limits, is_dropped) == @allows(is_dropped)
 
   prove every category in @categories {
-    category.allows(marks) == respects(items, limits, marks, category.name)
+    category.allows(is_dropped) == respects(items, limits, is_dropped, category.name)
   } by {
     unfold follows_limits(items, limits, category)
   }
 
-  if @allows(marks) {
-    prove every at, item in items { respects(items, limits, marks, item.category) } by {
-      prove @categories[@group_of(at)].allows(marks)
+  if @allows(is_dropped) {
+    prove every at, item in items { respects(items, limits, is_dropped, item.category) } by {
+      prove @categories[@group_of(at)].allows(is_dropped)
     }
 
     prove every limit in limits {
-      is_within(limit, dropped_from(items, marks, limit.category))
+      is_within(limit, dropped_from(items, is_dropped, limit.category))
     } by {
       if items.find_where(item => item.category == limit.category) is some(at) {
-        prove respects(items, limits, marks, items[at].category)
+        prove respects(items, limits, is_dropped, items[at].category)
       } else {
-        prove dropped_from(items, marks, limit.category) == 0
+        prove dropped_from(items, is_dropped, limit.category) == 0
         prove unprotected_in(items, limit.category) == 0
       }
     }
 
     prove items.size > 0
-    prove respects(items, limits, marks, items[0].category)
-    prove any at in 0..items.size { not marks[at] }
-    prove count_marked(marks) < items.size
+    prove respects(items, limits, is_dropped, items[0].category)
+    prove any at in 0..items.size { not is_dropped[at] }
+    prove count_dropped(is_dropped) < items.size
   }
 
-  if is_permitted(items, limits, marks) {
-    prove every category in @categories { respects(items, limits, marks, category.name) } by {
+  if is_permitted(items, limits, is_dropped) {
+    prove every category in @categories { respects(items, limits, is_dropped, category.name) } by {
       prove items[category.positions[0]].category == category.name
     }
   }
@@ -327,17 +329,17 @@ proof fn Course.has_the_weighted_sum(
   items: [Item],
   limits: [Limit],
   weights: [Weight],
-  marks: [Bool],
+  is_dropped: [Bool],
   to: Int,
 ) {
   require @items == items,
     are_categories(items, limits, weights, @categories),
     0 <= to <= weights.size
   decreases to
-  claim @sum(0, to, marks) == weighted_sum(items, weights[..to], marks)
+  claim @sum(0, to, is_dropped) == weighted_sum(items, weights[..to], is_dropped)
 
   if to > 0 {
-    @has_the_weighted_sum(items, limits, weights, marks, to - 1)
-    @categories[to - 1].view_adds_up(items, marks)
+    @has_the_weighted_sum(items, limits, weights, is_dropped, to - 1)
+    @categories[to - 1].view_adds_up(items, is_dropped)
   }
 }

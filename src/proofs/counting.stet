@@ -2,18 +2,20 @@
 part of quotas
 
 // Each drop is in exactly one group.
-proof fn groups_add_up(group_of: [Size], groups: Int, marks: [Bool]) {
-  require marks.size == group_of.size, every group in group_of { group < groups }
-  claim range_list(0, groups).sum(group => marked_in(group_of, marks, group)) == count_marked(marks)
+proof fn groups_add_up(group_of: [Size], groups: Int, is_dropped: [Bool]) {
+  require is_dropped.size == group_of.size, every group in group_of { group < groups }
+  claim range_list(0, groups).sum(group => dropped_in_group(group_of, is_dropped, group))
+    == count_dropped(is_dropped)
 
-  first_groups_add_up(group_of, groups, marks)
+  first_groups_add_up(group_of, groups, is_dropped)
 }
 
-proof fn first_groups_add_up(group_of: [Size], groups: Int, marks: [Bool]) {
-  claim range_list(0, groups).sum(group => marked_in(group_of, marks, group))
-    == range_list(0, group_of.size).count(at => is_marked(marks, at) and group_of[at] < groups)
+proof fn first_groups_add_up(group_of: [Size], groups: Int, is_dropped: [Bool]) {
+  claim range_list(0, groups).sum(group => dropped_in_group(group_of, is_dropped, group))
+    == range_list(0, group_of.size)
+      .count(at => drops_item(is_dropped, at) and group_of[at] < groups)
 
-  if groups > 0 { first_groups_add_up(group_of, groups - 1, marks) }
+  if groups > 0 { first_groups_add_up(group_of, groups - 1, is_dropped) }
 }
 
 // Each item is in at most one group.
@@ -34,26 +36,26 @@ proof fn adds_up_to_less(groups: Int, lesser: Int, f: fn(Int) -> Int, g: fn(Int)
   if lesser < groups - 1 { adds_up_to_less(groups - 1, lesser, f, g) }
 }
 
-// Changing one mark changes only the count of that item's group.
-proof fn one_mark_changes(group_of: [Size], marks: [Bool], at: Int, mark: Bool, group: Int) {
-  require marks.size == group_of.size, 0 <= at < marks.size
-  claim marked_in(group_of, marks.with_item_at(at, mark), group)
-    == marked_in(group_of, marks, group)
-      + if group_of[at] == group { Int(mark) - Int(marks[at]) } else { 0 }
+// Changing one flag changes only the count of that item's group.
+proof fn one_flag_changes(group_of: [Size], is_dropped: [Bool], at: Int, flag: Bool, group: Int) {
+  require is_dropped.size == group_of.size, 0 <= at < is_dropped.size
+  claim dropped_in_group(group_of, is_dropped.with_item_at(at, flag), group)
+    == dropped_in_group(group_of, is_dropped, group)
+      + if group_of[at] == group { Int(flag) - Int(is_dropped[at]) } else { 0 }
 
-  changed = marks.with_item_at(at, mark)
+  changed = is_dropped.with_item_at(at, flag)
   count_differs_at(
     range_list(0, group_of.size),
     at,
-    i => is_marked(changed, i) and group_of[i] == group,
-    i => is_marked(marks, i) and group_of[i] == group,
+    i => drops_item(changed, i) and group_of[i] == group,
+    i => drops_item(is_dropped, i) and group_of[i] == group,
   )
 }
 
 // A group can't give up more items than it has, and has given up fewer only if one of them is kept.
-proof fn marks_fit_group(group_of: [Size], marks: [Bool], group: Int) {
-  require marks.size == group_of.size
-  claim marked_in(group_of, marks, group) <= group_size(group_of, group)
-  claim marked_in(group_of, marks, group) == group_size(group_of, group)
-    or any at in 0..marks.size { group_of[at] == group and not marks[at] }
+proof fn drops_fit_group(group_of: [Size], is_dropped: [Bool], group: Int) {
+  require is_dropped.size == group_of.size
+  claim dropped_in_group(group_of, is_dropped, group) <= group_size(group_of, group)
+  claim dropped_in_group(group_of, is_dropped, group) == group_size(group_of, group)
+    or any at in 0..is_dropped.size { group_of[at] == group and not is_dropped[at] }
 }

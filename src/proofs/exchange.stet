@@ -66,7 +66,7 @@ spec fn only_in(group_of: [Size], a: [Bool], b: [Bool], group: Int) -> Int? {
   claim if result is some(at) {
     0 <= at < group_of.size and group_of[at] == group and a[at] and not b[at]
   } else {
-    marked_in(group_of, a, group) <= marked_in(group_of, b, group)
+    dropped_in_group(group_of, a, group) <= dropped_in_group(group_of, b, group)
       and every at in 0..group_of.size { not (group_of[at] == group and a[at] and not b[at]) }
   }
 
@@ -80,67 +80,70 @@ proof fn takes_fewer(group_of: [Size], a: [Bool], b: [Bool], extra: Int) {
     not (group_of[at] == group_of[extra] and a[at] and not b[at])
   }
 
-  claim marked_in(group_of, a, group_of[extra]) < marked_in(group_of, b, group_of[extra])
+  claim dropped_in_group(group_of, a, group_of[extra])
+    < dropped_in_group(group_of, b, group_of[extra])
 
-  one_mark_changes(group_of, b, extra, false, group_of[extra])
+  one_flag_changes(group_of, b, extra, false, group_of[extra])
 }
 
 // If two choices have as many drops, and `a` takes fewer from one group, it takes more from
 // another.
 spec fn fuller_group(group_of: [Size], groups: Int, a: [Bool], b: [Bool], emptier: Int) -> Int {
-  require 0 <= emptier < groups, marked_in(group_of, a, emptier) < marked_in(group_of, b, emptier)
-  require range_list(0, groups).sum(group => marked_in(group_of, a, group))
-    == range_list(0, groups).sum(group => marked_in(group_of, b, group))
-  claim 0 <= result < groups and marked_in(group_of, a, result) > marked_in(group_of, b, result)
+  require 0 <= emptier < groups,
+    dropped_in_group(group_of, a, emptier) < dropped_in_group(group_of, b, emptier)
+  require range_list(0, groups).sum(group => dropped_in_group(group_of, a, group))
+    == range_list(0, groups).sum(group => dropped_in_group(group_of, b, group))
+  claim 0 <= result < groups
+    and dropped_in_group(group_of, a, result) > dropped_in_group(group_of, b, result)
 
   // Otherwise `a` would take fewer in all.
   proof adds_up_to_less(
     groups,
     emptier,
-    i => marked_in(group_of, a, i),
-    i => marked_in(group_of, b, i),
+    i => dropped_in_group(group_of, a, i),
+    i => dropped_in_group(group_of, b, i),
   )
 
-  range_list(0, groups)
-      .find_where(group => marked_in(group_of, a, group) > marked_in(group_of, b, group))
-    else 0
+  range_list(0, groups).find_where(
+    group => dropped_in_group(group_of, a, group) > dropped_in_group(group_of, b, group)
+  ) else 0
 }
 
-spec fn swapped(marks: [Bool], dropped: Int, kept: Int) -> [Bool] {
-  require 0 <= dropped < marks.size, 0 <= kept < marks.size
+spec fn swapped(is_dropped: [Bool], dropped: Int, kept: Int) -> [Bool] {
+  require 0 <= dropped < is_dropped.size, 0 <= kept < is_dropped.size
 
-  marks.with_item_at(dropped, false).with_item_at(kept, true)
+  is_dropped.with_item_at(dropped, false).with_item_at(kept, true)
 }
 
-spec fn extra_drops(marks: [Bool], best: [Bool]) -> Int {
-  range_list(0, marks.size).count(at => marks[at] and not is_marked(best, at))
+spec fn extra_drops(is_dropped: [Bool], best: [Bool]) -> Int {
+  range_list(0, is_dropped.size).count(at => is_dropped[at] and not drops_item(best, at))
 }
 
-proof fn Quotas.swap_is_allowed(self, count: Int, marks: [Bool], dropped: Int, kept: Int) {
-  require @allows(count, marks), 0 <= dropped < @size(), 0 <= kept < @size()
-  require marks[dropped], not marks[kept], @can_swap(marks, dropped, kept)
-  claim @allows(count, swapped(marks, dropped, kept))
+proof fn Quotas.swap_is_allowed(self, count: Int, is_dropped: [Bool], dropped: Int, kept: Int) {
+  require @allows(count, is_dropped), 0 <= dropped < @size(), 0 <= kept < @size()
+  require is_dropped[dropped], not is_dropped[kept], @can_swap(is_dropped, dropped, kept)
+  claim @allows(count, swapped(is_dropped, dropped, kept))
 
-  halfway = marks.with_item_at(dropped, false)
-  after = swapped(marks, dropped, kept)
-  count_differs_at(range_list(0, marks.size), dropped, at => marks[at], at => halfway[at])
-  count_differs_at(range_list(0, marks.size), kept, at => halfway[at], at => after[at])
+  halfway = is_dropped.with_item_at(dropped, false)
+  after = swapped(is_dropped, dropped, kept)
+  count_differs_at(range_list(0, is_dropped.size), dropped, at => is_dropped[at], at => halfway[at])
+  count_differs_at(range_list(0, is_dropped.size), kept, at => halfway[at], at => after[at])
   prove every group, quota in @quotas {
-    quota.least <= marked_in(@group_of, after, group) <= quota.most
+    quota.least <= dropped_in_group(@group_of, after, group) <= quota.most
   } by {
-    one_mark_changes(@group_of, marks, dropped, false, group)
-    one_mark_changes(@group_of, halfway, kept, true, group)
+    one_flag_changes(@group_of, is_dropped, dropped, false, group)
+    one_flag_changes(@group_of, halfway, kept, true, group)
   }
 }
 
-proof fn swap_changes_cost(costs: [i128], marks: [Bool], dropped: Int, kept: Int) {
-  require costs.size == marks.size, 0 <= dropped < marks.size, 0 <= kept < marks.size
-  require marks[dropped], not marks[kept]
-  claim total_cost(costs, swapped(marks, dropped, kept))
-    == total_cost(costs, marks) - costs[dropped] + costs[kept]
+proof fn swap_changes_cost(costs: [i128], is_dropped: [Bool], dropped: Int, kept: Int) {
+  require costs.size == is_dropped.size, 0 <= dropped < is_dropped.size, 0 <= kept < is_dropped.size
+  require is_dropped[dropped], not is_dropped[kept]
+  claim total_cost(costs, swapped(is_dropped, dropped, kept))
+    == total_cost(costs, is_dropped) - costs[dropped] + costs[kept]
 
-  halfway = marks.with_item_at(dropped, false)
-  prove total_cost(costs, halfway) == total_cost(costs, marks) - costs[dropped]
+  halfway = is_dropped.with_item_at(dropped, false)
+  prove total_cost(costs, halfway) == total_cost(costs, is_dropped) - costs[dropped]
 }
 
 proof fn swap_comes_nearer(best: [Bool], other: [Bool], extra: Int, missing: Int) {
@@ -150,7 +153,7 @@ proof fn swap_comes_nearer(best: [Bool], other: [Bool], extra: Int, missing: Int
 }
 
 proof fn same_drops(a: [Bool], b: [Bool]) {
-  require a.size == b.size, count_marked(a) == count_marked(b)
+  require a.size == b.size, count_dropped(a) == count_dropped(b)
   require every at in 0..a.size { a[at] or not b[at] }
   claim a == b
 }

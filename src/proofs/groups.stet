@@ -44,16 +44,18 @@ proof fn group_is_category(
   items: [Item],
   limits: [Limit],
   group_of: [Size],
-  marks: [Bool],
+  is_dropped: [Bool],
   group: Int,
 ) {
-  require is_grouping(items, limits, group_of), marks.size == items.size, 0 <= group < limits.size
-  claim if keeps_protected(items, marks) and drops_missed(items, marks) {
-    missed_in(items, limits[group].category) + marked_in(group_of, marks, group)
-      == dropped_from(items, marks, limits[group].category)
+  require is_grouping(items, limits, group_of),
+    is_dropped.size == items.size,
+    0 <= group < limits.size
+  claim if keeps_protected(items, is_dropped) and drops_missed(items, is_dropped) {
+    missed_in(items, limits[group].category) + dropped_in_group(group_of, is_dropped, group)
+      == dropped_from(items, is_dropped, limits[group].category)
   }
 
-  claim 0 <= marked_in(group_of, marks, group) <= group_size(group_of, group)
+  claim 0 <= dropped_in_group(group_of, is_dropped, group) <= group_size(group_of, group)
 }
 
 proof fn group_has_the_unprotected(items: [Item], limits: [Limit], group_of: [Size], group: Int) {
@@ -72,35 +74,37 @@ proof fn quotas_match_limits(
   limits: [Limit],
   group_of: [Size],
   quotas: [Quota],
-  marks: [Bool],
+  is_dropped: [Bool],
 ) {
   require is_grouping(items, limits, group_of), are_quotas_for(quotas, items, limits, group_of)
-  require marks.size == items.size, not misses_protected(items)
-  claim meets_quotas(quotas, group_of, marks)
-    == (keeps_protected(items, marks)
-      and drops_missed(items, marks)
-      and meets_limits(items, limits, marks))
+  require is_dropped.size == items.size, not misses_protected(items)
+  claim meets_quotas(quotas, group_of, is_dropped)
+    == (keeps_protected(items, is_dropped)
+      and drops_missed(items, is_dropped)
+      and meets_limits(items, limits, is_dropped))
 
   missed = limits.size + 2
-  marks_fit_group(group_of, marks, missed)
-  prove drops_missed(items, marks)
-    == (marked_in(group_of, marks, missed) == group_size(group_of, missed))
-  if keeps_protected(items, marks) and drops_missed(items, marks) {
+  drops_fit_group(group_of, is_dropped, missed)
+  prove drops_missed(items, is_dropped)
+    == (dropped_in_group(group_of, is_dropped, missed) == group_size(group_of, missed))
+  if keeps_protected(items, is_dropped) and drops_missed(items, is_dropped) {
     prove every group, limit in limits {
-      (quotas[group].least <= marked_in(group_of, marks, group) <= quotas[group].most)
-        == is_within(limit, dropped_from(items, marks, limit.category))
+      (quotas[group].least <= dropped_in_group(group_of, is_dropped, group) <= quotas[group].most)
+        == is_within(limit, dropped_from(items, is_dropped, limit.category))
     } by {
-      group_is_category(items, limits, group_of, marks, group)
+      group_is_category(items, limits, group_of, is_dropped, group)
     }
   }
 }
 
-proof fn quotas_bound_the_count(quotas: [Quota], group_of: [Size], marks: [Bool]) {
-  require marks.size == group_of.size, every group in group_of { group < quotas.size }
-  require meets_quotas(quotas, group_of, marks)
-  claim quotas.sum(quota => quota.least) <= count_marked(marks) <= quotas.sum(quota => quota.most)
+proof fn quotas_bound_the_count(quotas: [Quota], group_of: [Size], is_dropped: [Bool]) {
+  require is_dropped.size == group_of.size, every group in group_of { group < quotas.size }
+  require meets_quotas(quotas, group_of, is_dropped)
+  claim quotas.sum(quota => quota.least)
+    <= count_dropped(is_dropped)
+    <= quotas.sum(quota => quota.most)
 
-  groups_add_up(group_of, quotas.size, marks)
+  groups_add_up(group_of, quotas.size, is_dropped)
 }
 
 proof fn quotas_fit_the_items(quotas: [Quota], group_of: [Size]) {

@@ -2,17 +2,17 @@
 part of sharing
 
 // Whether a choice drops only from the categories in `from..to`, and each of those allows it.
-spec fn is_part(course: Course, from: Int, to: Int, marks: [Bool]) -> Bool {
+spec fn is_part(course: Course, from: Int, to: Int, is_dropped: [Bool]) -> Bool {
   0 <= from <= to <= course.categories.size
-    and marks.size == course.items.size
-    and (every at, mark in marks { not mark or from <= course.group_of(at) < to })
-    and every index in from..to { course.categories[index].allows(marks) }
+    and is_dropped.size == course.items.size
+    and (every at, flag in is_dropped { not flag or from <= course.group_of(at) < to })
+    and every index in from..to { course.categories[index].allows(is_dropped) }
 }
 
-spec fn standing_of(course: Course, from: Int, to: Int, marks: [Bool]) -> Standing {
+spec fn standing_of(course: Course, from: Int, to: Int, is_dropped: [Bool]) -> Standing {
   require 0 <= from <= to <= course.categories.size
 
-  Standing { marks, sum: course.sum(from, to, marks) }
+  Standing { is_dropped, sum: course.sum(from, to, is_dropped) }
 }
 
 spec fn is_best_part(
@@ -26,10 +26,10 @@ spec fn is_best_part(
   opaque
 
   is_part(course, from, to, plan.is_dropped)
-    and count_marked(plan.is_dropped) == drops
+    and count_dropped(plan.is_dropped) == drops
     and plan.sum.value() == course.sum(from, to, plan.is_dropped)
     and every other: List<Bool> {
-      if is_part(course, from, to, other) and count_marked(other) == drops {
+      if is_part(course, from, to, other) and count_dropped(other) == drops {
         is_as_good(goal, plan.standing(), standing_of(course, from, to, other))
       }
     }
@@ -111,19 +111,21 @@ spec fn are_best_options(
 }
 
 // The drops that a choice takes from one category, and those that it takes from the others.
-spec fn inside(course: Course, index: Int, marks: [Bool]) -> [Bool] {
-  range_list(0, course.items.size).map(at => is_marked(marks, at) and course.group_of(at) == index)
+spec fn inside(course: Course, index: Int, is_dropped: [Bool]) -> [Bool] {
+  range_list(0, course.items.size)
+    .map(at => drops_item(is_dropped, at) and course.group_of(at) == index)
 }
 
-spec fn outside(course: Course, index: Int, marks: [Bool]) -> [Bool] {
-  range_list(0, course.items.size).map(at => is_marked(marks, at) and course.group_of(at) != index)
+spec fn outside(course: Course, index: Int, is_dropped: [Bool]) -> [Bool] {
+  range_list(0, course.items.size)
+    .map(at => drops_item(is_dropped, at) and course.group_of(at) != index)
 }
 
-// A category sees only the marks on its own items.
+// A category sees only the flags of its own items.
 proof fn same_view(course: Course, index: Int, a: [Bool], b: [Bool]) {
   require 0 <= index < course.categories.size
   require every at in 0..course.items.size {
-    course.group_of(at) != index or is_marked(a, at) == is_marked(b, at)
+    course.group_of(at) != index or drops_item(a, at) == drops_item(b, at)
   }
 
   spec category = course.categories[index]
@@ -135,7 +137,7 @@ proof fn same_view(course: Course, index: Int, a: [Bool], b: [Bool]) {
 proof fn same_before(course: Course, to: Int, a: [Bool], b: [Bool]) {
   require 0 <= to <= course.categories.size
   require every at in 0..course.items.size {
-    course.group_of(at) >= to or is_marked(a, at) == is_marked(b, at)
+    course.group_of(at) >= to or drops_item(a, at) == drops_item(b, at)
   }
 
   decreases to
@@ -151,20 +153,20 @@ proof fn same_before(course: Course, to: Int, a: [Bool], b: [Bool]) {
 }
 
 // Adding nothing before a category's term leaves it as it is.
-proof fn sum_of_one(course: Course, index: Int, marks: [Bool]) {
+proof fn sum_of_one(course: Course, index: Int, is_dropped: [Bool]) {
   require 0 <= index < course.categories.size
-  claim course.sum(index, index + 1, marks) == course.categories[index].term(marks)
+  claim course.sum(index, index + 1, is_dropped) == course.categories[index].term(is_dropped)
 }
 
-proof fn sum_has_a_value(course: Course, from: Int, to: Int, marks: [Bool]) {
+proof fn sum_has_a_value(course: Course, from: Int, to: Int, is_dropped: [Bool]) {
   require 0 <= from <= to <= course.categories.size
-  require every index in from..to { course.categories[index].allows(marks) }
+  require every index in from..to { course.categories[index].allows(is_dropped) }
   decreases to
-  claim course.sum(from, to, marks).denominator > 0
+  claim course.sum(from, to, is_dropped).denominator > 0
 
   if to > from {
-    sum_has_a_value(course, from, to - 1, marks)
-    course.categories[to - 1].keeps_an_item(marks)
+    sum_has_a_value(course, from, to - 1, is_dropped)
+    course.categories[to - 1].keeps_an_item(is_dropped)
   }
 }
 
@@ -181,7 +183,7 @@ proof fn parts_add_up(course: Course, last: Int, whole: [Bool], rest: [Bool], ow
 
   claim is_part(course, 0, last + 1, whole)
     == (is_part(course, 0, last, rest) and is_part(course, last, last + 1, own))
-  claim count_marked(whole) == count_marked(rest) + count_marked(own)
+  claim count_dropped(whole) == count_dropped(rest) + count_dropped(own)
   claim standing_of(course, 0, last + 1, whole)
     == standing_of(course, 0, last, rest).plus(standing_of(course, last, last + 1, own))
 
@@ -191,25 +193,25 @@ proof fn parts_add_up(course: Course, last: Int, whole: [Bool], rest: [Bool], ow
 }
 
 // A choice within one category has as many drops as that category sees.
-proof fn count_in_one(course: Course, index: Int, marks: [Bool]) {
-  require is_part(course, index, index + 1, marks)
+proof fn count_in_one(course: Course, index: Int, is_dropped: [Bool]) {
+  require is_part(course, index, index + 1, is_dropped)
 
   spec category = course.categories[index]
-  claim count_marked(marks) == count_marked(category.view(marks))
-  claim category.quotas.fewest <= count_marked(marks) <= category.quotas.most
+  claim count_dropped(is_dropped) == count_dropped(category.view(is_dropped))
+  claim category.quotas.fewest <= count_dropped(is_dropped) <= category.quotas.most
 
-  category.view_adds_up(course.items, marks)
-  prove every at, mark in marks { not mark or course.items[at].category == category.name }
+  category.view_adds_up(course.items, is_dropped)
+  prove every at, flag in is_dropped { not flag or course.items[at].category == category.name }
 }
 
-proof fn count_is_bounded(course: Course, to: Int, marks: [Bool]) {
-  require is_part(course, 0, to, marks)
+proof fn count_is_bounded(course: Course, to: Int, is_dropped: [Bool]) {
+  require is_part(course, 0, to, is_dropped)
   decreases to
-  claim fewest_before(course, to) <= count_marked(marks) <= most_before(course, to)
+  claim fewest_before(course, to) <= count_dropped(is_dropped) <= most_before(course, to)
 
   if to > 0 {
-    (rest, own) = (outside(course, to - 1, marks), inside(course, to - 1, marks))
-    parts_add_up(course, to - 1, marks, rest, own)
+    (rest, own) = (outside(course, to - 1, is_dropped), inside(course, to - 1, is_dropped))
+    parts_add_up(course, to - 1, is_dropped, rest, own)
     count_is_bounded(course, to - 1, rest)
     count_in_one(course, to - 1, own)
   }
@@ -219,16 +221,16 @@ proof fn parts_join(course: Course, last: Int, rest: [Bool], own: [Bool]) {
   require is_part(course, 0, last, rest), is_part(course, last, last + 1, own)
 
   spec joined = standing_of(course, 0, last, rest).plus(standing_of(course, last, last + 1, own))
-  claim is_part(course, 0, last + 1, joined.marks)
-  claim count_marked(joined.marks) == count_marked(rest) + count_marked(own)
-  claim joined.sum == course.sum(0, last + 1, joined.marks)
+  claim is_part(course, 0, last + 1, joined.is_dropped)
+  claim count_dropped(joined.is_dropped) == count_dropped(rest) + count_dropped(own)
+  claim joined.sum == course.sum(0, last + 1, joined.is_dropped)
 
-  parts_add_up(course, last, joined.marks, rest, own)
+  parts_add_up(course, last, joined.is_dropped, rest, own)
 }
 
 // With no categories, the only choice is to drop nothing.
 proof fn nothing_is_best(course: Course, goal: Goal, plan: Plan) {
-  require plan.is_dropped.size == course.items.size, every mark in plan.is_dropped { not mark }
+  require plan.is_dropped.size == course.items.size, every flag in plan.is_dropped { not flag }
   require plan.sum.value() == Quotient { numerator: 0, denominator: 1 }
   claim is_best_part(course, 0, 0, goal, 0, plan)
 }
@@ -261,7 +263,7 @@ proof fn best_split_is_best(
     if 0 <= extra - share < plans.size
         and best.standing() == plans[extra - share].standing().plus(option.standing()) {
       is_part(course, 0, last + 1, best.is_dropped)
-        and count_marked(best.is_dropped) == drops
+        and count_dropped(best.is_dropped) == drops
         and best.sum.value() == course.sum(0, last + 1, best.is_dropped)
     }
   } by {
@@ -270,7 +272,7 @@ proof fn best_split_is_best(
 
   // Any other choice splits its drops in one of the ways that were tried.
   prove every other: List<Bool> {
-    if is_part(course, 0, last + 1, other) and count_marked(other) == drops {
+    if is_part(course, 0, last + 1, other) and count_dropped(other) == drops {
       is_as_good(goal, best.standing(), standing_of(course, 0, last + 1, other))
     }
   } by {
@@ -278,7 +280,7 @@ proof fn best_split_is_best(
     parts_add_up(course, last, other, rest, own)
     count_is_bounded(course, last, rest)
     count_in_one(course, last, own)
-    share = count_marked(own) - least
+    share = count_dropped(own) - least
     best_parts_outrank(course, last, goal, best, plans[extra - share], options[share], rest, own)
   }
 }
@@ -294,8 +296,8 @@ proof fn best_parts_outrank(
   own: [Bool],
 ) {
   require is_part(course, 0, last, rest), is_part(course, last, last + 1, own)
-  require is_best_part(course, 0, last, goal, count_marked(rest), plan)
-  require is_best_part(course, last, last + 1, goal, count_marked(own), option)
+  require is_best_part(course, 0, last, goal, count_dropped(rest), plan)
+  require is_best_part(course, last, last + 1, goal, count_dropped(own), option)
   require best.is_dropped.size == course.items.size
   require is_as_good(goal, best.standing(), plan.standing().plus(option.standing()))
 

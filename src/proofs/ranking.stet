@@ -17,22 +17,23 @@ spec fn is_best_split(plans: [Plan], options: [Plan], extra: Int, goal: Goal, be
 
 spec fn Standing.plus(self, other: Standing) -> Standing {
   Standing {
-    marks: range_list(0, @marks.size).map(at => @marks[at] or is_marked(other.marks, at)),
+    is_dropped: range_list(0, @is_dropped.size)
+      .map(at => @is_dropped[at] or drops_item(other.is_dropped, at)),
     sum: @sum.plus(other.sum),
   }
 }
 
-spec fn Standing.fits(self, size: Int) -> Bool { @marks.size == size and @sum.denominator > 0 }
+spec fn Standing.fits(self, size: Int) -> Bool { @is_dropped.size == size and @sum.denominator > 0 }
 
 proof fn ranking_is_transitive(goal: Goal, a: Standing, b: Standing, c: Standing) {
-  require a.fits(a.marks.size), b.fits(a.marks.size), c.fits(a.marks.size)
+  require a.fits(a.is_dropped.size), b.fits(a.is_dropped.size), c.fits(a.is_dropped.size)
   require is_as_good(goal, a, b), is_as_good(goal, b, c)
   claim is_as_good(goal, a, c)
 
   // The sums settle it, unless all three are equal.
   quotient.compare_is_transitive(a.sum, b.sum, c.sum)
-  if drops_earlier(a.marks, b.marks) and drops_earlier(b.marks, c.marks) {
-    ties_are_transitive(a.marks, b.marks, c.marks)
+  if drops_earlier(a.is_dropped, b.is_dropped) and drops_earlier(b.is_dropped, c.is_dropped) {
+    ties_are_transitive(a.is_dropped, b.is_dropped, c.is_dropped)
   }
 }
 
@@ -44,11 +45,11 @@ proof fn ties_are_transitive(a: [Bool], b: [Bool], c: [Bool]) {
 
 // Doing as well in each of two separate parts is doing as well in all.
 proof fn parts_rank_the_whole(goal: Goal, a: Standing, b: Standing, x: Standing, y: Standing) {
-  spec size = a.marks.size
+  spec size = a.is_dropped.size
 
   require a.fits(size), b.fits(size), x.fits(size), y.fits(size)
   require every at in 0..size {
-    not ((a.marks[at] or b.marks[at]) and (x.marks[at] or y.marks[at]))
+    not ((a.is_dropped[at] or b.is_dropped[at]) and (x.is_dropped[at] or y.is_dropped[at]))
   }
 
   require is_as_good(goal, a, b), is_as_good(goal, x, y)

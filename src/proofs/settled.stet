@@ -31,7 +31,7 @@ spec fn are_open(group_of: [Size], quotas: [Quota], open: [Size]) -> Bool {
 
 proof fn Quotas.forced_are_counted(self) {
   claim every group, quota in @quotas {
-    marked_in(@group_of, @forced, group)
+    dropped_in_group(@group_of, @forced, group)
       == if is_forced(@group_of, @quotas, group) { quota.least } else { 0 }
   }
 }
@@ -41,21 +41,21 @@ pub proof fn Quotas.forced_keep_an_item(self) {
 
   @forced_are_counted()
   groups_add_up(@group_of, @quotas.size, @forced)
-  prove count_marked(@forced) <= @fewest
+  prove count_dropped(@forced) <= @fewest
 }
 
 proof fn Quotas.one_more_pick(self, picks: [Size], at: Size) {
-  require @are_picks(picks), at < @size(), not @marks_for(picks)[at]
-  claim @marks_for(picks + [at]) == @marks_for(picks).with_item_at(at, true)
+  require @are_picks(picks), at < @size(), not @flags_for(picks)[at]
+  claim @flags_for(picks + [at]) == @flags_for(picks).with_item_at(at, true)
   claim @are_picks(picks + [at])
 }
 
 // A settled item can't be swapped for any other.
-proof fn Quotas.swaps_are_open(self, count: Int, marks: [Bool]) {
-  require @allows(count, marks)
+proof fn Quotas.swaps_are_open(self, count: Int, is_dropped: [Bool]) {
+  require @allows(count, is_dropped)
   claim every dropped in 0..@size() {
     every kept in 0..@size() {
-      if marks[dropped] and not marks[kept] and @can_swap(marks, dropped, kept) {
+      if is_dropped[dropped] and not is_dropped[kept] and @can_swap(is_dropped, dropped, kept) {
         is_open(@group_of, @quotas, @group_of[dropped])
           and is_open(@group_of, @quotas, @group_of[kept])
       }
