@@ -73,7 +73,7 @@ pub fn choose(items: [Item], drops: Int, limits: [Limit] = [], goal: Goal = :hig
   }
 
   // No limit is ignored for its capitals.
-  claim if succeeds { rules.find_their_items(items, limits) }
+  claim if succeeds { rules.have_matching_capitals(items, limits) }
 
   // A refusal names the first fault in the items or the limits, unless it's for the number of
   // drops.
@@ -143,7 +143,7 @@ pub fn choose(items: [Item], drops: Int, limits: [Limit] = [], goal: Goal = :hig
 
   best = Search(checked, quotas).best(drops, goal, search.no_guess)
   (is_dropped, totals) = (quotas.flags(best.picks), best.totals)
-  (kept, dropped) = (positions_of(is_dropped, false), positions_of(is_dropped, true))
+  (kept, dropped) = (positions_with_flag(is_dropped, false), positions_with_flag(is_dropped, true))
   prove rules.flags_at(dropped, items.size) == is_dropped
   proof search.kept_positions_add_up(items, is_dropped, kept)
   Choice {
@@ -167,7 +167,7 @@ pub fn ranges(items: [Item], limits: [Limit] = []) -> List<Range> fails Refusal 
   }
 
   // No limit is ignored for its capitals.
-  claim if succeeds { rules.find_their_items(items, limits) }
+  claim if succeeds { rules.have_matching_capitals(items, limits) }
 
   // A refusal names the first fault in the items or the limits.
   claim if fails refusal { rules.is_first_fault(items, limits, refusal) }
@@ -253,7 +253,7 @@ pub fn choose_weighted(
   }
 
   // No limit is ignored for its capitals.
-  claim if succeeds { rules.find_their_items(items, limits) }
+  claim if succeeds { rules.have_matching_capitals(items, limits) }
 
   // A refusal names the first fault in the request, unless it's for the number of drops.
   claim if fails refusal {
@@ -330,7 +330,8 @@ pub fn choose_weighted(
   proof sharing.best_plan_is_preferred(course, items, weights, limits, goal, drops, plan, grade)
   proof course.keeps_every_category(plan.is_dropped)
 
-  (kept, dropped) = (positions_of(plan.is_dropped, false), positions_of(plan.is_dropped, true))
+  (kept, dropped) =
+    (positions_with_flag(plan.is_dropped, false), positions_with_flag(plan.is_dropped, true))
   prove rules.flags_at(dropped, items.size) == plan.is_dropped
   WeightedChoice { kept, dropped, grade, categories: scores_of(course, plan.is_dropped) }
 }
@@ -351,7 +352,7 @@ pub fn ranges_weighted(
   }
 
   // No limit is ignored for its capitals.
-  claim if succeeds { rules.find_their_items(items, limits) }
+  claim if succeeds { rules.have_matching_capitals(items, limits) }
 
   // A refusal names the first fault in the request.
   claim if fails refusal { weighted.is_first_fault(items, weights, limits, refusal) }
@@ -447,17 +448,17 @@ spec fn is_score(
     and score.ratio.numerator * score.denominator == score.numerator * score.ratio.denominator
 }
 
-fn positions_of(is_dropped: [Bool], wanted: Bool) -> List<Size> {
-  claim result == range_list(0, is_dropped.size).filter(at => is_dropped[at] == wanted)
+fn positions_with_flag(is_dropped: [Bool], flag: Bool) -> List<Size> {
+  claim result == range_list(0, is_dropped.size).filter(at => is_dropped[at] == flag)
   claim are_ascending(result, is_dropped.size)
-  claim every at, flag in is_dropped { result.has(at) == (flag == wanted) }
+  claim every at, each in is_dropped { result.has(at) == (each == flag) }
   claim result.size
-    == if wanted { count_dropped(is_dropped) } else { is_dropped.size - count_dropped(is_dropped) }
+    == if flag { count_dropped(is_dropped) } else { is_dropped.size - count_dropped(is_dropped) }
 
   var positions = List<Size>()
-  positions.reserve(is_dropped.count(flag => flag == wanted))
-  for at, flag in is_dropped {
-    if flag == wanted { positions.push(at) }
+  positions.reserve(is_dropped.count(each => each == flag))
+  for at, each in is_dropped {
+    if each == flag { positions.push(at) }
   }
 
   positions

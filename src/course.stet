@@ -253,7 +253,7 @@ fn category_of(items: [Item], limits: [Limit], weight: Weight) -> Category fails
   claim if is_checked { succeeds and is_category(items, limits, weight, result) }
 
   name = weight.category
-  positions = positions_in(items, name)
+  positions = positions_in_category(items, name)
   members = positions.map(at => items[at])
   limit = limits.first_where(each => each.category == name) else Limit { category: name }
   proof members_add_up(items, name, positions, members)
@@ -280,7 +280,7 @@ fn category_of(items: [Item], limits: [Limit], weight: Weight) -> Category fails
   category
 }
 
-fn positions_in(items: [Item], category: Str) -> List<Size> {
+fn positions_in_category(items: [Item], category: Str) -> List<Size> {
   claim result == range_list(0, items.size).filter(at => items[at].category == category)
   claim are_positions(items, category, result)
 
@@ -337,7 +337,7 @@ pub spec fn Category.term(self, is_dropped: [Bool]) -> Quotient {
 }
 
 // Which of the categories the item at this position is in.
-pub spec fn Course.group_of(self, at: Int) -> Int {
+pub spec fn Course.category_at(self, at: Int) -> Int {
   opaque
 
   require 0 <= at < @items.size

@@ -57,7 +57,7 @@ pub proof fn ignoring_capitals_is_lowering(a: Str, b: Str) {
 }
 
 pub spec fn are_valid_limits(items: [Item], limits: [Limit]) -> Bool {
-  claim if result { find_their_items(items, limits) }
+  claim if result { have_matching_capitals(items, limits) }
 
   prove every limit in limits {
     every item in items {
@@ -75,7 +75,7 @@ pub spec fn is_valid_input(items: [Item], limits: [Limit]) -> Bool {
 }
 
 // Whether each limit that would apply to an item, if capitals were ignored, does apply to one.
-pub spec fn find_their_items(items: [Item], limits: [Limit]) -> Bool {
+pub spec fn have_matching_capitals(items: [Item], limits: [Limit]) -> Bool {
   every limit in limits {
     if any item in items { item.category.equals_no_case_ascii(limit.category) } {
       any item in items { item.category == limit.category }

@@ -1,5 +1,5 @@
-// The terms that the weighted calls' claims are written in. They follow the ticket that asked for
-// those calls, and are never compiled. A choice is a list of flags, as in rules.stet.
+// The terms that the weighted calls' claims are written in. They follow the rules in README.md, and
+// are never compiled. A choice is a list of flags, as in rules.stet.
 import ./grade { Grade, value_of }
 import ./quotient { Quotient }
 import ./request { Goal, Item, Limit, Refusal, Weight }

@@ -1,5 +1,5 @@
-// Compares the weighted calls with a model that tries every choice. It's written from the tickets
-// that asked for them and for missed items, and shares only the package's types.
+// Compares the weighted calls with a model that tries every choice. It's written from the rules in
+// README.md, and shares only the package's types.
 import bestratio { Goal, Grade, Item, Limit, Refusal, Weight, choose_weighted, ranges_weighted }
 import big { Integer }
 import random

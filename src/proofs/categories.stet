@@ -297,7 +297,7 @@ proof fn Course.allows_the_permitted(
 
   if @allows(is_dropped) {
     prove every at, item in items { respects(items, limits, is_dropped, item.category) } by {
-      prove @categories[@group_of(at)].allows(is_dropped)
+      prove @categories[@category_at(at)].allows(is_dropped)
     }
 
     prove every limit in limits {

@@ -5,7 +5,7 @@ part of sharing
 spec fn is_part(course: Course, from: Int, to: Int, is_dropped: [Bool]) -> Bool {
   0 <= from <= to <= course.categories.size
     and is_dropped.size == course.items.size
-    and (every at, flag in is_dropped { not flag or from <= course.group_of(at) < to })
+    and (every at, flag in is_dropped { not flag or from <= course.category_at(at) < to })
     and every index in from..to { course.categories[index].allows(is_dropped) }
 }
 
@@ -113,19 +113,19 @@ spec fn are_best_options(
 // The drops that a choice takes from one category, and those that it takes from the others.
 spec fn inside(course: Course, index: Int, is_dropped: [Bool]) -> [Bool] {
   range_list(0, course.items.size)
-    .map(at => drops_item(is_dropped, at) and course.group_of(at) == index)
+    .map(at => drops_item(is_dropped, at) and course.category_at(at) == index)
 }
 
 spec fn outside(course: Course, index: Int, is_dropped: [Bool]) -> [Bool] {
   range_list(0, course.items.size)
-    .map(at => drops_item(is_dropped, at) and course.group_of(at) != index)
+    .map(at => drops_item(is_dropped, at) and course.category_at(at) != index)
 }
 
 // A category sees only the flags of its own items.
 proof fn same_view(course: Course, index: Int, a: [Bool], b: [Bool]) {
   require 0 <= index < course.categories.size
   require every at in 0..course.items.size {
-    course.group_of(at) != index or drops_item(a, at) == drops_item(b, at)
+    course.category_at(at) != index or drops_item(a, at) == drops_item(b, at)
   }
 
   spec category = course.categories[index]
@@ -137,7 +137,7 @@ proof fn same_view(course: Course, index: Int, a: [Bool], b: [Bool]) {
 proof fn same_before(course: Course, to: Int, a: [Bool], b: [Bool]) {
   require 0 <= to <= course.categories.size
   require every at in 0..course.items.size {
-    course.group_of(at) >= to or drops_item(a, at) == drops_item(b, at)
+    course.category_at(at) >= to or drops_item(a, at) == drops_item(b, at)
   }
 
   decreases to
@@ -177,8 +177,8 @@ proof fn parts_add_up(course: Course, last: Int, whole: [Bool], rest: [Bool], ow
 
   require whole.size == size, rest.size == size, own.size == size
   require every at in 0..size {
-    rest[at] == (whole[at] and course.group_of(at) != last)
-      and own[at] == (whole[at] and course.group_of(at) == last)
+    rest[at] == (whole[at] and course.category_at(at) != last)
+      and own[at] == (whole[at] and course.category_at(at) == last)
   }
 
   claim is_part(course, 0, last + 1, whole)
