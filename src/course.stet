@@ -353,13 +353,13 @@ pub spec fn Course.allows(self, is_dropped: [Bool]) -> Bool {
   is_dropped.size == @items.size and every category in @categories { category.allows(is_dropped) }
 }
 
-// The sum of the terms of the categories in `from..to`.
-pub spec fn Course.sum(self, from: Int, to: Int, is_dropped: [Bool]) -> Quotient {
-  require 0 <= from <= to <= @categories.size
-  decreases to
+// The sum of the terms of the categories in `start..end`.
+pub spec fn Course.sum(self, start: Int, end: Int, is_dropped: [Bool]) -> Quotient {
+  require 0 <= start <= end <= @categories.size
+  decreases end
 
-  if to == from { return Quotient { numerator: 0, denominator: 1 } }
-  @sum(from, to - 1, is_dropped).plus(@categories[to - 1].term(is_dropped))
+  if end == start { return Quotient { numerator: 0, denominator: 1 } }
+  @sum(start, end - 1, is_dropped).plus(@categories[end - 1].term(is_dropped))
 }
 
 pub spec fn Course.total_weight(self) -> Int {

@@ -27,37 +27,37 @@ pub proof fn permits_just_the_range(
   }
 }
 
-spec fn can_take(course: Course, from: Int, to: Int, drops: Int) -> Bool {
+spec fn can_take(course: Course, start: Int, end: Int, drops: Int) -> Bool {
   any is_dropped: List<Bool> {
-    is_part(course, from, to, is_dropped) and count_dropped(is_dropped) == drops
+    is_part(course, start, end, is_dropped) and count_dropped(is_dropped) == drops
   }
 }
 
-proof fn has_a_part(course: Course, to: Int, drops: Int) {
-  require 0 <= to <= course.categories.size,
-    fewest_before(course, to) <= drops <= most_before(course, to)
-  decreases to
-  claim can_take(course, 0, to, drops)
+proof fn has_a_part(course: Course, end: Int, drops: Int) {
+  require 0 <= end <= course.categories.size,
+    fewest_before(course, end) <= drops <= most_before(course, end)
+  decreases end
+  claim can_take(course, 0, end, drops)
 
-  if to == 0 {
+  if end == 0 {
     nothing = range_list(0, course.items.size).map(_ => false)
     prove is_part(course, 0, 0, nothing) and count_dropped(nothing) == 0
     return
   }
 
-  last = to - 1
+  last = end - 1
   share = min(course.categories[last].quotas.most, drops - fewest_before(course, last))
   prove fewest_before(course, last) <= most_before(course, last)
   has_a_part(course, last, drops - share)
   has_an_option(course, last, share)
   prove every rest: List<Bool> {
     if is_part(course, 0, last, rest) and count_dropped(rest) == drops - share {
-      can_take(course, 0, to, drops)
+      can_take(course, 0, end, drops)
     }
   } by {
     prove every own: List<Bool> {
-      if is_part(course, last, to, own) and count_dropped(own) == share {
-        can_take(course, 0, to, drops)
+      if is_part(course, last, end, own) and count_dropped(own) == share {
+        can_take(course, 0, end, drops)
       }
     } by {
       parts_join(course, last, rest, own)

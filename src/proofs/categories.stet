@@ -330,16 +330,16 @@ proof fn Course.has_the_weighted_sum(
   limits: [Limit],
   weights: [Weight],
   is_dropped: [Bool],
-  to: Int,
+  end: Int,
 ) {
   require @items == items,
     are_categories(items, limits, weights, @categories),
-    0 <= to <= weights.size
-  decreases to
-  claim @sum(0, to, is_dropped) == weighted_sum(items, weights[..to], is_dropped)
+    0 <= end <= weights.size
+  decreases end
+  claim @sum(0, end, is_dropped) == weighted_sum(items, weights[..end], is_dropped)
 
-  if to > 0 {
-    @has_the_weighted_sum(items, limits, weights, is_dropped, to - 1)
-    @categories[to - 1].view_adds_up(items, is_dropped)
+  if end > 0 {
+    @has_the_weighted_sum(items, limits, weights, is_dropped, end - 1)
+    @categories[end - 1].view_adds_up(items, is_dropped)
   }
 }

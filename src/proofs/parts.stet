@@ -1,57 +1,57 @@
 // Why the best plan for some categories is made of the best for the last one and for the others.
 part of sharing
 
-// Whether a choice drops only from the categories in `from..to`, and each of those allows it.
-spec fn is_part(course: Course, from: Int, to: Int, is_dropped: [Bool]) -> Bool {
-  0 <= from <= to <= course.categories.size
+// Whether a choice drops only from the categories in `start..end`, and each of those allows it.
+spec fn is_part(course: Course, start: Int, end: Int, is_dropped: [Bool]) -> Bool {
+  0 <= start <= end <= course.categories.size
     and is_dropped.size == course.items.size
-    and (every at, flag in is_dropped { not flag or from <= course.category_at(at) < to })
-    and every index in from..to { course.categories[index].allows(is_dropped) }
+    and (every at, flag in is_dropped { not flag or start <= course.category_at(at) < end })
+    and every index in start..end { course.categories[index].allows(is_dropped) }
 }
 
-spec fn standing_of(course: Course, from: Int, to: Int, is_dropped: [Bool]) -> Standing {
-  require 0 <= from <= to <= course.categories.size
+spec fn standing_of(course: Course, start: Int, end: Int, is_dropped: [Bool]) -> Standing {
+  require 0 <= start <= end <= course.categories.size
 
-  Standing { is_dropped, sum: course.sum(from, to, is_dropped) }
+  Standing { is_dropped, sum: course.sum(start, end, is_dropped) }
 }
 
 spec fn is_best_part(
   course: Course,
-  from: Int,
-  to: Int,
+  start: Int,
+  end: Int,
   goal: Goal,
   drops: Int,
   plan: Plan,
 ) -> Bool {
   opaque
 
-  is_part(course, from, to, plan.is_dropped)
+  is_part(course, start, end, plan.is_dropped)
     and count_dropped(plan.is_dropped) == drops
-    and plan.sum.value() == course.sum(from, to, plan.is_dropped)
+    and plan.sum.value() == course.sum(start, end, plan.is_dropped)
     and every other: List<Bool> {
-      if is_part(course, from, to, other) and count_dropped(other) == drops {
-        is_as_good(goal, plan.standing(), standing_of(course, from, to, other))
+      if is_part(course, start, end, other) and count_dropped(other) == drops {
+        is_as_good(goal, plan.standing(), standing_of(course, start, end, other))
       }
     }
 }
 
-spec fn fewest_before(course: Course, to: Int) -> Int {
-  require 0 <= to <= course.categories.size
+spec fn fewest_before(course: Course, end: Int) -> Int {
+  require 0 <= end <= course.categories.size
 
-  course.categories[..to].sum(category => category.quotas.fewest)
+  course.categories[..end].sum(category => category.quotas.fewest)
 }
 
-spec fn most_before(course: Course, to: Int) -> Int {
-  require 0 <= to <= course.categories.size
+spec fn most_before(course: Course, end: Int) -> Int {
+  require 0 <= end <= course.categories.size
 
-  course.categories[..to].sum(category => category.quotas.most)
+  course.categories[..end].sum(category => category.quotas.most)
 }
 
-// How many more drops the categories before `to` can take than they must.
-spec fn room_before(course: Course, to: Int) -> Int {
-  require 0 <= to <= course.categories.size
+// How many more drops the categories before `end` can take than they must.
+spec fn room_before(course: Course, end: Int) -> Int {
+  require 0 <= end <= course.categories.size
 
-  most_before(course, to) - fewest_before(course, to)
+  most_before(course, end) - fewest_before(course, end)
 }
 
 spec fn room_of(course: Course, index: Int) -> Int {
@@ -69,11 +69,11 @@ proof fn room_grows(course: Course, index: Int) {
   if index + 1 < course.categories.size { room_grows(course, index + 1) }
 }
 
-// The least number of drops that the leeway leaves to the categories before `to`.
-spec fn first_before(course: Course, to: Int, leeway: Leeway) -> Int {
-  require 0 <= to <= course.categories.size
+// The least number of drops that the leeway leaves to the categories before `end`.
+spec fn first_before(course: Course, end: Int, leeway: Leeway) -> Int {
+  require 0 <= end <= course.categories.size
 
-  max(fewest_before(course, to), most_before(course, to) - leeway.slack)
+  max(fewest_before(course, end), most_before(course, end) - leeway.slack)
 }
 
 spec fn first_of(course: Course, index: Int, leeway: Leeway) -> Int {
@@ -83,14 +83,20 @@ spec fn first_of(course: Course, index: Int, leeway: Leeway) -> Int {
   max(quotas.fewest, quotas.most - leeway.slack)
 }
 
-// Whether these are the best plans for the categories before `to`, one for each number of drops
+// Whether these are the best plans for the categories before `end`, one for each number of drops
 // that the leeway leaves them.
-spec fn are_best_plans(course: Course, to: Int, leeway: Leeway, goal: Goal, plans: [Plan]) -> Bool {
-  require 0 <= to <= course.categories.size
+spec fn are_best_plans(
+  course: Course,
+  end: Int,
+  leeway: Leeway,
+  goal: Goal,
+  plans: [Plan],
+) -> Bool {
+  require 0 <= end <= course.categories.size
 
-  first = first_before(course, to, leeway)
-  plans.size == min(most_before(course, to), fewest_before(course, to) + leeway.spare) - first + 1
-    and every extra, plan in plans { is_best_part(course, 0, to, goal, first + extra, plan) }
+  first = first_before(course, end, leeway)
+  plans.size == min(most_before(course, end), fewest_before(course, end) + leeway.spare) - first + 1
+    and every extra, plan in plans { is_best_part(course, 0, end, goal, first + extra, plan) }
 }
 
 // The same for one category.
@@ -134,21 +140,21 @@ proof fn same_view(course: Course, index: Int, a: [Bool], b: [Bool]) {
   prove category.view(a) == category.view(b)
 }
 
-proof fn same_before(course: Course, to: Int, a: [Bool], b: [Bool]) {
-  require 0 <= to <= course.categories.size
+proof fn same_before(course: Course, end: Int, a: [Bool], b: [Bool]) {
+  require 0 <= end <= course.categories.size
   require every at in 0..course.items.size {
-    course.category_at(at) >= to or drops_item(a, at) == drops_item(b, at)
+    course.category_at(at) >= end or drops_item(a, at) == drops_item(b, at)
   }
 
-  decreases to
-  claim course.sum(0, to, a) == course.sum(0, to, b)
-  claim every index in 0..to {
+  decreases end
+  claim course.sum(0, end, a) == course.sum(0, end, b)
+  claim every index in 0..end {
     course.categories[index].allows(a) == course.categories[index].allows(b)
   }
 
-  if to > 0 {
-    same_before(course, to - 1, a, b)
-    same_view(course, to - 1, a, b)
+  if end > 0 {
+    same_before(course, end - 1, a, b)
+    same_view(course, end - 1, a, b)
   }
 }
 
@@ -158,15 +164,15 @@ proof fn sum_of_one(course: Course, index: Int, is_dropped: [Bool]) {
   claim course.sum(index, index + 1, is_dropped) == course.categories[index].term(is_dropped)
 }
 
-proof fn sum_has_a_value(course: Course, from: Int, to: Int, is_dropped: [Bool]) {
-  require 0 <= from <= to <= course.categories.size
-  require every index in from..to { course.categories[index].allows(is_dropped) }
-  decreases to
-  claim course.sum(from, to, is_dropped).denominator > 0
+proof fn sum_has_a_value(course: Course, start: Int, end: Int, is_dropped: [Bool]) {
+  require 0 <= start <= end <= course.categories.size
+  require every index in start..end { course.categories[index].allows(is_dropped) }
+  decreases end
+  claim course.sum(start, end, is_dropped).denominator > 0
 
-  if to > from {
-    sum_has_a_value(course, from, to - 1, is_dropped)
-    course.categories[to - 1].keeps_an_item(is_dropped)
+  if end > start {
+    sum_has_a_value(course, start, end - 1, is_dropped)
+    course.categories[end - 1].keeps_an_item(is_dropped)
   }
 }
 
@@ -204,16 +210,16 @@ proof fn count_in_one(course: Course, index: Int, is_dropped: [Bool]) {
   prove every at, flag in is_dropped { not flag or course.items[at].category == category.name }
 }
 
-proof fn count_is_bounded(course: Course, to: Int, is_dropped: [Bool]) {
-  require is_part(course, 0, to, is_dropped)
-  decreases to
-  claim fewest_before(course, to) <= count_dropped(is_dropped) <= most_before(course, to)
+proof fn count_is_bounded(course: Course, end: Int, is_dropped: [Bool]) {
+  require is_part(course, 0, end, is_dropped)
+  decreases end
+  claim fewest_before(course, end) <= count_dropped(is_dropped) <= most_before(course, end)
 
-  if to > 0 {
-    (rest, own) = (outside(course, to - 1, is_dropped), inside(course, to - 1, is_dropped))
-    parts_add_up(course, to - 1, is_dropped, rest, own)
-    count_is_bounded(course, to - 1, rest)
-    count_in_one(course, to - 1, own)
+  if end > 0 {
+    (rest, own) = (outside(course, end - 1, is_dropped), inside(course, end - 1, is_dropped))
+    parts_add_up(course, end - 1, is_dropped, rest, own)
+    count_is_bounded(course, end - 1, rest)
+    count_in_one(course, end - 1, own)
   }
 }
 

@@ -1,16 +1,21 @@
 // Why plans can be ranked one pair at a time, and part by part.
 part of sharing
 
-// Whether a plan is a sum of one from each list that has this many extra drops, and is as good as
-// all such sums.
+// The option that takes this share of the drops, together with the plan that takes the rest.
+spec fn split_of(plans: [Plan], options: [Plan], extra: Int, share: Int) -> Standing {
+  require 0 <= share < options.size, 0 <= extra - share < plans.size
+
+  plans[extra - share].standing().plus(options[share].standing())
+}
+
+// Whether a plan is one of the splits of this many extra drops, and is as good as all of them.
 spec fn is_best_split(plans: [Plan], options: [Plan], extra: Int, goal: Goal, best: Plan) -> Bool {
-  (any share, option in options {
-    0 <= extra - share < plans.size
-      and best.standing() == plans[extra - share].standing().plus(option.standing())
+  (any share in 0..options.size {
+    0 <= extra - share < plans.size and best.standing() == split_of(plans, options, extra, share)
   })
-    and every share, option in options {
+    and every share in 0..options.size {
       if 0 <= extra - share < plans.size {
-        is_as_good(goal, best.standing(), plans[extra - share].standing().plus(option.standing()))
+        is_as_good(goal, best.standing(), split_of(plans, options, extra, share))
       }
     }
 }
@@ -57,10 +62,4 @@ proof fn parts_rank_the_whole(goal: Goal, a: Standing, b: Standing, x: Standing,
   claim is_as_good(goal, a.plus(x), b.plus(y))
 
   quotient.adding_keeps_order(a.sum, b.sum, x.sum, y.sum)
-}
-
-spec fn split_of(plans: [Plan], options: [Plan], extra: Int, share: Int) -> Standing {
-  require 0 <= share < options.size, 0 <= extra - share < plans.size
-
-  plans[extra - share].standing().plus(options[share].standing())
 }
