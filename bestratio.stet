@@ -14,6 +14,7 @@ import ./src/request
 import ./src/rules { are_ascending, count_dropped, is_extreme, is_permitted, is_preferred }
 import ./src/search { Search }
 import ./src/sharing
+import ./src/span { Span }
 import ./src/weighted_rules as weighted
 
 pub type Item = request.Item
@@ -325,7 +326,8 @@ pub fn choose_weighted(
   if drops < course.fewest { fail :too_few_drops(course.fewest) }
   if drops > course.most { fail :too_many_drops(course.most) }
 
-  plan = sharing.best_plans(course, drops, drops, goal)[0]
+  plans = sharing.best_plans(course, Span.only(drops), goal)
+  plan = plans.taking(drops)
   grade = course.grade(plan.sum)
   proof sharing.best_plan_is_preferred(course, items, weights, limits, goal, drops, plan, grade)
   proof course.keeps_every_category(plan.is_dropped)
@@ -378,12 +380,13 @@ pub fn ranges_weighted(
 
   course = Course.new(items, weights, limits)
   proof sharing.permits_just_the_range(course, items, weights, limits)
-  lows = sharing.best_plans(course, course.fewest, course.most, :lowest)
-  highs = sharing.best_plans(course, course.fewest, course.most, :highest)
+  permitted = Span { fewest: course.fewest, most: course.most }
+  lows = sharing.best_plans(course, permitted, :lowest)
+  highs = sharing.best_plans(course, permitted, :highest)
 
   var rows = List<WeightedRange>()
-  for extra in 0..course.most - course.fewest + 1 {
-    invariant rows.size == extra
+  for drops in course.fewest..course.most + 1 {
+    invariant rows.size == drops - course.fewest
     invariant every at, row in rows { row.drops == course.fewest + at }
 
     // The rows so far hold the true ends.
@@ -392,9 +395,8 @@ pub fn ranges_weighted(
         and weighted.is_extreme(items, weights, limits, row.drops, :highest, row.highest)
     }
 
-    drops = course.fewest + extra
-    low = lows[extra]
-    high = highs[extra]
+    low = lows.taking(drops)
+    high = highs.taking(drops)
     (lowest, highest) = (course.grade(low.sum), course.grade(high.sum))
     proof sharing.grade_is_extreme(course, items, weights, limits, :lowest, drops, low, lowest)
     proof sharing.grade_is_extreme(course, items, weights, limits, :highest, drops, high, highest)

@@ -14,78 +14,86 @@ import ./rules {
   count_dropped, drops_earlier, drops_item, is_preferred, kept_denominator, kept_numerator,
 }
 import ./search { Search }
+import ./span { Span }
 import ./weighted_rules { can_drop, grade_of, has_grade, is_extreme, is_permitted }
 
 // The drops from some of the categories. `is_dropped` has a flag for every item of the course, and
 // `sum` adds up those categories' weights times their ratios.
 pub data Plan { is_dropped: List<Bool>, sum: Fraction }
 
-// The numbers of drops that are wanted are at most `spare` more than the course's fewest, and at
-// most `slack` less than its most. So the share of any of its categories is as near to their own
-// fewest and most, and no other share needs a plan.
-data Leeway { spare: Size, slack: Size }
+// A plan for each number of drops in a span.
+pub type Plans { pub readonly span: Span, list: List<Plan> }
+  where list.size == span.most - span.fewest + 1
 
-// Returns the best plan for each number of drops from `first` to `last`.
-pub fn best_plans(course: Course, first: Size, last: Size, goal: Goal) -> List<Plan> {
-  require course.fewest <= first <= last <= course.most
-  claim result.size == last - first + 1
-  claim every index, plan in result { is_best(course, goal, first + index, plan) }
+pub fn Plans.taking(self, drops: Int) -> read Plan {
+  require @span.has(drops)
+
+  @list[drops - @span.fewest]
+}
+
+// Returns the best plan for each number of drops that's wanted.
+pub fn best_plans(course: Course, wanted: Span, goal: Goal) -> Plans {
+  require course.fewest <= wanted.fewest and wanted.most <= course.most
+  claim result.span == wanted
+  claim every drops in wanted.fewest..=wanted.most {
+    is_best(course, goal, drops, result.taking(drops))
+  }
 
   size = course.items.size
-  leeway = Leeway { spare: last - course.fewest, slack: course.most - first }
-  var plans: List<Plan> = [Plan { is_dropped: List.filled(size, false), sum: Fraction(0, 1) }]
-  proof nothing_is_best(course, goal, plans[0])
+  whole = Span { fewest: course.fewest, most: course.most }
 
-  // How many more drops the categories so far can take than they must.
-  var room: Size = 0
+  // What the categories so far can take between them, and their plans for the useful part of that.
+  var so_far = Span.only(0)
+  nothing = Plan { is_dropped: List.filled(size, false), sum: Fraction(0, 1) }
+  proof nothing_is_best(course, goal, nothing)
+  var plans = Plans { span: so_far, list: [nothing] }
   for index, category in course.categories {
-    invariant room == room_before(course, index)
+    invariant so_far.fewest == fewest_before(course, index)
+      and so_far.most == most_before(course, index)
+    invariant plans.span == so_far.shares_of(wanted, whole.without(so_far))
+    invariant plans.have_size(size) and are_best_parts(course, 0, index, goal, plans)
 
-    // The plans are the best for the categories so far.
-    invariant are_best_plans(course, index, leeway, goal, plans)
+    proof spans_fit_the_course(course, index)
+    own = Span { fewest: category.quotas.fewest, most: category.quotas.most }
+    options = options_in(course, index, own.shares_of(wanted, whole.without(own)), goal)
 
-    proof room_grows(course, index)
-    own_room = category.quotas.most - category.quotas.fewest
-    options = options_in(course, index, leeway, goal)
-
-    // Each list starts this many drops beyond its fewest.
-    skipped = max(room - leeway.slack, 0) + max(own_room - leeway.slack, 0)
-    room += own_room
-    (from, to) = (max(room - leeway.slack, 0) - skipped, min(room, leeway.spare) - skipped)
-    combined = combine(plans, options, size, from, to, goal)
-    prove every at, plan in combined {
-      is_best_part(course, 0, index + 1, goal, first_before(course, index + 1, leeway) + at, plan)
+    so_far = so_far.plus(own)
+    useful = so_far.shares_of(wanted, whole.without(so_far))
+    combined = combine(plans, options, size, useful, goal)
+    prove every drops in useful.fewest..=useful.most {
+      is_best_part(course, 0, index + 1, goal, drops, combined.taking(drops))
     } by {
-      best_split_is_best(course, index, leeway, goal, plans, options, from + at, plan)
+      best_split_is_best(course, index, goal, plans, options, drops, combined.taking(drops))
     }
 
     plans = combined
   }
 
-  prove every index, plan in plans { is_best(course, goal, first + index, plan) } by {
-    whole_part_is_best(course, goal, first + index, plan)
+  prove every drops in wanted.fewest..=wanted.most {
+    is_best(course, goal, drops, plans.taking(drops))
+  } by {
+    whole_part_is_best(course, goal, drops, plans.taking(drops))
   }
 
   plans
 }
 
-// Returns one category's best plan for each number of drops that the leeway leaves it.
-fn options_in(course: Course, index: Size, leeway: Leeway, goal: Goal) -> List<Plan> {
+// Returns one category's best plan for each of these numbers of drops.
+fn options_in(course: Course, index: Size, shares: Span, goal: Goal) -> Plans {
   require index < course.categories.size
-  proved require room_of(course, index) <= leeway.spare + leeway.slack
-  claim result.size > 0 and have_size(result, course.items.size)
-  claim are_best_options(course, index, leeway, goal, result)
+  require course.categories[index].quotas.fewest <= shares.fewest
+    and shares.most <= course.categories[index].quotas.most
+  claim result.span == shares and result.have_size(course.items.size)
+  claim are_best_parts(course, index, index + 1, goal, result)
 
   category = course.categories[index]
-  quotas = category.quotas
-  prepared = Search(category.checked(), quotas)
+  prepared = Search(category.checked(), category.quotas)
 
   // One more drop seldom moves a ratio far, so each search starts from the one before.
-  var options = List<Plan>(), totals = search.no_guess
-  first = max(quotas.fewest, quotas.most - leeway.slack)
-  for drops in first..min(quotas.most, quotas.fewest + leeway.spare) + 1 {
+  var list = List<Plan>(), totals = search.no_guess
+  for drops in shares.fewest..shares.most + 1 {
     best = prepared.best(drops, goal, totals)
-    own = quotas.flags(best.picks)
+    own = category.quotas.flags(best.picks)
     totals = best.totals
     option = Plan {
       is_dropped: spread(own, category.positions, course.items.size),
@@ -93,10 +101,10 @@ fn options_in(course: Course, index: Size, leeway: Leeway, goal: Goal) -> List<P
     }
 
     proof option_is_best(course, index, goal, drops, own, option)
-    options.push(option)
+    list.push(option)
   }
 
-  options
+  Plans { span: shares, list }
 }
 
 // Turns the flags of one category's items into flags for all of the items.
@@ -115,65 +123,58 @@ fn spread(own: [Bool], positions: [Size], size: Size) -> List<Bool> {
   is_dropped
 }
 
-// Each list is indexed by how many drops it takes beyond its first plan. Returns the best sum of a
-// plan and an option for each total of those from `from` to `to`.
+// Returns the best sum of a plan and an option for each of these numbers of drops.
 // allow(slow-guard): It goes through the same lists anyway.
-fn combine(
-  plans: [Plan],
-  options: [Plan],
-  size: Size,
-  from: Size,
-  to: Size,
-  goal: Goal,
-) -> List<Plan> {
-  require plans.size > 0
-    and options.size > 0
-    and have_size(plans, size)
-    and have_size(options, size)
-  require from <= to < plans.size + options.size - 1
-  claim result.size == to - from + 1 and have_size(result, size)
-  claim every at, best in result { is_best_split(plans, options, from + at, goal, best) }
+fn combine(plans: Plans, options: Plans, size: Size, span: Span, goal: Goal) -> Plans {
+  require plans.have_size(size) and options.have_size(size)
+  require plans.span.fewest + options.span.fewest <= span.fewest
+    and span.most <= plans.span.most + options.span.most
+  claim result.span == span and result.have_size(size)
+  claim every drops in span.fewest..=span.most {
+    is_best_split(plans, options, drops, goal, result.taking(drops))
+  }
 
-  var combined = List<Plan>()
-  for extra in from..to + 1 { combined.push(best_split(plans, options, size, extra, goal)) }
+  var list = List<Plan>()
+  for drops in span.fewest..span.most + 1 {
+    list.push(best_split(plans, options, size, drops, goal))
+  }
 
-  combined
+  Plans { span, list }
 }
 
-// Tries every way to share `extra` drops between a plan and an option.
+// Tries every way to share the drops between a plan and an option.
 // allow(slow-guard): It goes through the same lists anyway.
-fn best_split(plans: [Plan], options: [Plan], size: Size, extra: Size, goal: Goal) -> Plan {
-  require plans.size > 0
-    and options.size > 0
-    and have_size(plans, size)
-    and have_size(options, size)
-  require extra < plans.size + options.size - 1
-  claim result.is_dropped.size == size and is_best_split(plans, options, extra, goal, result)
+fn best_split(plans: Plans, options: Plans, size: Size, drops: Size, goal: Goal) -> Plan {
+  require plans.have_size(size) and options.have_size(size)
+  require plans.span.fewest + options.span.fewest <= drops <= plans.span.most + options.span.most
+  claim result.is_dropped.size == size and is_best_split(plans, options, drops, goal, result)
+
+  shares = options.span.shares_of(Span.only(drops), plans.span)
 
   // A split's flags take a pass over all of the items, so they're only made to settle a tie, and
   // for the split that wins.
-  least = max(extra - (plans.size - 1), 0)
-  var chosen = least, sum = plans[extra - least].sum.plus(options[least].sum)
+  var chosen = shares.fewest
+  var sum = plans.taking(drops - chosen).sum.plus(options.taking(chosen).sum)
   var is_dropped: List<Bool>? = none
   proof quotient.compare_is_symmetric(sum.value(), sum.value())
-  for share in least + 1..min(extra + 1, options.size) {
-    invariant least <= chosen < share
+  for share in shares.fewest + 1..shares.most + 1 {
+    invariant shares.fewest <= chosen < share
 
-    invariant sum.value() == split_of(plans, options, extra, chosen).sum
+    invariant sum.value() == split_of(plans, options, drops, chosen).sum
     invariant if is_dropped is some(made) {
-      made.size == size and made == split_of(plans, options, extra, chosen).is_dropped
+      made.size == size and made == split_of(plans, options, drops, chosen).is_dropped
     }
 
     // The best so far is as good as all of the splits that were tried.
-    invariant every tried in least..share {
+    invariant every tried in shares.fewest..share {
       is_as_good(
         goal,
-        split_of(plans, options, extra, chosen),
-        split_of(plans, options, extra, tried),
+        split_of(plans, options, drops, chosen),
+        split_of(plans, options, drops, tried),
       )
     }
 
-    rival = plans[extra - share].sum.plus(options[share].sum)
+    rival = plans.taking(drops - share).sum.plus(options.taking(share).sum)
     lead = goal.sign * rival.compare(sum)
     if lead > 0 {
       chosen = share
@@ -181,8 +182,8 @@ fn best_split(plans: [Plan], options: [Plan], size: Size, extra: Size, goal: Goa
       is_dropped = none
     } else if lead == 0 {
       // Of two splits with the same sum, the better one drops the first item on which they differ.
-      held = is_dropped.take() else plans[extra - chosen].drops_with(options[chosen])
-      rival_is_dropped = plans[extra - share].drops_with(options[share])
+      held = is_dropped.take() else plans.taking(drops - chosen).drops_with(options.taking(chosen))
+      rival_is_dropped = plans.taking(drops - share).drops_with(options.taking(share))
       if rival_is_dropped > held {
         chosen = share
         sum = rival
@@ -193,10 +194,13 @@ fn best_split(plans: [Plan], options: [Plan], size: Size, extra: Size, goal: Goa
     }
   }
 
-  Plan { is_dropped: is_dropped else plans[extra - chosen].drops_with(options[chosen]), sum }
+  Plan {
+    is_dropped: is_dropped else plans.taking(drops - chosen).drops_with(options.taking(chosen)),
+    sum,
+  }
 }
 
-fn have_size(plans: [Plan], size: Size) -> Bool { plans.all(plan => plan.is_dropped.size == size) }
+fn Plans.have_size(self, size: Size) -> Bool { @list.all(plan => plan.is_dropped.size == size) }
 
 fn Plan.drops_with(self, other: Plan) -> List<Bool> {
   require @is_dropped.size == other.is_dropped.size

@@ -47,73 +47,27 @@ spec fn most_before(course: Course, end: Int) -> Int {
   course.categories[..end].sum(category => category.quotas.most)
 }
 
-// How many more drops the categories before `end` can take than they must.
-spec fn room_before(course: Course, end: Int) -> Int {
-  require 0 <= end <= course.categories.size
-
-  most_before(course, end) - fewest_before(course, end)
-}
-
-spec fn room_of(course: Course, index: Int) -> Int {
+// What the categories up to this one can take is a part of what the whole course can.
+proof fn spans_fit_the_course(course: Course, index: Int) {
   require 0 <= index < course.categories.size
 
-  course.categories[index].quotas.most - course.categories[index].quotas.fewest
-}
+  spec quotas = course.categories[index].quotas
+  claim fewest_before(course, index + 1) == fewest_before(course, index) + quotas.fewest
+  claim most_before(course, index + 1) == most_before(course, index) + quotas.most
+  claim 0
+    <= course.fewest - fewest_before(course, index + 1)
+    <= course.most - most_before(course, index + 1)
 
-proof fn room_grows(course: Course, index: Int) {
-  require 0 <= index < course.categories.size
-  claim room_before(course, index + 1) == room_before(course, index) + room_of(course, index)
-  claim room_before(course, index + 1) <= course.most - course.fewest
   decreases course.categories.size - index
 
-  if index + 1 < course.categories.size { room_grows(course, index + 1) }
+  if index + 1 < course.categories.size { spans_fit_the_course(course, index + 1) }
 }
 
-// The least number of drops that the leeway leaves to the categories before `end`.
-spec fn first_before(course: Course, end: Int, leeway: Leeway) -> Int {
-  require 0 <= end <= course.categories.size
-
-  max(fewest_before(course, end), most_before(course, end) - leeway.slack)
-}
-
-spec fn first_of(course: Course, index: Int, leeway: Leeway) -> Int {
-  require 0 <= index < course.categories.size
-
-  quotas = course.categories[index].quotas
-  max(quotas.fewest, quotas.most - leeway.slack)
-}
-
-// Whether these are the best plans for the categories before `end`, one for each number of drops
-// that the leeway leaves them.
-spec fn are_best_plans(
-  course: Course,
-  end: Int,
-  leeway: Leeway,
-  goal: Goal,
-  plans: [Plan],
-) -> Bool {
-  require 0 <= end <= course.categories.size
-
-  first = first_before(course, end, leeway)
-  plans.size == min(most_before(course, end), fewest_before(course, end) + leeway.spare) - first + 1
-    and every extra, plan in plans { is_best_part(course, 0, end, goal, first + extra, plan) }
-}
-
-// The same for one category.
-spec fn are_best_options(
-  course: Course,
-  index: Int,
-  leeway: Leeway,
-  goal: Goal,
-  options: [Plan],
-) -> Bool {
-  require 0 <= index < course.categories.size
-
-  (quotas, first) = (course.categories[index].quotas, first_of(course, index, leeway))
-  options.size == min(quotas.most, quotas.fewest + leeway.spare) - first + 1
-    and every extra, option in options {
-      is_best_part(course, index, index + 1, goal, first + extra, option)
-    }
+// Whether each plan is the best for its number of drops from the categories in `start..end`.
+spec fn are_best_parts(course: Course, start: Int, end: Int, goal: Goal, plans: Plans) -> Bool {
+  every drops in plans.span.fewest..=plans.span.most {
+    is_best_part(course, start, end, goal, drops, plans.taking(drops))
+  }
 }
 
 // The drops that a choice takes from one category, and those that it takes from the others.
@@ -244,36 +198,36 @@ proof fn nothing_is_best(course: Course, goal: Goal, plan: Plan) {
 proof fn best_split_is_best(
   course: Course,
   last: Int,
-  leeway: Leeway,
   goal: Goal,
-  plans: [Plan],
-  options: [Plan],
-  extra: Int,
+  plans: Plans,
+  options: Plans,
+  drops: Int,
   best: Plan,
 ) {
   require 0 <= last < course.categories.size
-  require are_best_plans(course, last, leeway, goal, plans)
-  require are_best_options(course, last, leeway, goal, options)
-  require is_best_split(plans, options, extra, goal, best)
+  require are_best_parts(course, 0, last, goal, plans)
+  require are_best_parts(course, last, last + 1, goal, options)
+  require is_best_split(plans, options, drops, goal, best)
 
-  spec least = first_of(course, last, leeway)
-  spec drops = first_before(course, last, leeway) + least + extra
-
-  require most_before(course, last + 1) - leeway.slack
-    <= drops
-    <= fewest_before(course, last + 1) + leeway.spare
+  // No split that the categories could take was left without its plan or its option.
+  require every share in course.categories[last].quotas.fewest..=course.categories[last].quotas.most {
+    if fewest_before(course, last) <= drops - share <= most_before(course, last) {
+      can_split(plans, options, drops, share)
+    }
+  }
 
   claim is_best_part(course, 0, last + 1, goal, drops, best)
 
-  prove every share, option in options {
-    if 0 <= extra - share < plans.size
-        and best.standing() == plans[extra - share].standing().plus(option.standing()) {
+  prove every share in 0..=drops {
+    if can_split(plans, options, drops, share)
+        and best.standing() == split_of(plans, options, drops, share) {
       is_part(course, 0, last + 1, best.is_dropped)
         and count_dropped(best.is_dropped) == drops
         and best.sum.value() == course.sum(0, last + 1, best.is_dropped)
     }
   } by {
-    parts_join(course, last, plans[extra - share].is_dropped, option.is_dropped)
+    (plan, option) = (plans.taking(drops - share), options.taking(share))
+    parts_join(course, last, plan.is_dropped, option.is_dropped)
   }
 
   // Any other choice splits its drops in one of the ways that were tried.
@@ -286,8 +240,11 @@ proof fn best_split_is_best(
     parts_add_up(course, last, other, rest, own)
     count_is_bounded(course, last, rest)
     count_in_one(course, last, own)
-    share = count_dropped(own) - least
-    best_parts_outrank(course, last, goal, best, plans[extra - share], options[share], rest, own)
+    share = count_dropped(own)
+    prove can_split(plans, options, drops, share)
+    prove is_as_good(goal, best.standing(), split_of(plans, options, drops, share))
+    (plan, option) = (plans.taking(drops - share), options.taking(share))
+    best_parts_outrank(course, last, goal, best, plan, option, rest, own)
   }
 }
 

@@ -1,21 +1,28 @@
 // Why plans can be ranked one pair at a time, and part by part.
 part of sharing
 
-// The option that takes this share of the drops, together with the plan that takes the rest.
-spec fn split_of(plans: [Plan], options: [Plan], extra: Int, share: Int) -> Standing {
-  require 0 <= share < options.size, 0 <= extra - share < plans.size
-
-  plans[extra - share].standing().plus(options[share].standing())
+// Whether there's an option for this share of the drops, and a plan for the rest.
+spec fn can_split(plans: Plans, options: Plans, drops: Int, share: Int) -> Bool {
+  options.span.fewest <= share <= options.span.most
+    and plans.span.fewest <= drops - share <= plans.span.most
 }
 
-// Whether a plan is one of the splits of this many extra drops, and is as good as all of them.
-spec fn is_best_split(plans: [Plan], options: [Plan], extra: Int, goal: Goal, best: Plan) -> Bool {
-  (any share in 0..options.size {
-    0 <= extra - share < plans.size and best.standing() == split_of(plans, options, extra, share)
+// That option and that plan together.
+spec fn split_of(plans: Plans, options: Plans, drops: Int, share: Int) -> Standing {
+  require can_split(plans, options, drops, share)
+
+  plans.taking(drops - share).standing().plus(options.taking(share).standing())
+}
+
+// Whether a plan is one of the splits of this many drops, and is as good as all of them.
+spec fn is_best_split(plans: Plans, options: Plans, drops: Int, goal: Goal, best: Plan) -> Bool {
+  (any share in 0..=drops {
+    can_split(plans, options, drops, share)
+      and best.standing() == split_of(plans, options, drops, share)
   })
-    and every share in 0..options.size {
-      if 0 <= extra - share < plans.size {
-        is_as_good(goal, best.standing(), split_of(plans, options, extra, share))
+    and every share in 0..=drops {
+      if can_split(plans, options, drops, share) {
+        is_as_good(goal, best.standing(), split_of(plans, options, drops, share))
       }
     }
 }
