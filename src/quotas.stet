@@ -1,19 +1,14 @@
 // Which choices of drops are permitted, and the cheapest of them.
-part proofs/counting, proofs/exchange, proofs/filling, proofs/groups, proofs/settled
+part groups, proofs/counting, proofs/exchange, proofs/filling, proofs/groups, proofs/settled
 
 import ./request { Item, Limit, Refusal }
 import ./rules {
   are_valid, are_valid_limits, can_be_met, count_dropped, dropped_from, drops_earlier, drops_missed,
-  has_repeats, is_first_fault, is_first_repeat, drops_item, is_permitted, is_within,
+  fewest_drops, has_repeats, is_first_fault, is_first_repeat, drops_item, is_permitted, is_within,
   keeps_protected, meets_limits, missed_in, missed_total, misses_protected, unprotected_in,
 }
 
-// How many of one group's items can be dropped.
-pub data Quota { least: Size, most: Size }
-
-// Puts each item in one group. There's a group for each limit, in the limits' order, then one for
-// the items that have no limit, one for the protected items, whose quota is zero, and last one for
-// the missed items, whose quota is all of them.
+// The group of each item, and the quota of each group.
 pub type Quotas {
   group_of: List<Size>,
   quotas: List<Quota>,
@@ -53,74 +48,64 @@ pub fn Quotas.new(items: [Item], limits: [Limit]) -> Quotas fails Refusal {
   }
 
   claim if fails refusal and are_valid(items) { is_first_fault(items, limits, refusal) }
-  claim if fails :nothing_to_keep {
-    missed_total(items)
-        + limits.sum(limit => max(limit.at_least - missed_in(items, limit.category), 0))
-      >= items.size
-  }
+  claim if fails :nothing_to_keep { fewest_drops(items, limits) >= items.size }
 
-  group_of = assign_groups(items, limits)
-  (unlimited, missed) = (limits.size, limits.size + 2)
-  sizes = group_sizes(group_of, missed + 1)
+  positions = index_limits(limits)
+  groups = Groups(items, limits, item => positions.get(item.category))
 
   // Only a limit whose group is empty can have missed its items.
-  if sizes[..unlimited].has(0) { request.check_capitals(items, limits) }
+  if groups.sizes[..limits.size].has(0) { request.check_capitals(items, limits) }
   prove are_valid_limits(items, limits)
 
-  missed_counts = if sizes[missed] > 0 { request.count_missed(items) } else { Map<Text, Size>() }
-  prove not misses_protected(items)
-  prove every category: Text {
-    (missed_counts.get(category) else 0) == missed_in(items, category)
+  prove every is_dropped: List<Bool> {
+    if is_permitted(items, limits, is_dropped) {
+      groups.are_satisfiable() and fewest_drops(items, limits) < items.size
+    }
+  } by {
+    groups.permitted_choice_satisfies(is_dropped)
+    groups.permitted_choice_has_the_fewest(is_dropped)
   }
 
-  var quotas = List<Quota>()
-  quotas.reserve(sizes.size)
+  if groups.sizes[groups.missed] > 0 { _ = request.count_missed(items) }
   for group, limit in limits {
-    invariant quotas.size == group
-
-    // Each quota so far says just what its limit does.
-    invariant every earlier, quota in quotas {
-      quota.least <= quota.most and is_quota_for(quota, items, limits[earlier], sizes[earlier])
-    }
-
     invariant every earlier in 0..group { can_be_met(items, limits[earlier]) }
 
-    proof group_has_the_unprotected(items, limits, group_of, group)
-
-    // A permitted choice would show that this limit can be met, so refusing it loses none.
-    prove every is_dropped: List<Bool> {
-      if is_permitted(items, limits, is_dropped) {
-        is_within(
-          limit,
-          missed_in(items, limit.category) + dropped_in_group(group_of, is_dropped, group),
-        ) and 0 <= dropped_in_group(group_of, is_dropped, group) <= sizes[group]
-      }
-    } by {
-      group_is_category(items, limits, group_of, is_dropped, group)
-    }
-
-    quota = quota_for(limit, missed_counts.get(limit.category) else 0, sizes[group])
-      else fail :limit_cannot_be_met(limit.category)
-    quotas.push(quota)
+    proof groups.group_has_the_unprotected(group)
+    if not groups.can_meet(group, groups.sizes[group]) { fail :limit_cannot_be_met(limit.category) }
   }
 
-  prove quotas.sum(quota => quota.least)
-    == limits.sum(limit => max(limit.at_least - missed_in(items, limit.category), 0))
-  prove sizes[missed] == missed_total(items)
+  if groups.fewest() >= items.size { fail :nothing_to_keep }
+  Quotas.of(groups)
+}
 
-  quotas.push(Quota { least: 0, most: sizes[unlimited] })
-  quotas.push(Quota { least: 0, most: 0 })
-  quotas.push(Quota { least: sizes[missed], most: sizes[missed] })
+fn Quotas.of(take groups: Groups) -> Quotas {
+  spec items = (old groups).items
+  spec limits = (old groups).limits
 
+  proved require groups.are_satisfiable() and fewest_drops(items, limits) < items.size
+  claim result.size() == items.size and result.most < items.size
+  claim every is_dropped: List<Bool> {
+    count = count_dropped(is_dropped)
+    is_permitted(items, limits, is_dropped)
+      == (result.allows(count, is_dropped) and result.fewest <= count <= result.most)
+  }
+
+  quotas = List.filled_by(groups.sizes.size, group => groups.quota(group))
+  prove every group, quota in quotas { quota.least <= quota.most <= groups.sizes[group] } by {
+    groups.quota_fits(group)
+  }
+
+  proof groups.least_add_up()
+  prove quotas.sum(quota => quota.least) == fewest_drops(items, limits)
   prove every is_dropped: List<Bool> {
     if is_dropped.size == items.size {
-      meets_quotas(quotas, group_of, is_dropped)
+      meets_quotas(quotas, groups.group_of, is_dropped)
         == (keeps_protected(items, is_dropped)
           and drops_missed(items, is_dropped)
           and meets_limits(items, limits, is_dropped))
     }
   } by {
-    quotas_match_limits(items, limits, group_of, quotas, is_dropped)
+    groups.quotas_match_limits(is_dropped)
   }
 
   prove every is_dropped: List<Bool> {
@@ -130,15 +115,18 @@ pub fn Quotas.new(items: [Item], limits: [Limit]) -> Quotas fails Refusal {
         <= quotas.sum(quota => quota.most)
     }
   } by {
-    quotas_bound_the_count(quotas, group_of, is_dropped)
+    quotas_bound_the_count(quotas, groups.group_of, is_dropped)
   }
 
-  Quotas.of(group_of, quotas, sizes)
+  Quotas.with_settled_items(take groups.group_of, quotas, groups.sizes)
 }
 
-// Refuses the quotas if they would drop every item.
-fn Quotas.of(take group_of: List<Size>, take quotas: List<Quota>, sizes: [Size]) -> Quotas
-    fails Refusal {
+// Works out the range of drops that the quotas permit, and which items they leave open to choice.
+fn Quotas.with_settled_items(
+  take group_of: List<Size>,
+  take quotas: List<Quota>,
+  sizes: [Size],
+) -> Quotas {
   proved require sizes.size == quotas.size
     and every group, size in sizes { size == group_size(group_of, group) }
   proved require every group in group_of { group < quotas.size }
@@ -146,13 +134,11 @@ fn Quotas.of(take group_of: List<Size>, take quotas: List<Quota>, sizes: [Size])
     quota.least <= quota.most <= group_size(group_of, group)
   }
 
-  claim fails == (quotas.sum(quota => quota.least) >= group_of.size)
-  claim if fails refusal { refusal is :nothing_to_keep }
-  claim if succeeds { result.group_of == group_of and result.quotas == quotas }
+  proved require quotas.sum(quota => quota.least) < group_of.size
+  claim result.group_of == group_of and result.quotas == quotas
 
   proof quotas_fit_the_items(quotas, group_of)
   fewest = quotas.sum(quota => quota.least)
-  if fewest >= group_of.size { fail :nothing_to_keep }
   most = min(quotas.sum(quota => quota.most), group_of.size - 1)
 
   var forced = List.filled(group_of.size, false), open = List<Size>()
@@ -184,25 +170,6 @@ fn Quotas.of(take group_of: List<Size>, take quotas: List<Quota>, sizes: [Size])
   Quotas { group_of, quotas, forced, open, fewest, most }
 }
 
-fn assign_groups(items: [Item], limits: [Limit]) -> List<Size> fails Refusal {
-  claim fails == has_repeats(limits)
-  claim if fails refusal {
-    refusal is :repeated_limit(category) and is_first_repeat(limits, category)
-  }
-
-  claim if succeeds { is_grouping(items, limits, result) }
-
-  groups = index_limits(limits)
-  (unlimited, protected, missed) = (limits.size, limits.size + 1, limits.size + 2)
-  items.map(item => if item.is_missed {
-    missed
-  } else if item.is_protected {
-    protected
-  } else {
-    groups.get(item.category) else unlimited
-  })
-}
-
 // Returns the position of each category's limit, and refuses a category that has two.
 pub fn index_limits(limits: [Limit]) -> Map<Text, Size> fails Refusal {
   claim fails == has_repeats(limits)
@@ -226,17 +193,6 @@ pub fn index_limits(limits: [Limit]) -> Map<Text, Size> fails Refusal {
   }
 
   groups
-}
-
-// allow(slow-guard): It goes through the same list anyway.
-fn group_sizes(group_of: [Size], groups: Size) -> List<Size> {
-  require group_of.all(group => group < groups)
-  claim result.size == groups
-  claim every group, size in result { size == group_size(group_of, group) }
-
-  var sizes = List.filled(groups, Size(0))
-  for group in group_of { sizes[group] += 1 }
-  sizes
 }
 
 // Returns how many of a group of this size can be dropped, when the category's missed items count

@@ -202,6 +202,12 @@ pub spec fn can_be_met(items: [Item], limit: Limit) -> Bool {
   }
 }
 
+// The drops that the missed items take, and those that the limits demand besides.
+pub spec fn fewest_drops(items: [Item], limits: [Limit]) -> Int {
+  missed_total(items)
+    + limits.sum(limit => max(limit.at_least - missed_in(items, limit.category), 0))
+}
+
 pub spec fn missed_total(items: [Item]) -> Int {
   range_list(0, items.size).count(at => items[at].is_missed)
 }

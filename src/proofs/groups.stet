@@ -2,99 +2,107 @@
 // ones and meeting the limits.
 part of quotas
 
-// Whether each item is in the group that its category and its flags call for.
-spec fn is_grouping(items: [Item], limits: [Limit], group_of: [Size]) -> Bool {
-  group_of.size == items.size
-    and (every group in group_of { group < limits.size + 3 })
-    and (every at, item in items { (group_of[at] == limits.size + 2) == item.is_missed })
-    and (every at, item in items {
-      (group_of[at] == limits.size + 1) == (item.is_protected and not item.is_missed)
-    })
-    and every at, item in items {
-      every group, limit in limits {
-        (group_of[at] == group)
-          == (not item.is_protected and not item.is_missed and item.category == limit.category)
-      }
-    }
+// The fewest and the most items that a group may lose, once the missed items are dropped.
+spec fn Groups.least_of(self, group: Int) -> Int {
+  require 0 <= group < @sizes.size
+
+  if group == @missed { return @sizes[group] }
+  if group == @unlimited or group == @protected { return 0 }
+  max(@limits[group].at_least - missed_in(@items, @limits[group].category), 0)
 }
 
-// Whether a quota allows the same numbers of drops from a group of this size as a limit does,
-// once its category's missed items are dropped.
-spec fn is_quota_for(quota: Quota, items: [Item], limit: Limit, size: Int) -> Bool {
-  missed = missed_in(items, limit.category)
-  quota.least == max(limit.at_least - missed, 0)
-    and quota.most == if limit.at_most is some(most) { min(most - missed, size) } else { size }
+spec fn Groups.most_of(self, group: Int) -> Int {
+  require 0 <= group < @sizes.size
+
+  if group == @protected { return 0 }
+  if group == @unlimited or group == @missed { return @sizes[group] }
+  most = @limits[group].at_most else return @sizes[group]
+  min(most - missed_in(@items, @limits[group].category), @sizes[group])
 }
 
-spec fn are_quotas_for(quotas: [Quota], items: [Item], limits: [Limit], group_of: [Size]) -> Bool {
-  (unlimited, protected, missed) = (limits.size, limits.size + 1, limits.size + 2)
-  quotas.size == limits.size + 3
-    and (every group, limit in limits {
-      is_quota_for(quotas[group], items, limit, group_size(group_of, group))
-    })
-    and quotas[unlimited].least == 0
-    and quotas[unlimited].most == group_size(group_of, unlimited)
-    and quotas[protected].least == 0
-    and quotas[protected].most == 0
-    and quotas[missed].least == group_size(group_of, missed)
-    and quotas[missed].most == group_size(group_of, missed)
+spec fn Groups.allow(self, is_dropped: [Bool]) -> Bool {
+  every group in 0..@sizes.size {
+    @least_of(group) <= dropped_in_group(@group_of, is_dropped, group) <= @most_of(group)
+  }
 }
 
-proof fn group_is_category(
-  items: [Item],
-  limits: [Limit],
-  group_of: [Size],
-  is_dropped: [Bool],
-  group: Int,
-) {
-  require is_grouping(items, limits, group_of),
-    is_dropped.size == items.size,
-    0 <= group < limits.size
-  claim if keeps_protected(items, is_dropped) and drops_missed(items, is_dropped) {
-    missed_in(items, limits[group].category) + dropped_in_group(group_of, is_dropped, group)
-      == dropped_from(items, is_dropped, limits[group].category)
+proof fn Groups.group_is_category(self, is_dropped: [Bool], group: Int) {
+  require is_dropped.size == @items.size, 0 <= group < @limits.size
+  claim if keeps_protected(@items, is_dropped) and drops_missed(@items, is_dropped) {
+    missed_in(@items, @limits[group].category) + dropped_in_group(@group_of, is_dropped, group)
+      == dropped_from(@items, is_dropped, @limits[group].category)
   }
 
-  claim 0 <= dropped_in_group(group_of, is_dropped, group) <= group_size(group_of, group)
+  claim 0 <= dropped_in_group(@group_of, is_dropped, group) <= @sizes[group]
 }
 
-proof fn group_has_the_unprotected(items: [Item], limits: [Limit], group_of: [Size], group: Int) {
-  require is_grouping(items, limits, group_of), 0 <= group < limits.size
-  require not misses_protected(items)
+pub proof fn Groups.group_has_the_unprotected(self, group: Int) {
+  require 0 <= group < @limits.size, not misses_protected(@items)
 
-  spec missed = missed_in(items, limits[group].category)
-  spec least = max(limits[group].at_least, missed)
-  claim missed + group_size(group_of, group) == unprotected_in(items, limits[group].category)
-  claim can_be_met(items, limits[group])
-    == (least <= missed + group_size(group_of, group) and is_within(limits[group], least))
+  spec missed = missed_in(@items, @limits[group].category)
+  spec least = max(@limits[group].at_least, missed)
+  claim missed + @sizes[group] == unprotected_in(@items, @limits[group].category)
+  claim can_be_met(@items, @limits[group])
+    == (least <= missed + @sizes[group] and is_within(@limits[group], least))
 }
 
-proof fn quotas_match_limits(
-  items: [Item],
-  limits: [Limit],
-  group_of: [Size],
-  quotas: [Quota],
-  is_dropped: [Bool],
-) {
-  require is_grouping(items, limits, group_of), are_quotas_for(quotas, items, limits, group_of)
-  require is_dropped.size == items.size, not misses_protected(items)
-  claim meets_quotas(quotas, group_of, is_dropped)
-    == (keeps_protected(items, is_dropped)
-      and drops_missed(items, is_dropped)
-      and meets_limits(items, limits, is_dropped))
+// A permitted choice shows that each limit can be met, so refusing one that can't loses none.
+pub proof fn Groups.permitted_choice_satisfies(self, is_dropped: [Bool]) {
+  require is_permitted(@items, @limits, is_dropped)
+  claim @are_satisfiable()
 
-  missed = limits.size + 2
-  drops_fit_group(group_of, is_dropped, missed)
-  prove drops_missed(items, is_dropped)
-    == (dropped_in_group(group_of, is_dropped, missed) == group_size(group_of, missed))
-  if keeps_protected(items, is_dropped) and drops_missed(items, is_dropped) {
-    prove every group, limit in limits {
-      (quotas[group].least <= dropped_in_group(group_of, is_dropped, group) <= quotas[group].most)
-        == is_within(limit, dropped_from(items, is_dropped, limit.category))
+  prove every group, limit in @limits { can_be_met(@items, limit) } by {
+    @group_is_category(is_dropped, group)
+    @group_has_the_unprotected(group)
+  }
+}
+
+proof fn Groups.quota_fits(self, group: Int) {
+  require 0 <= group < @sizes.size, @are_satisfiable()
+  claim 0 <= @least_of(group) <= @most_of(group) <= @sizes[group]
+
+  if group < @limits.size { @group_has_the_unprotected(group) }
+}
+
+proof fn Groups.quotas_match_limits(self, is_dropped: [Bool]) {
+  require is_dropped.size == @items.size, not misses_protected(@items)
+  claim @allow(is_dropped)
+    == (keeps_protected(@items, is_dropped)
+      and drops_missed(@items, is_dropped)
+      and meets_limits(@items, @limits, is_dropped))
+
+  drops_fit_group(@group_of, is_dropped, @missed)
+  drops_fit_group(@group_of, is_dropped, @unlimited)
+  prove @most_of(@protected) == 0 and @least_of(@missed) == @sizes[@missed]
+  prove keeps_protected(@items, is_dropped)
+    == (dropped_in_group(@group_of, is_dropped, @protected) == 0)
+  prove drops_missed(@items, is_dropped)
+    == (dropped_in_group(@group_of, is_dropped, @missed) == @sizes[@missed])
+  if keeps_protected(@items, is_dropped) and drops_missed(@items, is_dropped) {
+    prove every group, limit in @limits {
+      (@least_of(group) <= dropped_in_group(@group_of, is_dropped, group) <= @most_of(group))
+        == is_within(limit, dropped_from(@items, is_dropped, limit.category))
     } by {
-      group_is_category(items, limits, group_of, is_dropped, group)
+      @group_is_category(is_dropped, group)
     }
   }
+}
+
+proof fn Groups.least_add_up(self) {
+  claim range_list(0, @sizes.size).sum(group => @least_of(group)) == fewest_drops(@items, @limits)
+
+  prove range_list(0, @limits.size).sum(group => @least_of(group))
+    == @limits.sum(limit => max(limit.at_least - missed_in(@items, limit.category), 0))
+  prove @sizes[@missed] == missed_total(@items)
+}
+
+pub proof fn Groups.permitted_choice_has_the_fewest(self, is_dropped: [Bool]) {
+  require is_permitted(@items, @limits, is_dropped)
+  claim fewest_drops(@items, @limits) <= count_dropped(is_dropped)
+
+  @quotas_match_limits(is_dropped)
+  @least_add_up()
+  groups_add_up(@group_of, @sizes.size, is_dropped)
 }
 
 proof fn quotas_bound_the_count(quotas: [Quota], group_of: [Size], is_dropped: [Bool]) {
