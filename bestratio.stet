@@ -6,6 +6,7 @@ pub module
 must not panic
 must terminate
 
+import ./src/checks
 import ./src/course { Course }
 import ./src/grade
 import ./src/quotas { Quotas }
@@ -135,12 +136,11 @@ pub fn choose(items: [Item], drops: Int, limits: [Limit] = [], goal: Goal = :hig
       and result.ratio.numerator * result.denominator == result.numerator * result.ratio.denominator
   }
 
-  checked = request.check_items(items)
-  quotas = Quotas.new(items, limits)
+  (checked, groups) = checks.check_plain(items, limits)
+  quotas = Quotas(groups)
   proof quotas.has_a_choice(quotas.fewest)
   proof quotas.has_a_choice(quotas.most)
-  if drops < quotas.fewest { fail :too_few_drops(quotas.fewest) }
-  if drops > quotas.most { fail :too_many_drops(quotas.most) }
+  checks.check_drops(drops, quotas.fewest, quotas.most)
 
   best = Search(checked, quotas).best(drops, goal, search.no_guess)
   (is_dropped, totals) = (quotas.flags(best.picks), best.totals)
@@ -192,8 +192,8 @@ pub fn ranges(items: [Item], limits: [Limit] = []) -> List<Range> fails Refusal 
     }
   }
 
-  checked = request.check_items(items)
-  quotas = Quotas.new(items, limits)
+  (checked, groups) = checks.check_plain(items, limits)
+  quotas = Quotas(groups)
   prepared = Search(checked, quotas)
 
   // One more drop seldom moves a ratio far, so each search starts from the row before.
@@ -323,8 +323,7 @@ pub fn choose_weighted(
 
   course = Course.new(items, weights, limits)
   proof sharing.permits_just_the_range(course, items, weights, limits)
-  if drops < course.fewest { fail :too_few_drops(course.fewest) }
-  if drops > course.most { fail :too_many_drops(course.most) }
+  checks.check_drops(drops, course.fewest, course.most)
 
   plans = sharing.best_plans(course, Span.only(drops), goal)
   plan = plans.taking(drops)

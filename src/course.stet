@@ -1,10 +1,11 @@
 // Checks a weighted request, and splits it into one unweighted request for each category.
 part proofs/categories
 
+import ./checks { CheckedItems }
 import ./grade { Fraction, Grade, value_of }
-import ./quotas { Quotas }
+import ./quotas { Groups, Quotas }
 import ./quotient { Quotient }
-import ./request { CheckedItems, Item, Limit, Refusal, Weight }
+import ./request { Item, Limit, Refusal, Weight }
 import ./rules {
   are_valid, are_valid_limits, count_dropped, dropped_from, has_repeats, is_first_invalid_limit,
   drops_item, is_within, kept_denominator, kept_numerator, missed_in, unprotected_in,
@@ -69,7 +70,7 @@ pub fn Course.new(items: [Item], weights: [Weight], limits: [Limit]) -> Course f
     }
   }
 
-  _ = request.check_items(items)
+  _ = checks.check_items(items)
   check_weights(items, weights)
   check_limits(items, limits)
   if items.is_empty() { fail :nothing_to_keep }
@@ -124,7 +125,7 @@ pub fn Course.grade(self, sum: Fraction) -> Grade {
 pub fn Category.checked(self) -> CheckedItems {
   claim result.items == @items
 
-  request.check_items(@items) catch _ { never }
+  checks.check_items(@items) catch _ { never }
 }
 
 // Whether a choice, with a flag for each of the course's items, keeps one of this category's.
@@ -151,18 +152,15 @@ fn check_weights(items: [Item], weights: [Weight]) fails Refusal {
   if items.find_where(item => not weighted.has(item.category)) is some(at) { fail :no_weight(at) }
 }
 
-// Returns how many missed items there are in each category that has any. Refuses them if dropping
-// them would lose a protected item, or empty a category.
-fn check_missed(items: [Item]) -> Map<Text, Size> fails Refusal {
-  claim succeeds == can_drop_missed(items)
-  claim if fails refusal { is_first_missed_fault(items, refusal) }
-  claim if succeeds {
-    every category: Text { (result.get(category) else 0) == missed_in(items, category) }
-  }
+// Dropping the missed items mustn't empty a category.
+fn check_categories_are_attended(groups: Groups) fails Refusal {
+  proved require not rules.misses_protected(groups.items)
+  claim succeeds == can_drop_missed(groups.items)
+  claim if fails refusal { is_first_missed_fault(groups.items, refusal) }
 
-  counts = request.count_missed(items)
-  if counts.is_empty() { return counts }
+  if not groups.have_missed_items() { return }
 
+  items = groups.items
   var attended = Set<Text>()
   for at, item in items {
     invariant every name: Text { attended.has(name) == is_attended(items[..at], name) }
@@ -173,8 +171,6 @@ fn check_missed(items: [Item]) -> Map<Text, Size> fails Refusal {
   if items.first_where(item => not attended.has(item.category)) is some(item) {
     fail :category_all_missed(item.category)
   }
-
-  counts
 }
 
 // The categories' own quotas would find the same faults, but in the order of the weights, and not
@@ -200,15 +196,17 @@ fn check_limits(items: [Item], limits: [Limit]) fails Refusal {
     every is_dropped: List<Bool> { not is_permitted(items, limits, is_dropped) }
   }
 
-  _ = quotas.index_limits(limits)
-  request.check_capitals(items, limits)
+  positions = checks.check_repeats(limits)
+  groups = Groups(items, limits, item => positions.get(item.category))
+  checks.check_capitals(groups)
   prove every is_dropped: List<Bool> {
     if is_permitted(items, limits, is_dropped) { can_drop_missed(items) }
   } by {
     permitted_choice_drops_missed(items, limits, is_dropped)
   }
 
-  missed_counts = check_missed(items)
+  checks.check_missed_are_unprotected(groups)
+  check_categories_are_attended(groups)
   for at, limit in limits {
     invariant every earlier in 0..at { can_be_met(items, limits[earlier]) }
 
@@ -219,8 +217,7 @@ fn check_limits(items: [Item], limits: [Limit]) fails Refusal {
       permitted_choice_meets_limit(items, limits, is_dropped, at)
     }
 
-    missed = missed_counts.get(limit.category) else 0
-    if quotas.quota_for(limit, missed, droppable(items, limit.category)) is none {
+    if not groups.can_meet(at, droppable(items, limit.category)) {
       fail :limit_cannot_be_met(limit.category)
     }
   }
@@ -266,8 +263,9 @@ fn category_of(items: [Item], limits: [Limit], weight: Weight) -> Category fails
 
   prove rules.missed_total(members) == missed_in(members, name)
 
-  _ = request.check_items(members)
-  quotas = Quotas.new(members, [limit])
+  own_limits = [limit]
+  (_, groups) = checks.check_plain(members, own_limits)
+  quotas = Quotas(groups)
   category = Category { name, weight: weight.weight, positions, items: members, quotas }
   prove every is_dropped: List<Bool> {
     if is_checked {

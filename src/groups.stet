@@ -71,6 +71,23 @@ pub fn Groups.new(items: [Item], limits: [Limit], limit_of: pure fn(Item) -> Siz
   Groups { items, limits, unlimited, protected, missed, group_of, sizes, missed_counts }
 }
 
+// A limit's group may be empty even if its category isn't, so only a true answer tells much.
+pub fn Groups.have_items_for_every_limit(self) -> Bool {
+  claim if result {
+    every limit in @limits {
+      any item in @items { item.category == limit.category }
+    }
+  }
+
+  not @sizes[..@limits.size].has(0)
+}
+
+pub fn Groups.have_missed_items(self) -> Bool {
+  claim result == any item in @items { item.is_missed }
+
+  @sizes[@missed] > 0
+}
+
 // How many items a limit demands from its group. Its category's missed items count toward it too.
 fn Groups.demanded(self, group: Size) -> Int {
   require group < @limits.size

@@ -1,11 +1,11 @@
 // Which choices of drops are permitted, and the cheapest of them.
 part groups, proofs/counting, proofs/exchange, proofs/filling, proofs/groups, proofs/settled
 
-import ./request { Item, Limit, Refusal }
+import ./request { Item, Limit }
 import ./rules {
-  are_valid, are_valid_limits, can_be_met, count_dropped, dropped_from, drops_earlier, drops_missed,
-  fewest_drops, has_repeats, is_first_fault, is_first_repeat, drops_item, is_permitted, is_within,
-  keeps_protected, meets_limits, missed_in, missed_total, misses_protected, unprotected_in,
+  can_be_met, count_dropped, dropped_from, drops_earlier, drops_item, drops_missed, fewest_drops,
+  is_permitted, is_within, keeps_protected, meets_limits, missed_in, missed_total, misses_protected,
+  unprotected_in,
 }
 
 // The group of each item, and the quota of each group.
@@ -28,57 +28,7 @@ pub type Quotas {
   claim @most == min(@quotas.sum(quota => quota.most), @group_of.size - 1)
   claim @fewest <= @most
 
-// Refuses the items and limits if they permit no choice at all.
-pub fn Quotas.new(items: [Item], limits: [Limit]) -> Quotas fails Refusal {
-  claim if succeeds {
-    result.size() == items.size and result.most < items.size and are_valid_limits(items, limits)
-  }
-
-  claim if succeeds {
-    every is_dropped: List<Bool> {
-      count = count_dropped(is_dropped)
-      is_permitted(items, limits, is_dropped)
-        == (result.allows(count, is_dropped) and result.fewest <= count <= result.most)
-    }
-  }
-
-  claim if fails {
-    not are_valid_limits(items, limits)
-      or every is_dropped: List<Bool> { not is_permitted(items, limits, is_dropped) }
-  }
-
-  claim if fails refusal and are_valid(items) { is_first_fault(items, limits, refusal) }
-  claim if fails :nothing_to_keep { fewest_drops(items, limits) >= items.size }
-
-  positions = index_limits(limits)
-  groups = Groups(items, limits, item => positions.get(item.category))
-
-  // Only a limit whose group is empty can have missed its items.
-  if groups.sizes[..limits.size].has(0) { request.check_capitals(items, limits) }
-  prove are_valid_limits(items, limits)
-
-  prove every is_dropped: List<Bool> {
-    if is_permitted(items, limits, is_dropped) {
-      groups.are_satisfiable() and fewest_drops(items, limits) < items.size
-    }
-  } by {
-    groups.permitted_choice_satisfies(is_dropped)
-    groups.permitted_choice_has_the_fewest(is_dropped)
-  }
-
-  if groups.sizes[groups.missed] > 0 { _ = request.count_missed(items) }
-  for group, limit in limits {
-    invariant every earlier in 0..group { can_be_met(items, limits[earlier]) }
-
-    proof groups.group_has_the_unprotected(group)
-    if not groups.can_meet(group, groups.sizes[group]) { fail :limit_cannot_be_met(limit.category) }
-  }
-
-  if groups.fewest() >= items.size { fail :nothing_to_keep }
-  Quotas.of(groups)
-}
-
-fn Quotas.of(take groups: Groups) -> Quotas {
+pub fn Quotas.new(take groups: Groups) -> Quotas {
   spec items = (old groups).items
   spec limits = (old groups).limits
 
@@ -168,40 +118,6 @@ fn Quotas.with_settled_items(
   }
 
   Quotas { group_of, quotas, forced, open, fewest, most }
-}
-
-// Returns the position of each category's limit, and refuses a category that has two.
-pub fn index_limits(limits: [Limit]) -> Map<Text, Size> fails Refusal {
-  claim fails == has_repeats(limits)
-  claim if fails refusal {
-    refusal is :repeated_limit(category) and is_first_repeat(limits, category)
-  }
-
-  claim if succeeds {
-    (every category, at in result { at < limits.size and limits[at].category == category })
-      and every at, limit in limits { result.get(limit.category) == some(at) }
-  }
-
-  var groups = Map<Text, Size>()
-  for group, limit in limits {
-    invariant every category, earlier in groups {
-      earlier < group and limits[earlier].category == category
-    }
-
-    if groups.has(limit.category) { fail :repeated_limit(limit.category) }
-    groups[limit.category] = group
-  }
-
-  groups
-}
-
-// Returns how many of a group of this size can be dropped, when the category's missed items count
-// toward its limit too. It's none if no number meets the limit.
-pub fn quota_for(limit: Limit, missed: Size, size: Size) -> Quota? {
-  all = missed + size
-  least = max(limit.at_least, missed)
-  most = min(limit.at_most else all, all)
-  if least <= most { Quota { least: least - missed, most: most - missed } } else { none }
 }
 
 // Returns whether each item is dropped, if these are the open items that are.

@@ -1,8 +1,4 @@
 // What a caller asks for, and the reasons that it can be refused.
-import ./rules {
-  are_valid, is_first_fault, is_first_miscapitalized, is_miscapitalized, is_first_protected_miss,
-  missed_in, misses_protected,
-}
 
 // The numerator may be any whole number. The denominator has to be positive.
 pub data Item {
@@ -62,105 +58,4 @@ pub Refusal is Shown {
       :too_many_drops(most) => "at most {most} of the items can be dropped"
     }
   }
-}
-
-// Items that `check_items` has accepted.
-pub type CheckedItems { pub readonly items: [Item] }
-  claim are_valid(@items)
-
-// Refuses items unless every selection of them has totals that fit in an Int. Numerators are added
-// without their signs, since the item that would cancel a large one may be dropped.
-pub fn check_items(items: [Item]) -> CheckedItems fails Refusal {
-  claim succeeds == are_valid(items)
-  claim if succeeds { result.items == items }
-  claim if fails refusal {
-    every limits: List<Limit> { is_first_fault(items, limits, refusal) }
-  }
-
-  if items.find_where(item => item.denominator <= 0) is some(at) {
-    fail :denominator_not_positive(at)
-  }
-
-  numerators = items.sum(item => i128(item.numerator).abs())
-  denominators = items.sum(item => i128(item.denominator))
-  if max(numerators, denominators) > Int.max_value() { fail :totals_too_large }
-  CheckedItems { items }
-}
-
-pub const few_limits = 16
-
-// Refuses a limit that misses the items only by its capitals. Ignoring it could drop the very item
-// that it was meant to keep, and applying it would be a guess.
-pub fn check_capitals(items: [Item], limits: [Limit]) fails Refusal {
-  claim succeeds == every limit in limits { not is_miscapitalized(items, limit.category) }
-  claim if fails refusal {
-    refusal is :miscapitalized_limit(category) and is_first_miscapitalized(items, limits, category)
-  }
-
-  // Indexing the categories would slow an ordinary gradebook by half, and a pass over the items for
-  // each limit would make thousands of limits take minutes.
-  if limits.size <= few_limits {
-    for limit in limits {
-      prove every item in items {
-        item.category.equals_no_case_ascii(limit.category)
-          == (item.category.lower_ascii() == limit.category.lower_ascii())
-      } by {
-        rules.ignoring_capitals_is_lowering(item.category, limit.category)
-      }
-
-      if items.any(item => item.category.equals_no_case_ascii(limit.category))
-          and not items.any(item => item.category == limit.category) {
-        fail :miscapitalized_limit(limit.category)
-      }
-    }
-
-    return
-  }
-
-  var exact = Set<Text>(), lowered = Set<Text>()
-  for at, item in items {
-    invariant every name: Text {
-      exact.has(name) == any earlier in items[..at] { earlier.category == name }
-    }
-
-    invariant every name: Text {
-      lowered.has(name) == any earlier in items[..at] { earlier.category.lower_ascii() == name }
-    }
-
-    if exact.has(item.category) { continue }
-    exact.add(item.category)
-    lowered.add(item.category.lower_ascii())
-  }
-
-  for at, limit in limits {
-    invariant every earlier in 0..at { not is_miscapitalized(items, limits[earlier].category) }
-
-    if not exact.has(limit.category) and lowered.has(limit.category.lower_ascii()) {
-      fail :miscapitalized_limit(limit.category)
-    }
-  }
-}
-
-// Returns how many missed items there are in each category that has any. Refuses one that's
-// protected, since it can't be both dropped and kept.
-pub fn count_missed(items: [Item]) -> Map<Text, Size> fails Refusal {
-  claim fails == misses_protected(items)
-  claim if fails refusal {
-    refusal is :missed_but_protected(at) and is_first_protected_miss(items, at)
-  }
-
-  claim if succeeds {
-    every category: Text { (result.get(category) else 0) == missed_in(items, category) }
-  }
-
-  var counts = Map<Text, Size>()
-  for at, item in items {
-    if not item.is_missed { continue }
-    if item.is_protected { fail :missed_but_protected(at) }
-
-    // With `get_or_insert`, `stet add` would warn that the count may overflow.
-    counts[item.category] = (counts.get(item.category) else 0) + 1
-  }
-
-  counts
 }

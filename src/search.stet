@@ -5,9 +5,10 @@
 // against the ratio that the last round reached, until one fails to beat it.
 part proofs/search
 
+import ./checks { CheckedItems }
 import ./quotas { Quotas, total_cost }
 import ./ratio { Ratio, Totals }
-import ./request { CheckedItems, Goal, Item, Limit }
+import ./request { Goal, Item, Limit }
 import ./rules {
   are_valid, count_dropped, drops_earlier, excess, is_extreme, drops_item, is_permitted,
   is_preferred, kept_denominator, kept_numerator,

@@ -1,7 +1,7 @@
 // Draws the requests that are put to the models, and to the check of the refusals' words.
 import bestratio { Item, Limit }
 import random
-import /src/request { few_limits }
+import /src/checks { few_limits }
 
 // A model's time doubles with each item, and the sum of eight of these has to fit in an Int.
 pub const most_items = 8
