@@ -6,7 +6,7 @@ pub module
 must not panic
 must terminate
 
-import ./src/checks
+import ./src/checks { CheckedItems }
 import ./src/course { Course }
 import ./src/grade
 import ./src/quotas { Quotas }
@@ -321,7 +321,7 @@ pub fn choose_weighted(
     }
   }
 
-  course = Course.new(items, weights, limits)
+  course = Course(checks.check_weighted(items, weights, limits))
   proof sharing.permits_just_the_range(course, items, weights, limits)
   checks.check_drops(drops, course.fewest, course.most)
 
@@ -377,7 +377,7 @@ pub fn ranges_weighted(
     }
   }
 
-  course = Course.new(items, weights, limits)
+  course = Course(checks.check_weighted(items, weights, limits))
   proof sharing.permits_just_the_range(course, items, weights, limits)
   permitted = Span { fewest: course.fewest, most: course.most }
   lows = sharing.best_plans(course, permitted, :lowest)
@@ -421,7 +421,7 @@ fn scores_of(course: Course, is_dropped: [Bool]) -> List<CategoryScore> {
     own = category.positions.map(at => is_dropped[at])
     prove own == category.view(is_dropped)
     proof category.view_adds_up(course.items, is_dropped)
-    totals = search.kept_totals(category.checked(), own)
+    totals = search.kept_totals(CheckedItems.of(category), own)
     scores.push(CategoryScore {
       category: category.name,
       weight: category.weight,

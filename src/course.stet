@@ -1,19 +1,18 @@
-// Checks a weighted request, and splits it into one unweighted request for each category.
+// Splits a weighted request into one unweighted request for each category.
 part proofs/categories
 
-import ./checks { CheckedItems }
+import ./checks { WeightedRequest }
 import ./grade { Fraction, Grade, value_of }
 import ./quotas { Groups, Quotas }
 import ./quotient { Quotient }
-import ./request { Item, Limit, Refusal, Weight }
+import ./request { Item, Limit, Weight }
 import ./rules {
-  are_valid, are_valid_limits, count_dropped, dropped_from, has_repeats, is_first_invalid_limit,
-  drops_item, is_within, kept_denominator, kept_numerator, missed_in, unprotected_in,
+  are_valid, count_dropped, dropped_from, drops_item, is_within, kept_denominator, kept_numerator,
+  missed_in, unprotected_in,
 }
 import ./weighted_rules {
-  are_sound, can_be_met, can_drop_missed, counted, denominator_in, grade_of, has_weight,
-  is_attended, is_first_fault, is_first_missed_fault, is_first_unmet, is_first_weight_fault,
-  is_permitted, is_valid_input, is_weighted, numerator_in, size_of, weighted_sum,
+  are_sound, can_be_met, counted, denominator_in, grade_of, has_weight, is_permitted, is_weighted,
+  numerator_in, size_of, weighted_sum,
 }
 
 // The items of one category, and their positions among all of the items. Quotas always keep at
@@ -51,30 +50,15 @@ pub type Course {
   claim @most == @categories.sum(category => category.quotas.most)
   claim @fewest <= @most <= @items.size
 
-// Refuses the request if its input is invalid, or it permits no choice at all.
-pub fn Course.new(items: [Item], weights: [Weight], limits: [Limit]) -> Course fails Refusal {
-  claim if fails refusal { is_first_fault(items, weights, limits, refusal) }
-  claim if fails and is_valid_input(items, weights, limits) {
-    every is_dropped: List<Bool> { not is_permitted(items, limits, is_dropped) }
+pub fn Course.new(checked: WeightedRequest) -> Course {
+  spec expected = counted(checked.items, checked.weights)
+  claim result.items == checked.items
+  claim result.is_for(checked.items, checked.weights, checked.limits)
+  claim result.categories.size == expected.size and every index, category in result.categories {
+    category.name == expected[index].category and category.weight == expected[index].weight
   }
 
-  claim if succeeds {
-    is_valid_input(items, weights, limits) and result.items == items
-  }
-
-  claim if succeeds { result.is_for(items, weights, limits) }
-  claim if succeeds {
-    present = counted(items, weights)
-    result.categories.size == present.size and every index, category in result.categories {
-      category.name == present[index].category and category.weight == present[index].weight
-    }
-  }
-
-  _ = checks.check_items(items)
-  check_weights(items, weights)
-  check_limits(items, limits)
-  if items.is_empty() { fail :nothing_to_keep }
-
+  (items, weights, limits) = (checked.items, checked.weights, checked.limits)
   present = weights.filter(each => items.any(item => item.category == each.category))
   prove present == counted(items, weights)
   proof counted_are_weighted(items, weights)
@@ -86,7 +70,7 @@ pub fn Course.new(items: [Item], weights: [Weight], limits: [Limit]) -> Course f
       is_category(items, limits, present[earlier], category)
     }
 
-    categories.push(category_of(items, limits, weight))
+    categories.push(Category(checked, weight))
   }
 
   prove are_categories(items, limits, present, categories)
@@ -121,13 +105,6 @@ pub fn Course.grade(self, sum: Fraction) -> Grade {
   sum.divided_by(@categories.sum(category => i128(category.weight))).grade()
 }
 
-// The course's items were checked, and the totals of some of them are no larger.
-pub fn Category.checked(self) -> CheckedItems {
-  claim result.items == @items
-
-  checks.check_items(@items) catch _ { never }
-}
-
 // Whether a choice, with a flag for each of the course's items, keeps one of this category's.
 pub fn Category.keeps_any(self, is_dropped: [Bool]) -> Bool {
   claim result == any at in @positions { at < is_dropped.size and not is_dropped[at] }
@@ -135,142 +112,28 @@ pub fn Category.keeps_any(self, is_dropped: [Bool]) -> Bool {
   @positions.any(at => at < is_dropped.size and not is_dropped[at])
 }
 
-fn check_weights(items: [Item], weights: [Weight]) fails Refusal {
-  claim succeeds == is_weighted(items, weights)
-  claim if fails refusal { is_first_weight_fault(items, weights, refusal) }
+fn Category.new(checked: WeightedRequest, weight: Weight) -> Category {
+  proved require weight.weight > 0 and size_of(checked.items, weight.category) > 0
+  claim is_category(checked.items, checked.limits, weight, result)
 
-  var weighted = Set<Text>()
-  for at, each in weights {
-    invariant are_sound(weights[..at])
-    invariant every name: Text { weighted.has(name) == has_weight(weights[..at], name) }
-
-    if each.weight <= 0 { fail :weight_not_positive(each.category) }
-    if weighted.has(each.category) { fail :repeated_weight(each.category) }
-    weighted.add(each.category)
-  }
-
-  if items.find_where(item => not weighted.has(item.category)) is some(at) { fail :no_weight(at) }
-}
-
-// Dropping the missed items mustn't empty a category.
-fn check_categories_are_attended(groups: Groups) fails Refusal {
-  proved require not rules.misses_protected(groups.items)
-  claim succeeds == can_drop_missed(groups.items)
-  claim if fails refusal { is_first_missed_fault(groups.items, refusal) }
-
-  if not groups.have_missed_items() { return }
-
-  items = groups.items
-  var attended = Set<Text>()
-  for at, item in items {
-    invariant every name: Text { attended.has(name) == is_attended(items[..at], name) }
-
-    if not item.is_missed { attended.add(item.category) }
-  }
-
-  if items.first_where(item => not attended.has(item.category)) is some(item) {
-    fail :category_all_missed(item.category)
-  }
-}
-
-// The categories' own quotas would find the same faults, but in the order of the weights, and not
-// in a limit whose category has no items. The missed items are checked here too, since their faults
-// come between a limit that's invalid and one that can't be met.
-fn check_limits(items: [Item], limits: [Limit]) fails Refusal {
-  claim if succeeds {
-    are_valid_limits(items, limits)
-      and can_drop_missed(items)
-      and every limit in limits { can_be_met(items, limit) }
-  }
-
-  claim if fails refusal {
-    (not are_valid_limits(items, limits) and is_first_invalid_limit(items, limits, refusal))
-      or (are_valid_limits(items, limits) and is_first_missed_fault(items, refusal))
-      or (refusal is :limit_cannot_be_met(unmet)
-        and are_valid_limits(items, limits)
-        and can_drop_missed(items)
-        and is_first_unmet(items, limits, unmet))
-  }
-
-  claim if fails and are_valid_limits(items, limits) {
-    every is_dropped: List<Bool> { not is_permitted(items, limits, is_dropped) }
-  }
-
-  positions = checks.check_repeats(limits)
-  groups = Groups(items, limits, item => positions.get(item.category))
-  checks.check_capitals(groups)
-  prove every is_dropped: List<Bool> {
-    if is_permitted(items, limits, is_dropped) { can_drop_missed(items) }
-  } by {
-    permitted_choice_drops_missed(items, limits, is_dropped)
-  }
-
-  checks.check_missed_are_unprotected(groups)
-  check_categories_are_attended(groups)
-  for at, limit in limits {
-    invariant every earlier in 0..at { can_be_met(items, limits[earlier]) }
-
-    proof fewest_drops_decide(items, limit)
-    prove every is_dropped: List<Bool> {
-      if is_permitted(items, limits, is_dropped) { can_be_met(items, limit) }
-    } by {
-      permitted_choice_meets_limit(items, limits, is_dropped, at)
-    }
-
-    if not groups.can_meet(at, droppable(items, limit.category)) {
-      fail :limit_cannot_be_met(limit.category)
-    }
-  }
-}
-
-// How many items a category can lose besides its missed ones, and still keep its protected ones and
-// at least one in all.
-fn droppable(items: [Item], category: Str) -> Size {
-  claim if can_drop_missed(items) {
-    missed_in(items, category) + result
-      == min(unprotected_in(items, category), max(size_of(items, category) - 1, 0))
-  }
-
-  size = items.count(item => not item.is_missed and item.category == category)
-  unprotected =
-    items.count(item => not item.is_missed and not item.is_protected and item.category == category)
-  proof missed_and_others_add_up(items, category)
-  proof missed_fit_category(items, category)
-  if size == 0 { 0 } else { min(unprotected, size - 1) }
-}
-
-// With a `proved require` here, a caller that says `must not panic` couldn't use the package.
-fn category_of(items: [Item], limits: [Limit], weight: Weight) -> Category fails Refusal {
-  require weight.weight > 0
-  spec is_checked = are_valid(items)
-    and size_of(items, weight.category) > 0
-    and not has_repeats(limits)
-    and can_drop_missed(items)
-    and every limit in limits { can_be_met(items, limit) }
-  claim if is_checked { succeeds and is_category(items, limits, weight, result) }
-
-  name = weight.category
+  (items, limits, name) = (checked.items, checked.limits, weight.category)
   positions = positions_in_category(items, name)
   members = positions.map(at => items[at])
-  limit = limits.first_where(each => each.category == name) else Limit { category: name }
+  own_limits = [limits.first_where(each => each.category == name) else Limit { category: name }]
+  spec limit = own_limits[0]
   proof members_add_up(items, name, positions, members)
-  proof fewest_drops_decide(items, limit)
+  proof checks.fewest_drops_decide(items, limit)
 
-  proof missed_fit_category(items, name)
-  prove if is_checked {
-    not rules.misses_protected(members) and rules.can_be_met(members, limit)
-  }
-
+  proof checks.missed_fit_category(items, name)
+  prove not rules.misses_protected(members) and rules.can_be_met(members, limit)
   prove rules.missed_total(members) == missed_in(members, name)
 
-  own_limits = [limit]
-  (_, groups) = checks.check_plain(members, own_limits)
-  quotas = Quotas(groups)
+  var limit_positions = Map<Text, Size>()
+  limit_positions[name] = 0
+  quotas = Quotas(Groups(members, own_limits, limit_positions))
   category = Category { name, weight: weight.weight, positions, items: members, quotas }
   prove every is_dropped: List<Bool> {
-    if is_checked {
-      category.allows(is_dropped) == respects(items, limits, is_dropped, name)
-    }
+    category.allows(is_dropped) == respects(items, limits, is_dropped, name)
   } by {
     view_is_permitted(items, limits, is_dropped, category, limit)
   }

@@ -1,12 +1,16 @@
 import /tests/helpers { halves, halves_weights, item, weight }
 
+fn course_of(items: [Item], weights: [Weight], limits: [Limit]) -> Course {
+  Course(checks.check_weighted(items, weights, limits))
+}
+
 fn drop_range(items: [Item], limits: [Limit]) -> (Int, Int) {
-  course = Course.new(items, halves_weights, limits)
+  course = course_of(items, halves_weights, limits)
   (course.fewest, course.most)
 }
 
 test "the categories that have items come in the order of the weights" {
-  categories = Course.new(halves, halves_weights, []).categories
+  categories = course_of(halves, halves_weights, []).categories
   expect categories.map(each => "{each.name} {each.weight} {each.positions}")
     == ["lab 20 [1, 3]", "quiz 30 [0, 2, 4]"]
 }
@@ -27,6 +31,6 @@ test "a limit may name a category that has no items, with or without a weight" {
 
 test "an item with no category needs a weight too" {
   items = halves + [item(1, 2), item(1, 2, "essay")]
-  expect Course.new(items, halves_weights, []) fails :no_weight(5)
-  expect Course.new(items, halves_weights + [weight("", 1)], []) fails :no_weight(6)
+  expect course_of(items, halves_weights, []) fails :no_weight(5)
+  expect course_of(items, halves_weights + [weight("", 1)], []) fails :no_weight(6)
 }

@@ -37,14 +37,15 @@ pub type Groups {
   claim @missed_counts.size == @limits.size
     and every group, limit in @limits { @missed_counts[group] == missed_in(@items, limit.category) }
 
-// `limit_of` returns the position of the limit on an item's category, if there is one.
-pub fn Groups.new(items: [Item], limits: [Limit], limit_of: pure fn(Item) -> Size?) -> Groups {
-  proved require every item in items {
-    (if limit_of(item) is some(at) { at < limits.size }) and every at, limit in limits {
-      (limit_of(item) == some(at)) == (item.category == limit.category)
-    }
+// `positions` has the position of each category's limit. With a closure in its place, a caller that
+// says `must not panic` couldn't use the package.
+pub inline fn Groups.new(items: [Item], limits: [Limit], positions: Map<Text, Size>) -> Groups {
+  from items, limits
+  proved require every category, at in positions {
+    at < limits.size and limits[at].category == category
   }
 
+  proved require every at, limit in limits { positions.get(limit.category) == some(at) }
   claim result.items == items and result.limits == limits
 
   (unlimited, protected, missed) = (limits.size, limits.size + 1, limits.size + 2)
@@ -53,7 +54,7 @@ pub fn Groups.new(items: [Item], limits: [Limit], limit_of: pure fn(Item) -> Siz
   } else if item.is_protected {
     protected
   } else {
-    limit_of(item) else unlimited
+    positions.get(item.category) else unlimited
   })
 
   var sizes = List.filled(missed + 1, Size(0)), missed_counts = List.filled(limits.size, Size(0))
@@ -65,7 +66,9 @@ pub fn Groups.new(items: [Item], limits: [Limit], limit_of: pure fn(Item) -> Siz
     }
 
     sizes[group] += 1
-    if group == missed and limit_of(items[at]) is some(own) { missed_counts[own] += 1 }
+    if group == missed and positions.get(items[at].category) is some(own) {
+      missed_counts[own] += 1
+    }
   }
 
   Groups { items, limits, unlimited, protected, missed, group_of, sizes, missed_counts }

@@ -6,6 +6,7 @@
 // each number of drops so far that could lead to a number that's wanted.
 part proofs/answers, proofs/options, proofs/parts, proofs/ranking
 
+import ./checks { CheckedItems }
 import ./course { Course }
 import ./grade { Fraction, Grade, value_of }
 import ./quotient { Quotient }
@@ -87,7 +88,7 @@ fn options_in(course: Course, index: Size, shares: Span, goal: Goal) -> Plans {
   claim are_best_parts(course, index, index + 1, goal, result)
 
   category = course.categories[index]
-  prepared = Search(category.checked(), category.quotas)
+  prepared = Search(CheckedItems.of(category), category.quotas)
 
   // One more drop seldom moves a ratio far, so each search starts from the one before.
   var list = List<Plan>(), totals = search.no_guess
