@@ -144,7 +144,7 @@ pub fn choose(items: [Item], drops: Int, limits: [Limit] = [], goal: Goal = :hig
 
   best = Search(checked, quotas).best(drops, goal, search.no_guess)
   (is_dropped, totals) = (quotas.flags(best.picks), best.totals)
-  (kept, dropped) = (positions_with_flag(is_dropped, false), positions_with_flag(is_dropped, true))
+  (kept, dropped) = kept_and_dropped(is_dropped, drops)
   prove rules.flags_at(dropped, items.size) == is_dropped
   proof search.kept_positions_add_up(items, is_dropped, kept)
   Choice {
@@ -331,8 +331,7 @@ pub fn choose_weighted(
   proof sharing.best_plan_is_preferred(course, items, weights, limits, goal, drops, plan, grade)
   proof course.keeps_every_category(plan.is_dropped)
 
-  (kept, dropped) =
-    (positions_with_flag(plan.is_dropped, false), positions_with_flag(plan.is_dropped, true))
+  (kept, dropped) = kept_and_dropped(plan.is_dropped, drops)
   prove rules.flags_at(dropped, items.size) == plan.is_dropped
   WeightedChoice { kept, dropped, grade, categories: scores_of(course, plan.is_dropped) }
 }
@@ -449,18 +448,27 @@ spec fn is_score(
     and score.ratio.numerator * score.denominator == score.numerator * score.ratio.denominator
 }
 
-fn positions_with_flag(is_dropped: [Bool], flag: Bool) -> List<Size> {
-  claim result == range_list(0, is_dropped.size).filter(at => is_dropped[at] == flag)
-  claim are_ascending(result, is_dropped.size)
-  claim every at, each in is_dropped { result.has(at) == (each == flag) }
-  claim result.size
-    == if flag { count_dropped(is_dropped) } else { is_dropped.size - count_dropped(is_dropped) }
+// Returns the positions of the items that a choice with this many drops keeps, and of the others.
+fn kept_and_dropped(is_dropped: [Bool], drops: Size) -> (List<Size>, List<Size>) {
+  require drops <= is_dropped.size
+  claim are_positions_with(is_dropped, false, result.0)
+  claim are_positions_with(is_dropped, true, result.1)
 
-  var positions = List<Size>()
-  positions.reserve(is_dropped.count(each => each == flag))
-  for at, each in is_dropped {
-    if each == flag { positions.push(at) }
+  var kept = List<Size>(), dropped = List<Size>()
+  kept.reserve(is_dropped.size - drops)
+  dropped.reserve(drops)
+  for at, flag in is_dropped {
+    if flag { dropped.push(at) } else { kept.push(at) }
   }
 
-  positions
+  (kept, dropped)
+}
+
+// Whether these are the positions of just the items that have this flag, in order.
+spec fn are_positions_with(is_dropped: [Bool], flag: Bool, positions: [Size]) -> Bool {
+  count = if flag { count_dropped(is_dropped) } else { is_dropped.size - count_dropped(is_dropped) }
+  positions == range_list(0, is_dropped.size).filter(at => is_dropped[at] == flag)
+    and are_ascending(positions, is_dropped.size)
+    and positions.size == count
+    and every at, each in is_dropped { positions.has(at) == (each == flag) }
 }
