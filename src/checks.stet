@@ -162,6 +162,7 @@ fn check_repeats(limits: [Limit]) -> Map<Text, Size> fails Refusal {
   }
 
   var positions = Map<Text, Size>()
+  positions.reserve(limits.size)
   for at, limit in limits {
     invariant every category, earlier in positions {
       earlier < at and limits[earlier].category == category
