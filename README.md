@@ -1,38 +1,71 @@
 # bestratio
-Chooses which items to drop so that the ratio of two totals is as high or as low as possible, with protected items, missed items and limits per category. Dropping a student's lowest percentage doesn't always give the best grade, since assignments carry different points. This finds what does, in exact fractions, on total points or in a course that weighs its categories.
+This Stet package chooses which items to drop so that the ratio of two totals is as high or as low as possible. Its usual job is in a gradebook that lets a student drop a few scores. Dropping the lowest percentage doesn't always give the best grade, since assignments carry different points. The package finds the drops that do, in exact fractions, on total points or in a course that weighs its categories.
 
-Add it to a program with `stet add PATH/TO/THIS/FOLDER school/bestratio`.
+You can protect an item so that it's always kept, mark one as missed so that it's always dropped, and limit the drops from each category.
+
+## Getting started
+To see it at work, run the demo from this folder.
+
+```sh
+stet run demo/main.stet
+```
+
+The demo is a small gradebook that you can start from. It grades one student on total points and then with weights. It shows each ratio and grade as a percentage, which is the exact value to the nearest tenth, with a half going away from zero.
+
+To use the package, start a program and add this folder to it.
+
+```sh
+stet new gradebook tool empty
+cd gradebook
+stet add PATH/TO/THIS/FOLDER school/bestratio
+```
+
+Then save any of the three examples below as src/main.stet, and run it with `stet run src/main.stet`.
+
+### Dropping on total points
+`choose` finds the best items to drop, and gives their positions, counted from 0. `ranges` gives a table of the lowest and highest ratio for each number of drops.
 
 ```stet
 import school/bestratio { Item, Limit }
 
 fn main() {
-  marks = [
+  scores = [
     Item { numerator: 1, denominator: 20, category: "quiz" },
     Item { numerator: 20, denominator: 100, category: "essay" },
     Item { numerator: 80, denominator: 100, is_protected: true },
   ]
 
   // The quiz has the lowest percentage, but dropping the essay helps more.
-  best = bestratio.choose(marks, 1)
-  Console.print("{best.dropped} {best.ratio}")  // [1] 27/40
+  best = bestratio.choose(scores, 1)
+  Console.print("{best.dropped} {best.ratio}")
 
-  limited = bestratio.choose(marks, 1, [Limit { category: "essay", at_most: 0 }])
-  Console.print("{limited.dropped} {limited.ratio}")  // [0] 1/2
+  limited = bestratio.choose(scores, 1, [Limit { category: "essay", at_most: 0 }])
+  Console.print("{limited.dropped} {limited.ratio}")
 
-  for row in bestratio.ranges(marks) {
-    Console.print("{row.drops}: {row.lowest} to {row.highest}")  // The second is 1: 1/2 to 27/40
+  for row in bestratio.ranges(scores) {
+    Console.print("{row.drops}: {row.lowest} to {row.highest}")
   }
 }
 ```
 
+It prints:
+
+```text
+[1] 27/40
+[0] 1/2
+0: 101/220 to 101/220
+1: 1/2 to 27/40
+2: 4/5 to 4/5
+```
+
+### Dropping in a weighted course
 If the course weighs its categories, use the weighted calls, since the best drop on total points is often the wrong one there.
 
 ```stet
 import school/bestratio { Item, Weight }
 
 fn main() {
-  marks = [
+  scores = [
     Item { numerator: 0, denominator: 100, category: "homework" },
     Item { numerator: 90, denominator: 100, category: "homework" },
     Item { numerator: 30, denominator: 50, category: "exam" },
@@ -42,25 +75,37 @@ fn main() {
   weights = [Weight { category: "homework", weight: 20 }, Weight { category: "exam", weight: 80 }]
 
   // On total points the zero would go, but the exams count for more.
-  best = bestratio.choose_weighted(marks, weights, 1)
-  Console.print("{best.dropped} {best.grade}")  // [2] 81/100
-  for score in best.categories {
-    Console.print("{score.category}: {score.ratio}")  // homework: 9/20, and then exam: 9/10
+  best = bestratio.choose_weighted(scores, weights, 1)
+  Console.print("{best.dropped} {best.grade}")
+  for each in best.categories {
+    Console.print("{each.category}: {each.ratio}")
   }
 
-  for row in bestratio.ranges_weighted(marks, weights) {
-    Console.print("{row.drops}: {row.lowest} to {row.highest}")  // The second is 1: 57/100 to 81/100
+  for row in bestratio.ranges_weighted(scores, weights) {
+    Console.print("{row.drops}: {row.lowest} to {row.highest}")
   }
 }
 ```
 
+It prints:
+
+```text
+[2] 81/100
+homework: 9/20
+exam: 9/10
+0: 69/100 to 69/100
+1: 57/100 to 81/100
+2: 12/25 to 9/10
+```
+
+### Missed work
 If a missed quiz uses up one of the drops, mark it `is_missed`. It stays in the list, so no position shifts, and the number of drops and the limits stay as they are. This works in all four calls.
 
 ```stet
 import school/bestratio { Item }
 
 fn main() {
-  marks = [
+  scores = [
     Item { numerator: 20, denominator: 100, category: "essay" },
     Item { numerator: 0, denominator: 10, category: "quiz", is_missed: true },
     Item { numerator: 3, denominator: 20, category: "quiz" },
@@ -69,19 +114,25 @@ fn main() {
   ]
 
   // Dropping the first essay would help more, but the missed quiz takes the only drop.
-  one = bestratio.choose(marks, 1)
-  Console.print("{one.dropped} {one.ratio}")  // [1] 56/115
+  one = bestratio.choose(scores, 1)
+  Console.print("{one.dropped} {one.ratio}")
 
-  two = bestratio.choose(marks, 2)
-  Console.print("{two.dropped} {two.ratio}")  // [0, 1] 46/65
+  two = bestratio.choose(scores, 2)
+  Console.print("{two.dropped} {two.ratio}")
 
-  _ = bestratio.choose(marks, 0) catch refusal {
-    Console.print("{refusal}")  // at least 1 of the items must be dropped
+  _ = bestratio.choose(scores, 0) catch refusal {
+    Console.print("{refusal}")
   }
 }
 ```
 
-demo/main.stet is a small gradebook to start from. It has both kinds of course, and shows each ratio and grade as a percentage: the exact value to the nearest tenth, with a half going away from zero.
+It prints:
+
+```text
+[1] 56/115
+[0, 1] 46/65
+at least 1 of the items must be dropped
+```
 
 ## The calls
 | Call | What it returns |
@@ -92,11 +143,11 @@ demo/main.stet is a small gradebook to start from. It has both kinds of course, 
 | `ranges_weighted(items, weights, limits = [])` | A `WeightedRange` for each number of drops that's permitted, from the fewest to the most, with its `drops` and the `lowest` and `highest` grade. |
 
 - An `Item` has a `numerator`, which may be negative, and a positive `denominator`. It may have a `category`, `is_protected` and `is_missed`.
-- A missed item is always dropped, whatever its score, and is checked like any other. It counts as one of the `drops`, and as a drop from its category. The tables cover only the choices that drop every missed item. If they can't all be dropped, the call is refused. To have such an item's score counted, leave it unmarked.
+- An item is missed only if you mark it so, even if its score is zero. A missed item is always dropped, whatever its score, and is checked like any other. It counts as one of the `drops`, and as a drop from its category. The tables cover only the choices that drop every missed item. If they can't all be dropped, the call is refused. To have such an item's score counted, leave it unmarked.
 - A `Limit` says that `at_least` and `at_most` so many items of a `category` are dropped. Either can be left out, and a category with no limit may lose any number.
 - Categories match byte for byte. A limit on a category with no items is refused if some item's category differs from it only in the capitals of A to Z, as "exam" does from "Exam". Any other misspelling, such as "exams", goes unnoticed, and that limit protects nothing.
 - A `Ratio` has a `numerator` and a `denominator`, and prints as `27/40`. Compare two by `==` or `is_below`.
-- If choices tie, earlier items are dropped: at the first item where two equally good choices differ, you get the one that drops it.
+- If choices tie, earlier items are dropped, for either goal: at the first item where two equally good choices differ, you get the one that drops it.
 
 In the weighted calls:
 - A `Weight` gives a `category` a positive `weight`. Weights needn't add up to 100, and their order never settles a tie.
@@ -104,7 +155,8 @@ In the weighted calls:
 - The drops are shared among all of the categories, and every category that has items keeps at least one.
 - A `Grade` is in lowest terms, however many digits that takes, so its `numerator` and `denominator` are each a `big.Integer`. It prints as `81/100`. Compare two by `==` or `is_below`.
 
-Every call fails with a `Refusal`, which prints as a sentence. If several apply, you get the first in this table, and it names the first item, weight or limit that's at fault. Only the weighted calls give the three that are about weights, and `:category_all_missed`.
+### Refusals
+A call that can't be answered fails with a `Refusal`, which prints as a sentence. If several apply, you get the first in this table, and it names the first item, weight or limit that's at fault. Only the weighted calls give the three that are about weights, and `:category_all_missed`.
 
 | Refusal | When |
 |-|-|
@@ -121,15 +173,27 @@ Every call fails with a `Refusal`, which prints as a sentence. If several apply,
 | `:too_few_drops(fewest)`, `:too_many_drops(most)` | A choice was asked for with a number that isn't permitted. Every missed item takes a drop, and at least one item is always kept. |
 
 ## Speed
-These times are for an optimized native build, as `stet build` makes. Other kinds are slower, and some far slower. The weighted table of 1,000 items below took 0.3 s in a development build, which `stet run` makes, 0.5 s in WebAssembly and 2 s in JavaScript.
+A gradebook is quick. With 300 items in 10 categories, the whole weighted table takes 0.01 s, and a single choice takes less.
 
-The search tries a ratio, selects the best drops against it, and repeats with the ratio that it reached until nothing improves. Each round is one sort, and a few rounds are usual. `choose` took half a second for a million items, and 1.5 s where the denominators ran from 1 to trillions. A list that's shaped to need many rounds takes longer.
+These kinds of request are slow:
+- **A table with thousands of rows is slow,** since its time grows with the number of rows times the number of items. If you need only a few rows of a long list, ask for a choice with each goal.
+- **A weighted choice can take minutes and gigabytes** if several large categories could share many drops. Its time and memory grow with the number of items times the number of drops. It stays quick near the fewest or the most drops that are permitted, or if only one category has many to give.
+- **Thousands of weighted categories are slow,** even with few drops. In a weighted call, each weight and each limit also adds time for every item, and so does each tie.
+- **A contrived list can take longer than others of its size,** since it can make the search need many rounds.
 
-`ranges` searches twice for every row, so its time grows with the number of rows times the number of items. With no limits, it took 0.15 s for 1,000 items, 2.5 s for 4,000 and 75 s for 20,000. For a few rows of a long list, call `choose` with each goal. An item that leaves nothing to choose is added up once, and no search looks at it again. That's so if it's missed or protected, or if a limit keeps or drops its whole category. With 99,000 of 100,000 items missed or protected, the table took 0.15 s.
+An item that leaves nothing to choose adds little to a plain call. That's so if it's missed or protected, or if a limit keeps or drops its whole category.
 
-The weighted calls run that search in each category, once for each share of the drops that it could take. Then they add one category at a time, and try every way to share the drops between it and those before it. A choice is quick if few shares are possible: near the fewest drops, near the most, or if only one category has many to give. Otherwise, for n items and d drops, it takes up to d searches in each category and n × d tries, and its memory grows with n × d. A table does that for each goal, with d at its most. A try multiplies numbers that grow longer with each category, so thousands of categories are slow even with few drops, and one that ties also goes through the n items. Each weight and each limit costs a few passes over the items.
+The times here are for an optimized native build, as `stet build` makes. Other kinds of build are slower, and some are far slower. The weighted table of 1,000 items took 0.3 s in a development build, which `stet run` makes, 0.5 s in WebAssembly and 2 s in JavaScript.
 
-| Items | Categories | Call | Time |
+| Items | Plain call, with no limits | Time |
+|-:|-|-|
+| 1,000 | The table | 0.15 s |
+| 4,000 | The table | 2.5 s |
+| 20,000 | The table | 75 s |
+| 100,000 | The table, with 99,000 missed or protected | 0.15 s |
+| 1,000,000 | A choice | 0.5 s, or 1.5 s if the denominators run from 1 to trillions |
+
+| Items | Categories | Weighted call | Time |
 |-:|-:|-|-|
 | 300 | 10 | The table | 0.01 s, or 0.03 s with the largest numbers |
 | 300 | 150 | The table, with the largest numbers | 0.3 s |
@@ -144,9 +208,9 @@ The weighted calls run that search in each category, once for each share of the 
 | 1,000,000 | 10 | A choice of 2 drops | 0.6 s |
 
 ## What's proved
-A choice is *permitted* if it keeps every protected item, drops every missed one, meets every limit and keeps at least one item. In a weighted call, it also keeps an item of every category that has one.
+Stet's prover checks the claims below for every input, and `stet prove` runs it. A choice is *permitted* if it keeps every protected item, drops every missed one, meets every limit and keeps at least one item. In a weighted call, it also keeps an item of every category that has one.
 
-These hold for every input, in the plain calls and the weighted ones. For the weighted ones, read "grade" for "ratio".
+They hold in the plain calls and the weighted ones. For the weighted ones, read "grade" for "ratio".
 - You get a permitted choice with exactly the number of drops that you asked for. Each item is in just one of `kept` and `dropped`.
 - No permitted choice with that many drops has a better ratio for your goal. If two tie, you get the one that drops the first item where they differ.
 - The ratio is exactly that of the kept items, and so are the totals that come with it.
@@ -166,10 +230,13 @@ The claims are in bestratio.stet, in terms that src/rules.stet and src/weighted_
 - Some indexes and sums are still checked at run time, though it's proved that no check fails. If a program of yours says `must not panic`, it proves that again for itself.
 
 ### What's only tested
-- All printed text, of a `Ratio`, a `Grade` and a `Refusal`, and that what a refusal says is true.
-- The demo's percentages.
-- That a weighted choice with few possible shares is quick, and so is a plain table with few items to choose from. test/speed.stet allows each 2 s.
-- The values that you get for a field or an argument that you leave out.
-- That `stet add` warns of no guard or loop, that a program which says `must not panic` and `must terminate` can call every function, that a caller can't build a `Ratio` or a `Grade`, and that the examples above print what they say.
+`stet test --scripts` runs the tests. They check these things, which no proof covers:
+- A `Ratio`, a `Grade` and a `Refusal` print as they should, and what a refusal says is true.
+- The demo's percentages are rounded from their exact values.
+- A weighted choice with few ways to share its drops is quick, and so is a plain table with few items to choose from. test/speed.stet allows each 2 s.
+- A field or an argument that you leave out gets the right value.
+- `stet add` warns of no guard or loop, and a program that says `must not panic` and `must terminate` can call every function.
+- A caller can't build a `Ratio` or a `Grade` of their own.
+- The examples above print just what's shown.
 
 The tests also compare all four calls, and their refusals, with models that try every choice of up to eight items. They check `choose` on a million items, and the weighted table against the weighted choice on a thousand. On lists of those sizes, they check that marking items as missed matches taking them out by hand.

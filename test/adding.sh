@@ -19,11 +19,16 @@ if grep -Eqi 'guard|panic|loop|terminate' report; then
   give_up "the README says that every call ends and none panics, but users are warned otherwise"
 fi
 
-# Runs one of the README's examples, counted from 1, and compares what it prints with the input.
+# Prints one of the README's blocks of this kind, counted from 1.
+readme_block() {
+  awk -v fence="\`\`\`$1" -v wanted="$2" \
+    '/^```$/ { inside = 0 } inside; $0 == fence { inside = ++seen == wanted }' "$package/README.md"
+}
+
+# Runs one of the README's examples, and compares what it prints with what the README shows.
 try_example() {
-  cat > expected
-  awk -v wanted="$1" '/^```$/ { inside = 0 } inside; /^```stet$/ { inside = ++seen == wanted }' \
-    "$package/README.md" > src/main.stet
+  readme_block stet "$1" > src/main.stet
+  readme_block text "$1" > expected
   stet run src/main.stet > printed 2> report || give_up "the README's example $1 doesn't run"
   diff expected printed > report || give_up "the README's example $1 prints something else"
 
@@ -33,28 +38,7 @@ try_example() {
 }
 
 rm -f src/*
-try_example 1 <<END
-[1] 27/40
-[0] 1/2
-0: 101/220 to 101/220
-1: 1/2 to 27/40
-2: 4/5 to 4/5
-END
-
-try_example 2 <<END
-[2] 81/100
-homework: 9/20
-exam: 9/10
-0: 69/100 to 69/100
-1: 57/100 to 81/100
-2: 12/25 to 9/10
-END
-
-try_example 3 <<END
-[1] 56/115
-[0, 1] 46/65
-at least 1 of the items must be dropped
-END
+for example in 1 2 3; do try_example $example; done
 
 # A caller's compiler proves the package's guards again, and may not manage all that ours does.
 # So the strictest program has to be able to use every function, with any arguments.
