@@ -119,9 +119,7 @@ fn check_items(items: [Item]) -> CheckedItems fails Refusal {
 
   var numerators = i128(0), denominators = i128(0)
   for at, item in items {
-    invariant every earlier in 0..at { items[earlier].denominator > 0 }
     invariant numerators == items[..at].sum(each => max(each.numerator, -each.numerator))
-    invariant denominators == items[..at].sum(each => each.denominator)
 
     if item.denominator <= 0 { fail :denominator_not_positive(at) }
     numerators += i128(item.numerator).abs()
@@ -207,6 +205,7 @@ fn find_miscapitalized_by_scan(items: [Item], limits: [Limit]) -> Size? {
   for at, limit in limits {
     invariant every earlier in 0..at { not is_miscapitalized(items, limits[earlier].category) }
 
+    // The code ignores the capitals where the rule lowers them, and the two agree.
     prove every item in items {
       item.category.equals_no_case_ascii(limit.category)
         == (item.category.lower_ascii() == limit.category.lower_ascii())
@@ -330,7 +329,6 @@ fn check_weighted_limits_can_be_met(groups: Groups) fails Refusal {
   for group, limit in groups.limits {
     invariant every earlier in 0..group { weighted.can_be_met(items, limits[earlier]) }
 
-    proof fewest_drops_decide(items, limit)
     prove every is_dropped: List<Bool> {
       if weighted.is_permitted(items, limits, is_dropped) { weighted.can_be_met(items, limit) }
     } by {

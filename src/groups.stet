@@ -59,8 +59,6 @@ pub inline fn Groups.new(items: [Item], limits: [Limit], positions: Map<Text, Si
 
   var sizes = List.filled(missed + 1, Size(0)), missed_counts = List.filled(limits.size, Size(0))
   for at, group in group_of {
-    invariant sizes.size == missed + 1 and missed_counts.size == limits.size
-    invariant every each, size in sizes { size == group_size(group_of[..at], each) }
     invariant every each, limit in limits {
       missed_counts[each] == missed_in(items[..at], limit.category)
     }
@@ -74,7 +72,7 @@ pub inline fn Groups.new(items: [Item], limits: [Limit], positions: Map<Text, Si
   Groups { items, limits, unlimited, protected, missed, group_of, sizes, missed_counts }
 }
 
-// A limit's group may be empty even if its category isn't, so only a true answer tells much.
+// This is false for a limit whose items are all missed or protected, as they're in other groups.
 pub fn Groups.have_items_for_every_limit(self) -> Bool {
   claim if result {
     every limit in @limits {
@@ -118,12 +116,7 @@ pub fn Groups.fewest(self) -> i128 {
   claim result == fewest_drops(@items, @limits)
 
   var fewest = i128(@sizes[@missed])
-  for group in 0..@limits.size {
-    invariant fewest == fewest_drops(@items, @limits[..group])
-    invariant 0 <= fewest <= (group + 1) * Int.max_value()
-
-    fewest += @demanded(group)
-  }
+  for group in 0..@limits.size { fewest += @demanded(group) }
 
   fewest
 }
@@ -133,7 +126,6 @@ fn Groups.quota(self, group: Size) -> Quota {
   proved require @are_satisfiable()
   claim result.least == @least_of(group) and result.most == @most_of(group)
 
-  proof @quota_fits(group)
   size = @sizes[group]
   if group == @unlimited { return Quota { least: 0, most: size } }
   if group == @protected { return Quota { least: 0, most: 0 } }

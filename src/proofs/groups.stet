@@ -53,7 +53,6 @@ pub proof fn Groups.permitted_choice_satisfies(self, is_dropped: [Bool]) {
 
   prove every group, limit in @limits { can_be_met(@items, limit) } by {
     @group_is_category(is_dropped, group)
-    @group_has_the_unprotected(group)
   }
 }
 
@@ -71,13 +70,8 @@ proof fn Groups.quotas_match_limits(self, is_dropped: [Bool]) {
       and drops_missed(@items, is_dropped)
       and meets_limits(@items, @limits, is_dropped))
 
-  drops_fit_group(@group_of, is_dropped, @missed)
-  drops_fit_group(@group_of, is_dropped, @unlimited)
   prove @most_of(@protected) == 0 and @least_of(@missed) == @sizes[@missed]
-  prove keeps_protected(@items, is_dropped)
-    == (dropped_in_group(@group_of, is_dropped, @protected) == 0)
-  prove drops_missed(@items, is_dropped)
-    == (dropped_in_group(@group_of, is_dropped, @missed) == @sizes[@missed])
+
   if keeps_protected(@items, is_dropped) and drops_missed(@items, is_dropped) {
     prove every group, limit in @limits {
       (@least_of(group) <= dropped_in_group(@group_of, is_dropped, group) <= @most_of(group))

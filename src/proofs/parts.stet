@@ -242,7 +242,6 @@ proof fn best_split_is_best(
     count_in_one(course, last, own)
     share = count_dropped(own)
     prove can_split(plans, options, drops, share)
-    prove is_as_good(goal, best.standing(), split_of(plans, options, drops, share))
     (plan, option) = (plans.taking(drops - share), options.taking(share))
     best_parts_outrank(course, last, goal, best, plan, option, rest, own)
   }
