@@ -210,7 +210,7 @@ The times here are for an optimized native build, as `stet build` makes. Other k
 ## What's proved
 Stet's prover checks the claims below for every input, and `stet prove` runs it. A choice is *permitted* if it keeps every protected item, drops every missed one, meets every limit and keeps at least one item. In a weighted call, it also keeps an item of every category that has one.
 
-They hold in the plain calls and the weighted ones. For the weighted ones, read "grade" for "ratio".
+These claims hold in the plain calls and the weighted ones. For the weighted ones, read "grade" for "ratio".
 - You get a permitted choice with exactly the number of drops that you asked for. Each item is in just one of `kept` and `dropped`.
 - No permitted choice with that many drops has a better ratio for your goal. If two tie, you get the one that drops the first item where they differ.
 - The ratio is exactly that of the kept items, and so are the totals that come with it.
